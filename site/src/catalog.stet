@@ -1,0 +1,128 @@
+// Reads a station's list of tremors from the text that someone pasted.
+import ./stamps { Stamp }
+
+// Matching compares every interval in one list with those in the other, so it needs a limit.
+pub const most_tremors = 5000
+
+// `line` counts from 1. A strength may be on any scale, since only its rank in the list is used.
+pub data Tremor { stamp: Stamp, strength: F64?, line: Int }
+
+pub table Fault   | advice: Str {
+  no_time         | "needs a time such as 2026-11-03 04:05:06.25"
+  no_strength     | "has a strength that isn't a number"
+  too_many_fields | "has more than a time and a strength"
+  too_many_lines  | "is past the limit of 5,000 tremors"
+}
+
+// A line that was left out.
+pub data Problem { line: Int, fault: Fault }
+
+// How the lines were put in the order that the station recorded them.
+pub type Arrangement = as_listed | reversed | sorted
+
+pub data Catalog {
+  tremors: List<Tremor> = [],
+  problems: List<Problem> = [],
+  arrangement: Arrangement = :as_listed,
+}
+
+// The neighbor's clock is trusted, so its times give its order.
+pub fn read_neighbor(text: Str) -> Catalog {
+  claim every at in 1..result.tremors.size {
+    result.tremors[at - 1].stamp <= result.tremors[at].stamp
+  }
+
+  var catalog = read_lines(text)
+  if count_steps(catalog.tremors).back > 0 { catalog.arrangement = :sorted }
+  catalog.tremors.sort_by(tremor => tremor.stamp)
+  catalog
+}
+
+// The station's clock may have jumped back, so the order of its lines is the order of its tremors.
+// The exceptions are a list that plainly runs from the newest, and one that's in no order at all.
+pub fn read_station(text: Str) -> Catalog {
+  var catalog = read_lines(text)
+  steps = count_steps(catalog.tremors)
+  if min(steps.back, steps.forward) > max(5, catalog.tremors.size / 5) {
+    catalog.tremors.sort_by(tremor => tremor.stamp)
+    catalog.arrangement = :sorted
+  } else if steps.back > 2 * steps.forward + 1 {
+    catalog.tremors.reverse()
+    catalog.arrangement = :reversed
+  }
+
+  catalog
+}
+
+data Steps { forward: Int = 0, back: Int = 0 }
+
+fn count_steps(tremors: [Tremor]) -> Steps {
+  var steps = Steps {}
+  for at in 1..tremors.size {
+    if tremors[at].stamp > tremors[at - 1].stamp { steps.forward += 1 }
+    if tremors[at].stamp < tremors[at - 1].stamp { steps.back += 1 }
+  }
+
+  steps
+}
+
+fn read_lines(text: Str) -> Catalog {
+  var catalog = Catalog {}
+  for at, whole_line in text.replace("\r\n", "\n").replace("\r", "\n").lines() {
+    (line, _comment) = whole_line.cut('#')
+    fields = split_fields(line)
+    is_first = catalog.tremors.is_empty() and catalog.problems.is_empty()
+    if fields.is_empty() or (is_first and is_heading(fields)) { continue }
+    if catalog.tremors.size == most_tremors {
+      catalog.problems.push(Problem { line: at + 1, fault: :too_many_lines })
+      continue
+    }
+
+    tremor = read_tremor(fields, at + 1) catch fault {
+      catalog.problems.push(Problem { line: at + 1, fault })
+      continue
+    }
+
+    catalog.tremors.push(tremor)
+  }
+
+  catalog
+}
+
+// Where tabs or semicolons part the fields, a comma is a decimal mark.
+fn split_fields(line: Str) -> List<Text> {
+  bare = line.replace("\u{feff}", "").replace("\u{a0}", " ").replace("\"", "").trim()
+  has_decimal_commas = bare.has('\t') or bare.has(';')
+  spaced = bare.replace(",", if has_decimal_commas { "." } else { " " }).replace(";", " ")
+  spaced.words().list().map(word => "{word}")
+}
+
+fn is_heading(fields: [Text]) -> Bool { not fields[0].bytes.any(byte => byte.is_digit()) }
+
+fn read_tremor(fields: [Text], line: Int) -> Tremor {
+  (stamp, fields_used) = read_stamp(fields) else fail Fault.no_time
+  match fields[fields_used..] {
+    [] => Tremor { stamp, strength: none, line }
+    [strength] => Tremor {
+      stamp,
+      strength: read_number(strength) else fail Fault.no_strength,
+      line,
+    }
+    else => fail Fault.too_many_fields
+  }
+}
+
+// Returns the time that the fields begin with, and how many of them it takes up.
+fn read_stamp(fields: [Text]) -> (Stamp, Size)? {
+  if read_number(fields[0]) is some(seconds) { return (try stamps.from_seconds(seconds), 1) }
+  if fields[0].cut('T') is (date, some(time_of_day)) {
+    return (try stamps.read_date_time(date, time_of_day), 1)
+  }
+
+  (try stamps.read_date_time(fields[0], try fields.get(1)), 2)
+}
+
+fn read_number(field: Str) -> F64? {
+  number = try field.replace("−", "-").to_float()
+  if number.is_finite() { number } else { none }
+}

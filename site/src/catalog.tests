@@ -1,0 +1,84 @@
+// 2026-11-03 04:05:06.250 UTC.
+const morning = 1_793_678_706_250
+
+fn stamps_of(catalog: Catalog) -> List<Int> { catalog.tremors.map(tremor => Int(tremor.stamp)) }
+
+test "a tremor can be written in each of the usual ways" {
+  line = each(
+    "2026-11-03T04:05:06.250Z,1.5",
+    "2026-11-03 04:05:06.25   1.5",
+    "2026/11/03 04:05:06.25, 1.5 # felt at the hut",
+    "3.11.2026 04:05:06,25;1,5",
+    "2026-11-03\t04:05:06,250\t1,5",
+    "\u{feff}\"2026-11-03T05:05:06.25+01:00\",\"1.5\"",
+    "1793678706.25 1.5",
+  )
+  expect read_station(line)
+    == Catalog { tremors: [Tremor { stamp: morning, strength: 1.5, line: 1 }] }
+}
+
+test "a heading, comments and blank lines are skipped, and a strength may be missing" {
+  catalog = read_station("# Askja\r\ntime,ML\r\n\r\n10,-0.5\r20")
+  expect catalog.problems.is_empty()
+  expect catalog.tremors == [
+    Tremor { stamp: 10_000, strength: -0.5, line: 4 },
+    Tremor { stamp: 20_000, strength: none, line: 5 },
+  ]
+}
+
+test "a line that can't be read is reported, and the rest are kept" {
+  lines = [
+    "3/11/2026 04:05:06",
+    "2026-02-30 04:05:06",
+    "2026-11-03 12",
+    "lost power",
+    "1793678706250",
+    "10 strong",
+    "10 NaN",
+    "2026-11-03 04:05:06,25, 1.5",
+    "10 1",
+  ]
+  catalog = read_station(lines.join("\n"))
+  expect stamps_of(catalog) == [10_000]
+  expect catalog.problems.map(problem => "{problem.line} {problem.fault.name}") == [
+    "1 no_time",
+    "2 no_time",
+    "3 no_time",
+    "4 no_time",
+    "5 no_time",
+    "6 no_strength",
+    "7 no_strength",
+    "8 too_many_fields",
+  ]
+}
+
+test "the station's order survives a jump back, but the neighbor's list is sorted" {
+  expect stamps_of(read_station("5\n6\n2\n3")) == [5000, 6000, 2000, 3000]
+  expect stamps_of(read_station("5\n2")) == [5000, 2000]
+  expect stamps_of(read_neighbor("5\n6\n2\n3")) == [2000, 3000, 5000, 6000]
+  expect read_neighbor("5\n2").arrangement == :sorted
+}
+
+test "a list that runs from the newest is turned round, and one in no order is sorted" {
+  newest_first = read_station("9\n8\n7\n10\n6\n5")
+  expect newest_first.arrangement == :reversed
+  expect stamps_of(newest_first) == [5000, 6000, 10_000, 7000, 8000, 9000]
+
+  shuffled = read_station(List.filled_by(20, at => "{at * 7 % 20}").join("\n"))
+  expect shuffled.arrangement == :sorted
+  expect stamps_of(shuffled) == List.filled_by(20, at => at * 1000)
+}
+
+test "lines past the limit are reported" {
+  catalog = read_station("1\n".repeat(most_tremors + 1))
+  expect catalog.tremors.size == 5000
+  expect catalog.problems == [Problem { line: 5001, fault: :too_many_lines }]
+}
+
+test "a stamp reads back as it's written" (stamp: Stamp) {
+  expect stamps_of(read_neighbor("{stamps.iso(stamp)}\n{stamps.plain(stamp)}")) == [stamp, stamp]
+}
+
+test "any text can be read" (text: Text) {
+  expect read_station(text).tremors.size == read_neighbor(text).tremors.size
+}

@@ -1,0 +1,64 @@
+import ./volcano { Recipe, Swarm, Upset, Winter }
+
+fn proposals(station: Str, neighbor: Str) -> List<Pair> {
+  propose(
+    catalog.read_station(station).tremors,
+    catalog.read_neighbor(neighbor).tremors,
+    Rulings {},
+    Settings {},
+  )
+}
+
+fn count_true(pairs: [Pair], winter: Winter) -> Int {
+  pairs.count(pair => winter.truths[pair.station].partner == pair.neighbor)
+}
+
+test "a rhythm is found under any offset, past tremors that only one station heard" {
+  found =
+    proposals("70000\n71300\n72000\n75100\n75900\n79000", "0\n1300.4\n5100\n5500\n5899.7\n9000.2")
+  expect found.map(pair => (Int(pair.station), Int(pair.neighbor)))
+    == [(0, 0), (1, 1), (3, 2), (4, 4), (5, 5)]
+}
+
+test "most pairs are found across drift and jumps, and hardly any are false" {
+  winter = volcano.simulate_winter(Recipe {
+    seed: each(0..10),
+    days: 100.0,
+    tremors_a_day: 3.0,
+    swarms: [Swarm { on_day: 50.0, hours: 10.0, tremors: 100 }],
+    upsets: [
+      Upset { on_day: 0.0, seconds_a_day: 4.0 },
+      Upset { on_day: 30.0, jump_seconds: -90_000.0, seconds_a_day: -9.0 },
+      Upset { on_day: 70.0, jump_seconds: 40.0, seconds_a_day: 1.0 },
+    ],
+  })
+
+  found = proposals(winter.station, winter.neighbor)
+  expect count_true(found, winter) * 100
+    >= winter.truths.count(truth => truth.partner is not none) * 85
+  expect count_true(found, winter) * 100 >= found.size * 98
+}
+
+test "lists from different volcanoes give no pairs" {
+  seed = each(0..10)
+  recipe = Recipe {
+    seed,
+    days: 60.0,
+    tremors_a_day: 4.0,
+    swarms: [Swarm { on_day: 20.0, hours: 3.0, tremors: 150 }],
+  }
+
+  other = Recipe { ..recipe, seed: seed + 100 }
+  expect proposals(volcano.simulate_winter(recipe).station, volcano.simulate_winter(other).neighbor)
+    == []
+}
+
+test "an even drumbeat fits at every offset, so it gives no pairs" {
+  drumbeat = List.filled_by(each(12, 100, 400), at => "{at * 600}").join("\n")
+  expect proposals(drumbeat, drumbeat) == []
+}
+
+test "tremors of equal strength share a rank" {
+  tremors = catalog.read_station("1 5\n2 900\n3\n4 5\n5 0.1").tremors
+  expect strength_ranks(tremors) == [0.5, 0.875, none, 0.5, 0.125]
+}

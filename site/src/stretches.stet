@@ -1,0 +1,98 @@
+// Cuts the pairs into straight stretches of clock error.
+import ./catalog { Tremor }
+import ./line { Line, Reading, Tally }
+import ./pairing { Pair, Pairing }
+import ./settings { Settings }
+
+// Everything that a fit is made from.
+pub data Evidence { station: List<Tremor>, neighbor: List<Tremor>, settings: Settings }
+
+// Returns the clock's error as one pair measures it.
+pub fn Evidence.reading(self, pair: Pair) -> Reading {
+  stamp = @station[pair.station].stamp
+  Reading {
+    stamp: F64(stamp),
+    error: F64(stamp - @neighbor[pair.neighbor].stamp) - @settings.lag_ms(),
+  }
+}
+
+pub data Stretch { pairs: List<Pair>, line: Line } where pairs.size > 0
+
+pub fn Stretch.first(self) -> Pair { @pairs[0] }
+
+pub fn Stretch.last(self) -> Pair { @pairs[@pairs.size - 1] }
+
+pub fn Stretch.is_verified(self, settings: Settings) -> Bool {
+  @pairs.size >= settings.fewest_pairs
+}
+
+pub fn fit(pairing: Pairing, evidence: Evidence) -> List<Stretch> {
+  // Fitting leaves no pair out, however badly it fits. Such a pair gets a stretch of its own.
+  claim result.flat_map(stretch => stretch.pairs) == pairing.pairs
+
+  readings = pairing.pairs.map(pair => evidence.reading(pair))
+  ends = best_ends(readings, evidence.settings)
+  var stretches = List<Stretch>(), start: Size = 0
+  while start < readings.size {
+    end = ends[start]
+    line = line_through(readings[start..end], evidence.settings)
+    stretches.push(Stretch { pairs: pairing.pairs[start..end], line })
+    start = end
+  }
+
+  stretches
+}
+
+fn line_through(readings: [Reading], settings: Settings) -> Line {
+  var tally = Tally(settings)
+  for reading in readings { tally.add(reading) }
+  tally.line()
+}
+
+// For a stretch that starts at each reading, returns where it should end to give the least total
+// misfit from there on. Each stretch has a price, so that noise alone doesn't buy a new one.
+fn best_ends(readings: [Reading], settings: Settings) -> List<Size> {
+  price = 3.0 * F64(readings.size + 1).ln() + 8.0
+  var costs = List.filled(readings.size + 1, 0.0)
+  var ends: List<Size> = List.filled(readings.size, readings.size)
+  for start in reverse 0..readings.size {
+    var tally = Tally(settings), least = F64.infinity()
+    for end in start + 1..=readings.size {
+      tally.add(readings[end - 1])
+      cost = tally.misfit() + costs[end]
+
+      // Once a cut would more than pay for itself, no longer stretch can be the best.
+      if cost > least + price { break }
+      if cost <= least { (least, ends[start]) = (cost, end) }
+    }
+
+    costs[start] = least + price
+  }
+
+  ends
+}
+
+// What the clock did between two stretches. A jump is in milliseconds, and is forward if positive.
+pub type Break = bend | jump(F64)
+
+// It's a bend if the two lines meet, within their margins, somewhere between the stretches.
+pub fn break_between(before: Stretch, after: Stretch, evidence: Evidence) -> Break {
+  early =
+    gap_at(before.line.true_time(evidence.reading(before.last()).stamp), before.line, after.line)
+  late =
+    gap_at(after.line.true_time(evidence.reading(after.first()).stamp), before.line, after.line)
+  is_forward = early.size > early.margin and late.size > late.margin
+  is_backward = early.size < -early.margin and late.size < -late.margin
+  if is_forward or is_backward { :jump((early.size + late.size) / 2.0) } else { :bend }
+}
+
+data Gap { size: F64, margin: F64 }
+
+// Compares the lines at one true time, since the two sides of a jump don't share their stamps.
+fn gap_at(time: F64, before: Line, after: Line) -> Gap {
+  (stamp_before, stamp_after) = (before.stamp_at(time), after.stamp_at(time))
+  Gap {
+    size: stamp_after - stamp_before,
+    margin: before.margin_at(stamp_before) + after.margin_at(stamp_after),
+  }
+}

@@ -1,4 +1,5 @@
-import ./volcano { Recipe, Swarm, Upset, Winter }
+import ./helpers { count_shared, count_true, hard_winter }
+import ./volcano { Recipe, Swarm }
 
 fn proposals(station: Str, neighbor: Str) -> List<Pair> {
   propose(
@@ -9,10 +10,6 @@ fn proposals(station: Str, neighbor: Str) -> List<Pair> {
   )
 }
 
-fn count_true(pairs: [Pair], winter: Winter) -> Int {
-  pairs.count(pair => winter.truths[pair.station].partner == pair.neighbor)
-}
-
 test "a rhythm is found under any offset, past tremors that only one station heard" {
   found =
     proposals("70000\n71300\n72000\n75100\n75900\n79000", "0\n1300.4\n5100\n5500\n5899.7\n9000.2")
@@ -21,21 +18,10 @@ test "a rhythm is found under any offset, past tremors that only one station hea
 }
 
 test "most pairs are found across drift and jumps, and hardly any are false" {
-  winter = volcano.simulate_winter(Recipe {
-    seed: each(0..10),
-    days: 100.0,
-    tremors_a_day: 3.0,
-    swarms: [Swarm { on_day: 50.0, hours: 10.0, tremors: 100 }],
-    upsets: [
-      Upset { on_day: 0.0, seconds_a_day: 4.0 },
-      Upset { on_day: 30.0, jump_seconds: -90_000.0, seconds_a_day: -9.0 },
-      Upset { on_day: 70.0, jump_seconds: 40.0, seconds_a_day: 1.0 },
-    ],
-  })
+  winter = hard_winter(each(0..10))
 
   found = proposals(winter.station, winter.neighbor)
-  expect count_true(found, winter) * 100
-    >= winter.truths.count(truth => truth.partner is not none) * 85
+  expect count_true(found, winter) * 100 >= count_shared(winter) * 85
   expect count_true(found, winter) * 100 >= found.size * 98
 }
 

@@ -1,0 +1,64 @@
+import ./helpers { count_shared, count_true, evidence_in, evidence_of, hard_winter, pinning }
+import ./volcano { Recipe, Swarm }
+
+test "nearly every shared tremor is paired, and nearly every pair is true" {
+  winter = hard_winter(each(0..40))
+  pairs = find_pairs(evidence_in(winter), Rulings {}).pairs
+  expect count_true(pairs, winter) >= count_shared(winter) - 2
+  expect count_true(pairs, winter) >= pairs.size - 1
+}
+
+test "stations that share few of their tremors are still matched" {
+  winter = volcano.simulate_winter(Recipe {
+    seed: each(0..10),
+    days: 100.0,
+    tremors_a_day: 6.0,
+    hearing: 0.35,
+  })
+
+  pairs = find_pairs(evidence_in(winter), Rulings {}).pairs
+  expect count_true(pairs, winter) == pairs.size
+  expect pairs.size * 100 >= count_shared(winter) * 90
+}
+
+test "a wrong pin is kept, and costs only the pairs that clash with it" {
+  winter = hard_winter(1)
+  free = find_pairs(evidence_in(winter), Rulings {})
+  pin = Pair { station: free.pairs[40].station, neighbor: free.pairs[42].neighbor }
+  pinned = find_pairs(evidence_in(winter), pinning([(pin.station, pin.neighbor)]))
+  expect pinned.pairs == free.pairs[..40] + [pin] + free.pairs[43..]
+}
+
+test "a barred pair is left out, and nothing else is" {
+  winter = hard_winter(2)
+  free = find_pairs(evidence_in(winter), Rulings {})
+  barred = find_pairs(evidence_in(winter), Rulings { bars: Set.of([free.pairs[10]]) })
+  expect barred.pairs == free.pairs[..10] + free.pairs[11..]
+}
+
+test "one pin is enough for lists that are too short to have a rhythm" {
+  evidence = evidence_of("5000\n5700\n6900", "0\n700.3\n1500")
+  expect find_pairs(evidence, Rulings {}).pairs == []
+  expect find_pairs(evidence, pinning([(0, 0)])) == pinning([(0, 0), (1, 1)]).pins
+}
+
+test "a pin at each end settles an even drumbeat" {
+  drumbeat = List.filled_by(200, at => "{at * 600}").join("\n")
+  pairs = find_pairs(evidence_of(drumbeat, drumbeat), pinning([(3, 0), (199, 196)])).pairs
+  expect pairs == List.filled_by(197, at => Pair { station: at + 3, neighbor: at })
+}
+
+test "a wrong pin in a swarm doesn't gather enough chance pairs to be verified" {
+  seed = each(0..20)
+  recipe = Recipe {
+    seed,
+    days: 1.0,
+    tremors_a_day: 0.0,
+    swarms: [Swarm { on_day: 0.0, hours: 3.0, tremors: 300 }],
+  }
+
+  other = volcano.simulate_winter(Recipe { ..recipe, seed: seed + 100 })
+  evidence = evidence_of(volcano.simulate_winter(recipe).station, other.neighbor)
+  fitted = stretches.fit(find_pairs(evidence, pinning([(100, 100)])), evidence)
+  expect not fitted.any(stretch => stretch.is_verified(evidence.settings))
+}

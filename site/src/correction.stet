@@ -1,0 +1,161 @@
+// Gives each of the station's tremors its true time, an uncertainty, and how far to trust them.
+import ./line { Line }
+import ./order { Proposal }
+import ./stretches { Evidence, Stretch }
+
+// A longer run of tremors without partners could hide a jump that was later undone.
+pub const longest_unpaired_run = 20
+
+pub table Standing | reason: Str {
+  verified         | ""
+  few_pairs        | "too few pairs"
+  near_break       | "between two stretches"
+  far_from_pairs   | "no pairs around it"
+  out_of_order     | "out of order"
+}
+
+// The time and its uncertainty either way are in milliseconds.
+pub data Correction { time: Int, uncertainty: Int, standing: Standing }
+
+// Whether a stretch that has enough pairs has one at or before this tremor, and one at or after it.
+pub spec fn is_supported(station: Int, stretches: [Stretch], fewest_pairs: Int) -> Bool {
+  any stretch in stretches {
+    stretch.pairs.size >= fewest_pairs
+      and stretch.pairs[0].station <= station <= stretch.pairs[stretch.pairs.size - 1].station
+  }
+}
+
+// With no stretches there's nothing to correct by, so the result is empty.
+pub fn correct(stretches: [Stretch], evidence: Evidence) -> List<Correction> {
+  claim result.size == if stretches.is_empty() { 0 } else { evidence.station.size }
+  claim every later in 0..result.size {
+    every earlier in 0..later { result[earlier].time < result[later].time }
+  }
+
+  claim every at, correction in result {
+    if correction.standing == :verified {
+      is_supported(at, stretches, evidence.settings.fewest_pairs)
+    }
+  }
+
+  if stretches.is_empty() { return [] }
+  splits = List.filled_by(
+    stretches.size - 1,
+    at => likeliest_split(stretches[at], stretches[at + 1], evidence),
+  )
+  estimates = List.filled_by(evidence.station.size, at => estimate(at, stretches, splits, evidence))
+  times = order.keep(estimates.map(it => Proposal {
+    time: it.correction.time,
+    is_anchored: it.is_paired,
+  }))
+
+  List.filled_by(times.size, at => estimates[at].correction.moved_to(times[at]))
+}
+
+fn Correction.moved_to(self, time: Int) -> Correction {
+  // Keeping the order never makes a time look surer than it was.
+  claim result.time == time
+  claim time - result.uncertainty <= @time - @uncertainty
+    and @time + @uncertainty <= time + result.uncertainty
+  claim if result.standing == :verified { @standing == :verified }
+
+  moved = (time - @time).abs()
+  standing: Standing = if moved > @uncertainty { :out_of_order } else { @standing }
+  Correction { time, uncertainty: @uncertainty + moved, standing }
+}
+
+data Estimate { correction: Correction, is_paired: Bool = false }
+
+fn estimate(at: Size, stretches: [Stretch], splits: [Int], evidence: Evidence) -> Estimate {
+  claim if result.correction.standing == :verified {
+    is_supported(at, stretches, evidence.settings.fewest_pairs)
+  }
+
+  begun = stretches.partition_point(stretch => stretch.first().station <= at)
+  nearest = stretches[max(0, begun - 1)]
+  if nearest.first().station <= at <= nearest.last().station {
+    return within(at, nearest, evidence)
+  }
+
+  if 0 < begun < stretches.size {
+    return Estimate {
+      correction: between(at, nearest, stretches[begun], splits[begun - 1], evidence),
+    }
+  }
+
+  Estimate { correction: by_line(at, nearest.line, :far_from_pairs, evidence) }
+}
+
+fn within(at: Size, stretch: Stretch, evidence: Evidence) -> Estimate {
+  next = stretch.pairs.partition_point(pair => pair.station < at)
+  is_paired = stretch.pairs[next].station == at
+  standing: Standing = if not stretch.is_verified(evidence.settings) {
+    :few_pairs
+  } else if is_paired {
+    :verified
+  } else if stretch.pairs[next].station - stretch.pairs[next - 1].station - 1
+      > longest_unpaired_run {
+    :far_from_pairs
+  } else if steps_back(at, evidence) or steps_back(at + 1, evidence) {
+    :out_of_order
+  } else {
+    :verified
+  }
+
+  Estimate { correction: by_line(at, stretch.line, standing, evidence), is_paired }
+}
+
+// Whether this tremor's stamp is earlier than the one before it.
+fn steps_back(at: Int, evidence: Evidence) -> Bool {
+  evidence.station[at].stamp < evidence.station[at - 1].stamp
+}
+
+fn by_line(at: Int, line: Line, standing: Standing, evidence: Evidence) -> Correction {
+  stamp = F64(evidence.station[at].stamp)
+  margin = line.margin_at(stamp) + evidence.settings.lag_doubt * 1000.0
+  Correction {
+    time: whole(line.true_time(stamp).round()),
+    uncertainty: whole(margin.ceil()),
+    standing,
+  }
+}
+
+fn whole(ms: F64) -> Int { ms.to_int() else panic("{ms} ms is beyond any clock") }
+
+// No pair says which side of the break this tremor is on. So unless the other side would put it out
+// of order, its uncertainty covers both.
+fn between(
+  at: Size,
+  before: Stretch,
+  after: Stretch,
+  split: Int,
+  evidence: Evidence,
+) -> Correction {
+  early = by_line(at, before.line, :near_break, evidence)
+  late = by_line(at, after.line, :near_break, evidence)
+  (likely, other) = if at < split { (early, late) } else { (late, early) }
+  earliest = by_line(before.last().station, before.line, :near_break, evidence)
+  latest = by_line(after.first().station, after.line, :near_break, evidence)
+  if other.time + other.uncertainty < earliest.time
+      or latest.time < other.time - other.uncertainty {
+    return likely
+  }
+
+  Correction {
+    ..likely,
+    uncertainty: max(likely.uncertainty, (other.time - likely.time).abs() + other.uncertainty),
+  }
+}
+
+// Returns the first tremor after a break. A stamp that goes backward gives it away, and otherwise
+// it most likely fell in the longest silence.
+fn likeliest_split(before: Stretch, after: Stretch, evidence: Evidence) -> Int {
+  var split: Int = after.first().station, longest = -1
+  for at in before.last().station + 1..=after.first().station {
+    silence = evidence.station[at].stamp - evidence.station[at - 1].stamp
+    if silence < 0 { return at }
+    if silence > longest { (split, longest) = (at, silence) }
+  }
+
+  split
+}

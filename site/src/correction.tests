@@ -1,0 +1,91 @@
+import ./helpers { evidence_in, evidence_of, hard_winter, pinning }
+import ./matching
+import ./pairing { Rulings }
+import ./settings { Settings }
+
+// Corrects the station's seconds by the given pairs alone. Three pairs verify a stretch.
+fn corrected(station: [Int], neighbor: [Int], pairs: [(Size, Size)]) -> List<Correction> {
+  evidence =
+    evidence_of(as_list(station), as_list(neighbor), settings: Settings { fewest_pairs: 3 })
+  correct(stretches.fit(pinning(pairs).pins, evidence), evidence)
+}
+
+fn as_list(seconds: [Int]) -> Text { seconds.map(it => "{it}").join("\n") }
+
+fn seconds_of(corrections: [Correction]) -> List<Int> { corrections.map(it => it.time / 1000) }
+
+fn standings(corrections: [Correction]) -> List<Standing> { corrections.map(it => it.standing) }
+
+expect corrected([1, 2], [1, 2], []) == []
+
+test "only tremors among enough pairs are verified" {
+  found = corrected(
+    [60, 150, 250, 270, 350, 1000, 1100, 1200],
+    [100, 200, 300, 500, 600],
+    [(1, 0), (2, 1), (4, 2), (5, 3), (6, 4)],
+  )
+  expect seconds_of(found) == [10, 100, 200, 220, 300, 500, 600, 700]
+  expect standings(found) == [
+    :far_from_pairs, :verified, :verified, :verified, :verified, :few_pairs, :few_pairs,
+    :far_from_pairs,
+  ]
+
+  // Three pairs give 2 × 500 ms / √3, and the doubt about travel time adds 200 ms.
+  expect found[2].uncertainty == 778
+}
+
+test "a tremor that could be on either side of a jump has an uncertainty that covers both" {
+  found = corrected(
+    [0, 10, 20, 400, 1060, 1070, 1080],
+    [0, 10, 20, 1000, 1010, 1020],
+    [(0, 0), (1, 1), (2, 2), (4, 3), (5, 4), (6, 5)],
+  )
+  expect found[3].time == 400_000 and found[3].standing == :near_break
+  expect 60_000 < found[3].uncertainty < 61_500
+}
+
+test "a jump back is placed where the stamps go back, and leaves no doubt" {
+  found = corrected(
+    [900, 910, 920, 950, 100, 200, 210, 220],
+    [900, 910, 920, 1100, 1110, 1120],
+    [(0, 0), (1, 1), (2, 2), (5, 3), (6, 4), (7, 5)],
+  )
+  expect seconds_of(found) == [900, 910, 920, 950, 1000, 1100, 1110, 1120]
+  expect found.all(it => it.uncertainty < 1000)
+}
+
+test "a mistyped stamp keeps its place, is marked, and moves no paired tremor" {
+  found =
+    corrected([0, 100, 99_999, 200, 300], [0, 100, 200, 300], [(0, 0), (1, 1), (3, 2), (4, 3)])
+  expect found.map(it => it.time) == [0, 100_000, 199_999, 200_000, 300_000]
+  expect standings(found) == [:verified, :verified, :out_of_order, :verified, :verified]
+  expect found[2].uncertainty > 99_799_000
+}
+
+test "a long run without pairs is unverified, even inside a verified stretch" {
+  unpaired = each(20, 21)
+  station = List.filled_by(unpaired + 3, at => at * 100)
+  last = station.size - 1
+  found = corrected(station, [0, 100, last * 100], [(0, 0), (1, 1), (last, 2)])
+  expect found.count(it => it.standing == :far_from_pairs) == if unpaired == 20 { 0 } else { 21 }
+}
+
+test "over many winters, the true time is nearly always within the uncertainty" {
+  var total = 0, verified = 0, missed = 0, widest = 0
+  for seed in 0..40 {
+    winter = hard_winter(seed)
+    evidence = evidence_in(winter)
+    fitted = stretches.fit(matching.find_pairs(evidence, Rulings {}), evidence)
+    for at, correction in correct(fitted, evidence) {
+      miss = (correction.time - winter.truths[at].arrival).abs()
+      total += 1
+      if miss > correction.uncertainty { missed += 1 }
+      if correction.standing != :verified { continue }
+      verified += 1
+      widest = max(widest, correction.uncertainty)
+      expect miss < 2000
+    }
+  }
+
+  expect missed * 100 <= total and verified * 100 >= total * 98 and widest < 1200
+}

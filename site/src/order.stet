@@ -36,11 +36,18 @@ fn below_anchors(proposals: [Proposal]) -> List<Int> {
 
   var times = proposals.map(proposal => proposal.time), ceiling: Int? = none
   for at in reverse 0..proposals.size {
-    if not proposals[at].is_anchored and ceiling is some(highest) {
+    invariant if is_rising(proposals) {
+      (every i, proposal in proposals { times[i] == proposal.time })
+        and (if ceiling is some(highest) {
+          every i in 0..at { times[i] <= highest }
+        })
+    }
+
+    if proposals[at].is_anchored {
+      ceiling = times[at] - 1
+    } else if ceiling is some(highest) {
       times[at] = min(times[at], highest)
       ceiling = highest - 1
-    } else if proposals[at].is_anchored {
-      ceiling = times[at] - 1
     }
   }
 

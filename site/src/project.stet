@@ -1,0 +1,107 @@
+// Everything that the technician has entered. It's what is saved, and what Undo brings back.
+import json { Json }
+import ./catalog { Tremor }
+import ./pairing { Pair, Pairing, Rulings }
+import ./settings { Settings }
+import ./stretches { Evidence }
+
+pub table Side | title: Str {
+  station      | "Station to correct"
+  neighbor     | "Trusted neighbor"
+}
+
+// Names a tremor by its stamp, so that the name outlasts edits to the lines round it. `repeat`
+// counts the earlier tremors that have the same stamp.
+pub data Tag { stamp: Int, repeat: Int }
+
+pub fn tag_at(tremors: [Tremor], at: Size) -> Tag {
+  stamp = tremors[at].stamp
+  Tag { stamp, repeat: tremors[..at].count(tremor => tremor.stamp == stamp) }
+}
+
+pub fn Tag.find_in(self, tremors: [Tremor]) -> Size? {
+  claim if result is some(at) { at < tremors.size and tremors[at].stamp == @stamp }
+
+  var repeat = 0
+  for at, tremor in tremors {
+    if tremor.stamp != @stamp { continue }
+    if repeat == @repeat { return at }
+    repeat += 1
+  }
+
+  none
+}
+
+// A pair, by the tags of its tremors.
+pub data Mark { station: Tag, neighbor: Tag }
+
+pub fn Mark.of(pair: Pair, evidence: Evidence) -> Mark {
+  Mark {
+    station: tag_at(evidence.station, pair.station),
+    neighbor: tag_at(evidence.neighbor, pair.neighbor),
+  }
+}
+
+pub fn Mark.find_in(self, evidence: Evidence) -> Pair? {
+  Pair {
+    station: try @station.find_in(evidence.station),
+    neighbor: try @neighbor.find_in(evidence.neighbor),
+  }
+}
+
+pub data Project is Json {
+  station_text: Text = "",
+  neighbor_text: Text = "",
+  settings: Settings = Settings {},
+  pins: List<Mark> = [],
+  bars: List<Mark> = [],
+}
+
+pub fn Project.text(self, side: Side) -> edit Text {
+  match side {
+    :station => @station_text
+    :neighbor => @neighbor_text
+  }
+}
+
+pub fn Project.pin(edit self, mark: Mark) {
+  @forget(mark)
+  @pins.push(mark)
+}
+
+// Says that two tremors aren't the same one.
+pub fn Project.bar(edit self, mark: Mark) {
+  @forget(mark)
+  @bars.push(mark)
+}
+
+// Leaves a pair to the matching again.
+pub fn Project.forget(edit self, mark: Mark) {
+  claim every pin in old @pins { pin == mark or @pins.has(pin) }
+
+  @pins.retain(other => other != mark)
+  @bars.retain(other => other != mark)
+}
+
+// Finds the pins and bars in the lists as they are now. An edit to a list can strand a pin, by
+// taking away one of its tremors or by making it clash with an older pin.
+pub fn Project.rulings(self, evidence: Evidence) -> Rulings {
+  claim every mark in @pins {
+    if mark.find_in(evidence) is some(pair) {
+      result.pins.pairs.has(pair) or any pin in result.pins.pairs { pair.clashes_with(pin) }
+    }
+  }
+
+  var pins = Pairing()
+  for mark in @pins {
+    if mark.find_in(evidence) is some(pair) { pins.add(pair) }
+  }
+
+  Rulings { pins, bars: Set.of(@bars.filter_map(mark => mark.find_in(evidence))) }
+}
+
+// A stranded pin stays in the project, and holds again if the list is put back.
+pub fn Project.stranded_pins(self, evidence: Evidence) -> List<Mark> {
+  pins = @rulings(evidence).pins
+  @pins.filter(mark => not (mark.find_in(evidence) is some(pair) and pins.has(pair)))
+}

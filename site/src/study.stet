@@ -1,0 +1,78 @@
+// Everything that's worked out from a project. The page draws and exports only this, so the rules
+// are claimed here once more, of the whole.
+import ./catalog { Catalog }
+import ./correction { Correction }
+import ./matching
+import ./pairing { Pairing, Rulings }
+import ./project { Project }
+import ./stretches { Evidence, Stretch }
+
+pub type Study {
+  pub readonly project: Project,
+  pub readonly station: Catalog,
+  pub readonly neighbor: Catalog,
+  pub readonly evidence: Evidence,
+  pub readonly rulings: Rulings,
+  // Its type says that each tremor has at most one partner.
+  pub readonly pairing: Pairing,
+  pub readonly stretches: List<Stretch>,
+  pub readonly corrections: List<Correction>,
+}
+  // Every pin is a pair, and every pair is in the fit.
+  claim every pin in @rulings.pins.pairs { @pairing.pairs.has(pin) }
+  claim @stretches.flat_map(stretch => stretch.pairs) == @pairing.pairs
+  // Once there's a fit, every tremor has a corrected time, and those are in the recorded order.
+  claim @corrections.size == if @stretches.is_empty() { 0 } else { @evidence.station.size }
+  claim every later in 0..@corrections.size {
+    every earlier in 0..later { @corrections[earlier].time < @corrections[later].time }
+  }
+  // No time is verified unless it's within a stretch that has enough pairs.
+  claim every at, it in @corrections {
+    if it.standing == :verified {
+      correction.is_supported(at, @stretches, @evidence.settings.fewest_pairs)
+    }
+  }
+
+pub fn Study.new(project: Project) -> Study {
+  claim result.evidence.settings == project.settings
+  claim result.evidence.station == result.station.tremors
+
+  // A pin whose tremors are listed is a pair, unless it clashes with another pin.
+  claim every mark in project.pins {
+    if mark.find_in(result.evidence) is some(pair) {
+      result.pairing.pairs.has(pair)
+        or any pin in result.rulings.pins.pairs { pair.clashes_with(pin) }
+    }
+  }
+
+  station = catalog.read_station(project.station_text)
+  neighbor = catalog.read_neighbor(project.neighbor_text)
+  evidence = Evidence {
+    station: station.tremors,
+    neighbor: neighbor.tremors,
+    settings: project.settings,
+  }
+
+  rulings = project.rulings(evidence)
+  pairing = matching.find_pairs(evidence, rulings)
+  fitted = stretches.fit(pairing, evidence)
+  corrections = correction.correct(fitted, evidence)
+  Study { project, station, neighbor, evidence, rulings, pairing, stretches: fitted, corrections }
+}
+
+pub fn Study.verified_count(self) -> Int { @corrections.count(it => it.standing == :verified) }
+
+// Returns the median uncertainty of the verified times.
+pub fn Study.typical_uncertainty(self) -> Int? {
+  sorted = @corrections.filter(it => it.standing == :verified).map(it => it.uncertainty).sorted()
+  sorted.get(sorted.size / 2)
+}
+
+// Returns the best time that there is for one of the station's tremors.
+pub fn Study.time_of(self, station: Size) -> Int {
+  if @corrections.is_empty() {
+    @evidence.station[station].stamp
+  } else {
+    @corrections[station].time
+  }
+}

@@ -1,0 +1,67 @@
+import ./pairing { Pair }
+import ./project { Mark, Tag }
+import ./settings { Settings }
+import ./stamps { Stamp }
+
+fn mark(station_seconds: Int, neighbor_seconds: Int, repeat: Int = 0) -> Mark {
+  Mark {
+    station: Tag { stamp: station_seconds * 1000, repeat },
+    neighbor: Tag { stamp: neighbor_seconds * 1000, repeat: 0 },
+  }
+}
+
+test "a pin follows its tremors when lines are added round them" {
+  var project = Project { station_text: "50\n50\n90", neighbor_text: "7\n20" }
+  project.pin(mark(50, 20, repeat: 1))
+  expect Study(project).pairing.pairs == [Pair { station: 1, neighbor: 1 }]
+  project.text(:station) = "1\n2\n50\n50\n90"
+  expect Study(project).pairing.pairs == [Pair { station: 3, neighbor: 1 }]
+}
+
+test "an edit can strand a pin, but never loses it" {
+  var project = Project { station_text: "50\n90", neighbor_text: "7\n20" }
+  project.pin(mark(50, 7))
+  project.pin(mark(90, 20))
+  expect project.stranded_pins(Study(project).evidence) == []
+  project.station_text = "50"
+  expect project.stranded_pins(Study(project).evidence) == [mark(90, 20)]
+  project.station_text = "90\n50"
+  expect project.stranded_pins(Study(project).evidence) == [mark(90, 20)]
+}
+
+test "the latest ruling on a pair is the one that counts" {
+  var project = Project {}
+  project.bar(mark(1, 1))
+  project.pin(mark(1, 1))
+  project.pin(mark(1, 1))
+  expect project.pins == [mark(1, 1)] and project.bars == []
+}
+
+// The claims say nothing about a call that panics, so this looks for one.
+test "any lists, pins and settings can be studied" (
+  station: List<Stamp>,
+  neighbor: List<Stamp>,
+  pins: List<(u8, u8)>,
+  settings: Settings,
+) {
+  var project = Project {
+    station_text: station.map(stamp => stamps.iso(stamp)).join("\n"),
+    neighbor_text: neighbor.map(stamp => stamps.iso(stamp)).join("\n"),
+    settings,
+  }
+
+  evidence = Study(project).evidence
+  if station.is_empty() or neighbor.is_empty() { return }
+  for (here, there) in pins {
+    project.pin(
+      Mark.of(
+        Pair { station: Int(here) % station.size, neighbor: Int(there) % neighbor.size },
+        evidence,
+      )
+    )
+  }
+
+  study = Study(project)
+  expect pins.is_empty() or study.corrections.size == station.size
+  for it in study.corrections { expect it.uncertainty > 0 and stamps.iso(it.time).size == 24 }
+}

@@ -65,6 +65,8 @@ pub fn Tally.line(self) -> Line {
 
 pub fn Line.error_at(self, stamp: F64) -> F64 { @middle.error + @slope * (stamp - @middle.stamp) }
 
+pub fn Line.miss(self, reading: Reading) -> F64 { reading.error - @error_at(reading.stamp) }
+
 pub fn Line.true_time(self, stamp: F64) -> F64 { stamp - @error_at(stamp) }
 
 // Returns what the clock showed at a true time.

@@ -27,10 +27,12 @@ fn in_iso_order(date: Str) -> Text {
 
 pub fn from_seconds(seconds: F64) -> Stamp? { Stamp.of(try (seconds * 1000.0).round().to_int()) }
 
-// Writes a time as 2026-11-03T04:05:06.250Z.
-pub fn iso(ms: Int) -> Text {
-  time.format_ms(Moment.checked_from_ms(ms) else panic("{ms} ms isn't a time"))
+pub fn moment(ms: Int) -> Moment {
+  Moment.checked_from_ms(ms) else panic("{ms} ms isn't a time")
 }
+
+// Writes a time as 2026-11-03T04:05:06.250Z.
+pub fn iso(ms: Int) -> Text { time.format_ms(moment(ms)) }
 
 // Writes a time as 2026-11-03 04:05:06.250.
 pub fn plain(ms: Int) -> Text { iso(ms).replace("T", " ").replace("Z", "") }

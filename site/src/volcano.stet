@@ -3,8 +3,8 @@
 import random { Rng }
 import ./stamps { day, hour, second }
 
-// 2026-10-20, when the station last had a time signal.
-pub const autumn = 20_746 * day
+// 2025-10-20, when the station last had a time signal.
+pub const autumn = 20_381 * day
 
 // On this day of the winter the clock jumps, and from then on it gains at a new rate.
 pub data Upset { on_day: F64, jump_seconds: F64 = 0.0, seconds_a_day: F64 }

@@ -1,0 +1,70 @@
+// The project that's open, its history, and the study that follows it.
+import storage
+import worker
+import extra/undo
+import ./examples { Example }
+import ./project { Project, Side }
+import ./study { Study }
+
+var history = undo.History<Project>.new(max_steps: 50)
+
+// The list that was last typed in, since a run of typing is one step for Undo.
+var typing_in: Side? = none
+
+live saved =
+  storage.slot("project", Example.long_winter.project(), on.outside_change: forget_history())
+
+pub live project = @saved.value
+pub live can_undo = @history.can_undo()
+pub live can_redo = @history.can_redo()
+
+pub var study = Study(Project {})
+
+// Whether the study is still that of an earlier project.
+pub live is_stale = @study.project != @project
+
+// Long lists take a second or two, so the work is done away from the page's own thread.
+task keep_study_current {
+  restart on @project
+
+  if @typing_in is not none { await sleep(200ms) }
+  latest = @project
+  @study = await worker.run(() => Study(latest)) else Study(latest)
+}
+
+// Makes a change as one step for Undo.
+pub fn change(make_change: fn(edit Project)) {
+  var changed = copy @project
+  @history.change(edit changed, make_change)
+  @typing_in = none
+  @saved.set(changed)
+}
+
+pub fn open(other: Project) { change(it => it = other) }
+
+pub fn type_in(side: Side, text: Str) {
+  if @typing_in != side { @history.record(@project) }
+  @typing_in = side
+  @saved.change(it => it.text(side) = text)
+}
+
+pub fn step_back() {
+  var earlier = copy @project
+  if @history.undo(edit earlier) { restore(earlier) }
+}
+
+pub fn step_forward() {
+  var later = copy @project
+  if @history.redo(edit later) { restore(later) }
+}
+
+fn restore(version: Project) {
+  @typing_in = none
+  @saved.set(version)
+}
+
+// Another tab has changed the project, and Undo here would erase its work.
+fn forget_history() {
+  @history.clear()
+  @typing_in = none
+}

@@ -1,0 +1,132 @@
+// The two lists and the settings.
+import icons { Icon }
+import uploads
+import widgets/toasts
+import ./catalog { Catalog }
+import ./desk
+import ./project { Side }
+import ./words
+
+// A list of the most tremors that can be matched is far smaller than this.
+const largest_file = 2_000_000
+const problems_shown = 3
+
+pub view Inputs() {
+  <aside class="inputs" aria-label="Lists and settings">
+    <ListField side={:station} catalog={desk.study.station}/>
+    <ListField side={:neighbor} catalog={desk.study.neighbor}/>
+    <SettingsFields/>
+  </aside>
+}
+
+action open_file(side: Side, file: File) {
+  queue if running
+
+  if Files.size(file) > largest_file {
+    toasts.show("That file is too large to be a list of tremors.", kind: :error)
+  } else if await Files.read_text(file) is some(text) {
+    desk.change(it => it.text(side) = text)
+  } else {
+    toasts.show("That file couldn't be read as UTF-8 text.", kind: :error)
+  }
+}
+
+view ListField(side: Side, catalog: Catalog) {
+  <uploads.DropZone
+    class="list-field {side.name}"
+    on.files={if value.first() is some(file) { open_file(side, file) }}
+  >
+    <header>
+      <label for="list-{side.name}">{side.title}</label>
+      <uploads.FileButton
+        class="ghost small"
+        aria-label="Open a file for the {side.name}"
+        multiple={false}
+        on.files={if value.first() is some(file) { open_file(side, file) }}
+      >
+        <Icon name={icons.folder_open}/>"Open"
+      </uploads.FileButton>
+    </header>
+    <textarea
+      id="list-{side.name}"
+      wrap="off"
+      spellcheck="false"
+      placeholder="Paste a time and a strength on each line:\n2025-11-03 04:05:06.25  1.4"
+      value={desk.project.text(side)}
+      on.input={desk.type_in(side, value)}
+    ></textarea>
+    <Report catalog={catalog}/>
+  </uploads.DropZone>
+}
+
+view Report(catalog: Catalog) {
+  <p class="report">
+    {catalog.tremors.size.with_noun("tremor", "tremors")}
+    if catalog.tremors.first() is some(first) and catalog.tremors.last() is some(last) {
+      ", {words.date(first.stamp)} – {words.date(last.stamp)}"
+    }
+    match catalog.arrangement {
+      :as_listed => ""
+      :reversed => ". It ran from the newest, so it's read from the bottom."
+      :sorted => ". It wasn't in order, so it's sorted by time."
+    }
+  </p>
+  if not catalog.problems.is_empty() {
+    <div class="problems" role="status">
+      <strong>"{catalog.problems.size.with_noun("line is", "lines are")} left out."</strong>
+      for problem in catalog.problems[..min(problems_shown, catalog.problems.size)]
+          key problem.line {
+        <p>"Line {problem.line} {problem.fault.advice}."</p>
+      }
+    </div>
+  }
+}
+
+view SettingsFields() {
+  live settings = desk.project.settings
+
+  <section class="settings">
+    <h2>"Travel time"</h2>
+    <Setting caption="Tremors reach the station later by" unit="s">
+      <input value={@settings.lag} on.change={desk.change(it => it.settings.lag = value)}/>
+    </Setting>
+    <Setting caption="That average is known to" unit="s">
+      <input
+        inputmode="decimal"
+        value={@settings.lag_doubt}
+        on.change={desk.change(it => it.settings.lag_doubt = value)}
+      />
+    </Setting>
+    <Setting caption="One tremor may differ by" unit="s">
+      <input
+        inputmode="decimal"
+        value={@settings.spread}
+        on.change={desk.change(it => it.settings.spread = value)}
+      />
+    </Setting>
+    <p>
+      "A longer path looks just like a clock that's ahead, so only you can supply this. It's negative if the station hears tremors first."
+    </p>
+    <h2>"Limits"</h2>
+    <Setting caption="Most drift in a day" unit="s">
+      <input
+        inputmode="decimal"
+        value={@settings.most_drift_a_day}
+        on.change={desk.change(it => it.settings.most_drift_a_day = value)}
+      />
+    </Setting>
+    <Setting caption="Pairs to verify a stretch" unit="">
+      <input
+        inputmode="numeric"
+        value={@settings.fewest_pairs}
+        on.change={desk.change(it => it.settings.fewest_pairs = value)}
+      />
+    </Setting>
+  </section>
+}
+
+view Setting(caption: Str, unit: Str, children: view()) {
+  <label class="setting">
+    <span>{caption}</span>children()<span class="unit" aria-hidden="true">{unit}</span>
+  </label>
+}

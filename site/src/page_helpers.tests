@@ -1,0 +1,48 @@
+import test_tabs { BrowserTab, css, open_tab, wait }
+
+// 2025-11-03 00:00 UTC, in seconds.
+const monday = 1_762_128_000
+
+// The neighbor hears a tremor at each of these minutes past midnight.
+const neighbor_minutes = [
+  10, 23, 61, 68, 100, 147, 170, 222, 251, 300, 319, 376, 410, 452, 465, 540,
+]
+
+// The station misses the one at minute 170, and hears one of its own at 120. Its clock is 30 s
+// ahead for seven pairs, and then jumps to 10 min 30 s ahead for eight more.
+pub fn station_list() -> Text {
+  minutes = neighbor_minutes.filter(it => it != 170) + [120]
+  minutes.sorted().map(it => "{monday + it * 60 + if it < 240 { 30 } else { 630 }} 1.5").join("\n")
+}
+
+pub fn neighbor_list() -> Text {
+  neighbor_minutes.map(it => "{monday + it * 60} 2.5").join("\n")
+}
+
+// Waits for the matching.
+pub fn settle() { wait(1s) }
+
+pub fn open_example() -> BrowserTab {
+  tab = open_tab("/")
+  settle()
+  tab
+}
+
+pub fn open_lists(station: Str = station_list(), neighbor: Str = neighbor_list()) -> BrowserTab {
+  tab = open_tab("/")
+  tab.click("New lists")
+  tab.type("Station to correct", station)
+  tab.type("Trusted neighbor", neighbor)
+  settle()
+  tab
+}
+
+pub fn set(tab: BrowserTab, setting: Str, text: Str) {
+  tab.type(setting, text)
+  tab.press("enter")
+  settle()
+}
+
+pub fn headline(tab: BrowserTab) -> Text { tab.texts(css(".summary h2"))[0] }
+
+pub fn figures(tab: BrowserTab) -> List<Text> { tab.texts(css(".figures dd")) }

@@ -15,6 +15,7 @@
   --ice: light-dark(#136f96, #6fcdf0);
   --moss: light-dark(#2c7a35, #9be07c);
   --sulfur: light-dark(#8a6400, #f0cf52);
+  --doubt: #e9b91f;
   --doubt-wash: light-dark(#fbf0c8, #3a3114);
   --panel: light-dark(#fff, #1c1a1a);
   --basalt: #14161b;
@@ -74,6 +75,77 @@ body {
 .findings.stale {
   opacity: 0.45;
   transition-delay: 0.4s;
+}
+
+.panel {
+  min-width: 0;
+  padding: 0.85rem 1rem;
+  border: 1px solid var(--border);
+  border-radius: 0.75rem;
+  color: var(--foreground);
+  background: var(--panel);
+}
+
+.panel > header {
+  display: flex;
+  flex-wrap: wrap;
+  align-items: center;
+  justify-content: space-between;
+  gap: 0.5rem 1rem;
+}
+
+.panel h3 {
+  margin: 0;
+  font: 650 1rem var(--font-sans);
+}
+
+.chart {
+  display: block;
+  width: 100%;
+  overflow: visible;
+  user-select: none;
+}
+
+.chart text {
+  fill: var(--muted-foreground);
+  font-size: 0.75rem;
+}
+
+.stretched path {
+  vector-effect: non-scaling-stroke;
+  stroke-linecap: round;
+  stroke-linejoin: round;
+}
+
+:where(.grid) { stroke: color-mix(in srgb, var(--border), transparent 35%) }
+.time-axis text { text-anchor: middle }
+
+rect.unverified {
+  fill: var(--doubt);
+  opacity: 0.2;
+}
+
+.legend {
+  display: flex;
+  flex-wrap: wrap;
+  gap: 0.2rem 1.1rem;
+  margin: 0.25rem 0 0;
+  padding: 0;
+  font-size: 0.78rem;
+  color: var(--muted-foreground);
+}
+
+.legend li {
+  display: flex;
+  align-items: center;
+  gap: 0.35rem;
+  margin: 0;
+}
+
+.legend li::before {
+  content: "";
+  width: 0.9rem;
+  height: 0.75rem;
 }
 
 @media (width < 60rem) {

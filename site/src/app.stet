@@ -3,6 +3,7 @@ import site
 import widgets/menus
 import widgets/toasts
 import ./desk
+import ./error_chart { ErrorChart }
 import ./examples { Example }
 import ./inputs { Inputs }
 import ./project { Project }
@@ -16,6 +17,7 @@ view Page() {
     <div class="bench">
       <main class="findings" class.stale={desk.is_stale}>
         <Summary study={desk.study}/>
+        if not desk.study.stretches.is_empty() { <ErrorChart study={desk.study}/> }
       </main>
       <Inputs/>
     </div>

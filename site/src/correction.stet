@@ -1,6 +1,7 @@
 // Gives each of the station's tremors its true time, an uncertainty, and how far to trust them.
 import ./line { Line }
 import ./order { Proposal }
+import ./settings { Settings }
 import ./stretches { Evidence, Stretch }
 
 // A longer run of tremors without partners could hide a jump that was later undone.
@@ -112,12 +113,17 @@ fn steps_back(at: Int, evidence: Evidence) -> Bool {
 
 fn by_line(at: Int, line: Line, standing: Standing, evidence: Evidence) -> Correction {
   stamp = F64(evidence.station[at].stamp)
-  margin = line.margin_at(stamp) + evidence.settings.lag_doubt * 1000.0
+  margin = uncertainty_at(stamp, line, evidence.settings)
   Correction {
     time: whole(line.true_time(stamp).round()),
     uncertainty: whole(margin.ceil()),
     standing,
   }
+}
+
+// More pairs narrow a line's margin, but they can't narrow the doubt about travel time.
+pub fn uncertainty_at(stamp: F64, line: Line, settings: Settings) -> F64 {
+  line.margin_at(stamp) + settings.lag_doubt * 1000.0
 }
 
 fn whole(ms: F64) -> Int { ms.to_int() else panic("{ms} ms is beyond any clock") }

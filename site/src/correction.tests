@@ -1,7 +1,6 @@
 import ./helpers { evidence_in, evidence_of, hard_winter, pinning }
 import ./matching
 import ./pairing { Rulings }
-import ./settings { Settings }
 
 // Corrects the station's seconds by the given pairs alone. Three pairs verify a stretch.
 fn corrected(station: [Int], neighbor: [Int], pairs: [(Size, Size)]) -> List<Correction> {

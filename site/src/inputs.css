@@ -77,6 +77,7 @@ textarea {
 }
 
 .setting {
+  display: grid;
   grid-template-columns: 1fr 4rem 0.5rem;
   align-items: center;
   gap: 0.4rem;
@@ -85,11 +86,14 @@ textarea {
 }
 
 .setting input {
+  grid-column: 2;
+  width: 100%;
   min-height: 2rem;
   text-align: end;
   background: var(--panel);
 }
 
 .unit {
+  grid-column: 3;
   color: var(--muted-foreground);
 }

@@ -46,3 +46,21 @@ pub fn set(tab: BrowserTab, setting: Str, text: Str) {
 pub fn headline(tab: BrowserTab) -> Text { tab.texts(css(".summary h2"))[0] }
 
 pub fn figures(tab: BrowserTab) -> List<Text> { tab.texts(css(".figures dd")) }
+
+// Returns where each part of an SVG path begins, in thousandths of the chart from its top left.
+pub fn path_starts(tab: BrowserTab, selector: Str) -> List<(F64, F64)> {
+  path = tab.attribute(css(selector), "d") else panic("{selector} has no path")
+  path.split('M').list()[1..].map(part => {
+    numbers =
+      part.replace("h", " ").replace("L", " ").replace("l", " ").replace("C", " ").words().list()
+    (number(numbers[0]), number(numbers[1]))
+  })
+}
+
+pub fn percent_in(tab: BrowserTab, selector: Str, name: Str) -> F64 {
+  number(
+    (tab.attribute(css(selector), name) else panic("{selector} has no {name}")).replace("%", "")
+  )
+}
+
+fn number(text: Str) -> F64 { text.to_float() else panic("{text} isn't a number") }

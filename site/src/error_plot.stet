@@ -1,0 +1,134 @@
+// Works out the chart of the clock's error. Its points run from 0 to 1, across and up.
+import ./correction
+import ./span { Span }
+import ./stamps { minute }
+import ./story
+import ./stretches { Stretch }
+import ./study { Study }
+import ./words
+
+// A jump of an hour hides a drift of seconds, and that hides the scatter, so there's a lens for
+// each.
+pub table Lens | title: Str {
+  whole        | "Whole error"
+  drift        | "Without jumps"
+  leftover     | "Left over"
+}
+
+pub data Point { x: F64, y: F64 }
+
+// A stretch's line, and the outline of its uncertainty.
+pub data Segment { from: Point, to: Point, band: List<Point>, is_verified: Bool }
+
+pub data Flag { x: F64, label: Text, is_jump: Bool }
+
+pub data Plot {
+  times: Span,
+  errors: Span,
+  dots: List<Point> = [],
+  pins: List<Point> = [],
+  segments: List<Segment> = [],
+  flags: List<Flag> = [],
+}
+
+const band_steps = 12
+
+pub fn plot(study: Study, lens: Lens) -> Plot {
+  var dots = List<Point>(), pins = List<Point>(), segments = List<Segment>(), jumped = 0.0
+  for chapter in story.chapters(study) {
+    jumped += chapter.jump() else 0.0
+    :steady(stretch) = chapter.event else continue
+    segments.push(segment(stretch, lens, jumped, study))
+    for pair in stretch.pairs {
+      reading = study.evidence.reading(pair)
+      time = stretch.line.true_time(reading.stamp)
+      dot = Point {
+        x: time,
+        y: height(stretch, reading.stamp, lens, jumped) + stretch.line.miss(reading),
+      }
+
+      if study.rulings.pins.has(pair) { pins.push(dot) } else { dots.push(dot) }
+    }
+  }
+
+  heights = (dots + pins + segments.flat_map(it => it.band)).map(point => point.y)
+  frame = Plot { times: winter_of(study), errors: Span.around(heights + [0.0], 100.0, 0.08) }
+  Plot {
+    ..frame,
+    dots: dots.map(dot => frame.place(dot)),
+    pins: pins.map(pin => frame.place(pin)),
+    segments: segments.map(it => Segment {
+      ..it,
+      from: frame.place(it.from),
+      to: frame.place(it.to),
+      band: it.band.map(point => frame.place(point)),
+    }),
+    flags: flags(study, frame.times),
+  }
+}
+
+fn Plot.place(self, point: Point) -> Point {
+  Point { x: @times.share(point.x), y: @errors.share(point.y) }
+}
+
+// Returns the true times that the station's list covers.
+pub fn winter_of(study: Study) -> Span {
+  Span.around(study.corrections.map(it => F64(it.time)), F64(minute), 0.015)
+}
+
+fn height(stretch: Stretch, stamp: F64, lens: Lens, jumped: F64) -> F64 {
+  match lens {
+    :whole => stretch.line.error_at(stamp)
+    :drift => stretch.line.error_at(stamp) - jumped
+    :leftover => 0.0
+  }
+}
+
+fn segment(stretch: Stretch, lens: Lens, jumped: F64, study: Study) -> Segment {
+  first = study.evidence.reading(stretch.first()).stamp
+  last = study.evidence.reading(stretch.last()).stamp
+  var middle = List<Point>(), upper = List<Point>(), lower = List<Point>()
+  for step in 0..=band_steps {
+    stamp = first + (last - first) * F64(step) / F64(band_steps)
+    (x, y) = (stretch.line.true_time(stamp), height(stretch, stamp, lens, jumped))
+    margin = correction.uncertainty_at(stamp, stretch.line, study.evidence.settings)
+    middle.push(Point { x, y })
+    upper.push(Point { x, y: y + margin })
+    lower.push(Point { x, y: y - margin })
+  }
+
+  Segment {
+    from: middle[0],
+    to: middle[band_steps],
+    band: upper + lower.reversed(),
+    is_verified: stretch.is_verified(study.evidence.settings),
+  }
+}
+
+fn flags(study: Study, times: Span) -> List<Flag> {
+  var found = List<Flag>()
+  for chapter in story.chapters(study) {
+    x = times.share(F64(chapter.from + chapter.to) / 2.0)
+    match chapter.event {
+      :broke(:jump(size)) => found.push(Flag { x, label: words.signed(size), is_jump: true })
+      :broke(:bend) => found.push(Flag { x, label: "new pace", is_jump: false })
+      :steady(_) => {}
+    }
+  }
+
+  found
+}
+
+// Returns the periods that hold unverified tremors. Each reaches to the verified ones round it.
+pub fn unverified_spans(study: Study) -> List<Span> {
+  var spans = List<Span>(), start: Int? = none
+  for at, it in study.corrections {
+    is_verified = it.standing == :verified
+    if not is_verified and start is none { start = study.time_of(max(0, at - 1)) }
+    if (is_verified or at == study.corrections.size - 1) and start.take() is some(since) {
+      spans.push(Span { start: F64(since), length: F64(it.time - since) })
+    }
+  }
+
+  spans
+}

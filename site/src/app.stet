@@ -6,7 +6,9 @@ import ./desk
 import ./error_chart { ErrorChart }
 import ./examples { Example }
 import ./inputs { Inputs }
+import ./lookout
 import ./project { Project }
+import ./ribbon { Ribbon }
 import ./summary { Summary }
 
 const config = site.Config { base: "./" }
@@ -18,6 +20,7 @@ view Page() {
       <main class="findings" class.stale={desk.is_stale}>
         <Summary study={desk.study}/>
         if not desk.study.stretches.is_empty() { <ErrorChart study={desk.study}/> }
+        if desk.study.has_both_lists() { <Ribbon study={desk.study}/> }
       </main>
       <Inputs/>
     </div>
@@ -33,6 +36,7 @@ fn open(project: Project) {
   }
 
   desk.open(project)
+  lookout.reset()
 }
 
 view Masthead() {

@@ -3,7 +3,9 @@
 }
 
 .chart {
-  height: 12.5rem;
+  height: 11.5rem;
+  cursor: pointer;
+  touch-action: pan-y;
 }
 
 .error-axis text {
@@ -27,6 +29,14 @@
 .flag.jump text {
   fill: var(--foreground);
   font-weight: 600;
+}
+
+.window {
+  fill: var(--ice);
+  fill-opacity: 0.14;
+  stroke: var(--ice);
+  stroke-opacity: 0.55;
+  stroke-width: 2;
 }
 
 .band {
@@ -68,4 +78,8 @@
 
 .key-unverified::before {
   background: color-mix(in srgb, var(--doubt), transparent 70%);
+}
+
+.key-window::before {
+  background: color-mix(in srgb, var(--ice), transparent 55%);
 }

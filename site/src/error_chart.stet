@@ -1,6 +1,7 @@
 // The chart of the clock's error over the whole winter.
 import ./drawing { Shade, Stretched, TimeAxis, percent, units }
 import ./error_plot { Flag, Lens, Plot, Point }
+import ./lookout
 import ./span
 import ./study { Study }
 
@@ -9,7 +10,13 @@ const most_labels = 8
 
 pub view ErrorChart(study: Study) {
   var lens = Lens.whole
+  var is_scrubbing = false
   live plot = error_plot.plot(study, @lens)
+
+  fn scrub(event: PointerEvent) {
+    if not @is_scrubbing { return }
+    lookout.go_to(@plot.times.at((event.x / event.width).clamp(0.0, 1.0)).to_int_clamped())
+  }
 
   <section class="panel error-chart" aria-label="Clock error">
     <header>
@@ -23,13 +30,25 @@ pub view ErrorChart(study: Study) {
       </div>
     </header>
     <div class="frame">
-      <svg class="chart" role="img" aria-label="The clock's error at each pair">
+      <svg
+        class="chart"
+        role="img"
+        aria-label="The clock's error at each pair"
+        on.pointerdown={
+          @is_scrubbing = event.button == 0
+          scrub(event)
+        }
+        on.pointermove={scrub(event)}
+        on.pointerup={@is_scrubbing = false}
+        on.pointercancel={@is_scrubbing = false}
+      >
         for at, period in error_plot.unverified_spans(study) key at {
           <Shade class="unverified" period={period} times={@plot.times}/>
         }
         <TimeAxis times={@plot.times}/>
         <ErrorAxis plot={@plot}/>
         <Flags flags={@plot.flags}/>
+        <Shade class="window" period={lookout.window} times={@plot.times}/>
         <Stretched><Marks plot={@plot}/></Stretched>
       </svg>
     </div>
@@ -38,6 +57,7 @@ pub view ErrorChart(study: Study) {
       <li class="key-pin">"Pinned"</li>
       <li class="key-fit">"The fit and its uncertainty"</li>
       <li class="key-unverified">"Unverified"</li>
+      <li class="key-window">"Shown below (click to move)"</li>
     </ul>
   </section>
 }

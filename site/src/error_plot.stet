@@ -108,7 +108,7 @@ fn segment(stretch: Stretch, lens: Lens, jumped: F64, study: Study) -> Segment {
 fn flags(study: Study, times: Span) -> List<Flag> {
   var found = List<Flag>()
   for chapter in story.chapters(study) {
-    x = times.share(F64(chapter.from + chapter.to) / 2.0)
+    x = times.share(F64(chapter.middle()))
     match chapter.event {
       :broke(:jump(size)) => found.push(Flag { x, label: words.signed(size), is_jump: true })
       :broke(:bend) => found.push(Flag { x, label: "new pace", is_jump: false })

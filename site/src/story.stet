@@ -25,6 +25,8 @@ pub fn chapters(study: Study) -> List<Chapter> {
   told
 }
 
+pub fn Chapter.middle(self) -> Int { (@from + @to) / 2 }
+
 pub fn Chapter.jump(self) -> F64? {
   if @event is :broke(:jump(size)) { size } else { none }
 }

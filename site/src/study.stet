@@ -1,10 +1,10 @@
 // Everything that's worked out from a project. The page draws and exports only this, so the rules
 // are claimed here once more, of the whole.
-import ./catalog { Catalog }
+import ./catalog { Catalog, Tremor }
 import ./correction { Correction }
 import ./matching
 import ./pairing { Pairing, Rulings }
-import ./project { Project }
+import ./project { Project, Side }
 import ./stretches { Evidence, Stretch }
 
 pub type Study {
@@ -58,6 +58,25 @@ pub fn Study.new(project: Project) -> Study {
   fitted = stretches.fit(pairing, evidence)
   corrections = correction.correct(fitted, evidence)
   Study { project, station, neighbor, evidence, rulings, pairing, stretches: fitted, corrections }
+}
+
+pub fn Study.tremors(self, side: Side) -> [Tremor] {
+  match side {
+    :station => @evidence.station
+    :neighbor => @evidence.neighbor
+  }
+}
+
+// Returns the position of a tremor's partner in the other list.
+pub fn Study.partner_of(self, side: Side, at: Size) -> Size? {
+  match side {
+    :station => @pairing.partner_of_station(at)
+    :neighbor => @pairing.partner_of_neighbor(at)
+  }
+}
+
+pub fn Study.has_both_lists(self) -> Bool {
+  not @evidence.station.is_empty() and not @evidence.neighbor.is_empty()
 }
 
 pub fn Study.verified_count(self) -> Int { @corrections.count(it => it.standing == :verified) }

@@ -8,7 +8,7 @@ pub view Summary(study: Study) {
   <section class="summary">
     if study.project != desk.project and study.evidence.station.is_empty() {
       <h2>"Listening for the rhythm…"</h2>
-    } else if study.evidence.station.is_empty() or study.evidence.neighbor.is_empty() {
+    } else if not study.has_both_lists() {
       <Welcome
         has_station={not study.evidence.station.is_empty()}
         has_neighbor={not study.evidence.neighbor.is_empty()}

@@ -1,0 +1,83 @@
+import test_tabs { BrowserTab, css, wait }
+import ./page_helpers { open_example, open_lists, path_starts, settle }
+
+with test_tabs
+
+const chart = css(".ribbon .chart")
+
+// The whole window runs from minute 10 to minute 540, with 4% more at each end.
+fn across(minutes: F64) -> F64 { (minutes - 10.0 + 21.2) / 572.4 * 1000.0 }
+
+fn is_at(tab: BrowserTab, selector: Str, minutes: [F64]) -> Bool {
+  starts = path_starts(tab, selector)
+  starts.size == minutes.size
+    and List
+      .filled_by(starts.size, at => starts[at].0 - across(minutes[at]))
+      .all(miss => miss.abs() < 0.1)
+}
+
+fn period(tab: BrowserTab) -> Text { tab.texts(css(".ribbon h3 small"))[0] }
+
+const shared: List<F64> = [
+  10.0, 23.0, 61.0, 68.0, 100.0, 147.0, 222.0, 251.0, 300.0, 319.0, 376.0, 410.0, 452.0, 465.0,
+  540.0,
+]
+
+test "the station's tremors slide from their recorded times into line with the neighbor's" {
+  tab = open_lists()
+  recorded = shared.map(it => it + if it < 240.0 { 0.5 } else { 10.5 })
+  expect is_at(tab, ".station .paired", recorded) and is_at(tab, ".threads", recorded)
+  expect is_at(tab, ".station .lone", [120.5])
+  expect is_at(tab, ".neighbor .paired", shared) and is_at(tab, ".neighbor .lone", [170.0])
+  expect (tab.attribute(css(".threads"), "d") else "").ends_with(
+    " {across(540.0).to_fixed(1)} 800.0"
+  )
+
+  tab.click("Corrected")
+  settle()
+  expect is_at(tab, ".station .paired", shared) and is_at(tab, ".station .lone", [120.0])
+
+  // A slide that's turned round halfway ends up where it was told to.
+  tab.click("As recorded")
+  wait(300ms)
+  tab.click("Corrected")
+  settle()
+  expect is_at(tab, ".threads", shared)
+}
+
+test "the buttons and keys zoom and move, but never off the lists" {
+  tab = open_lists()
+  expect period(tab) == "2 Nov 23:48 – 3 Nov 09:21" and tab.is_disabled("Zoom out")
+  tab.click("Zoom in")
+  expect period(tab) == "3 Nov 02:11 – 06:58"
+  tab.press_in(chart, "right")
+  expect period(tab) == "3 Nov 02:40 – 07:26"
+  for _ in 0..10 { tab.press("right") }
+  expect period(tab) == "3 Nov 04:35 – 09:21"
+  tab.press("0")
+  expect period(tab) == "2 Nov 23:48 – 3 Nov 09:21"
+}
+
+test "a drag moves the close-up, and an interrupted one lets go" {
+  tab = open_lists()
+  tab.click("Zoom in")
+  width = tab.bounding_box(chart).width
+  tab.finger_down(chart, width * 0.25, 100.0)
+  tab.finger_move(chart, width * 0.5, 100.0)
+  tab.cancel_touch()
+  tab.point_at(chart, width * 0.9, 100.0)
+  expect period(tab) == "3 Nov 01:00 – 05:46"
+}
+
+test "the close-up opens on the largest jump, and goes where the error chart is clicked" {
+  tab = open_example()
+  expect period(tab).starts_with("6 Jan")
+  overview = css(".error-chart .chart")
+  tab.point_at(overview, 1.0, 50.0)
+  tab.pointer_down()
+  tab.pointer_up()
+  after_click = period(tab)
+  expect after_click.contains("Oct")
+  tab.point_at(overview, 300.0, 50.0)
+  expect period(tab) == after_click
+}

@@ -1,0 +1,83 @@
+// Works out the close-up of the two lists, with threads between partners. An `x` runs from 0 to 1
+// across the window.
+import ./catalog { Tremor }
+import ./project { Side }
+import ./rhythm
+import ./span { Span }
+import ./stamps { minute, second }
+import ./story
+import ./study { Study }
+
+pub const shortest_window = F64(10 * second)
+
+const legible_count = 24
+
+// One tremor. `at` is its position in its list, and `size` runs from 0 to 1.
+pub data Blip { at: Size, x: F64, size: F64, is_paired: Bool }
+
+pub data Thread { top: F64, bottom: F64, is_pinned: Bool }
+
+// What's drawn: a window of time, with the station's tremors a `blend` of the way from their
+// recorded times, at 0, to their corrected ones, at 1.
+pub data Framing { window: Span, blend: F64 }
+
+pub fn Framing.x_of(self, study: Study, side: Side, at: Size) -> F64 {
+  stamp = F64(study.tremors(side)[at].stamp)
+  @window.share(match side {
+    :station => stamp + @blend * (F64(study.time_of(at)) - stamp)
+    :neighbor => stamp
+  })
+}
+
+// Sizes go by rank, as the matching does, so that lists on different scales look alike.
+pub fn sizes_of(tremors: [Tremor]) -> List<F64> {
+  rhythm.strength_ranks(tremors).map(rank => 0.2 + 0.8 * (rank else 0.6).powi(2))
+}
+
+pub fn blips(study: Study, side: Side, sizes: [F64], framing: Framing) -> List<Blip> {
+  var found = List<Blip>()
+  for at, size in sizes {
+    x = framing.x_of(study, side, at)
+    if 0.0 <= x <= 1.0 {
+      found.push(Blip { at, x, size, is_paired: study.partner_of(side, at) is not none })
+    }
+  }
+
+  found
+}
+
+// Returns the threads that have an end in the window.
+pub fn threads(study: Study, framing: Framing) -> List<Thread> {
+  study.pairing.pairs
+    .map(pair => Thread {
+      top: framing.x_of(study, :station, pair.station),
+      bottom: framing.x_of(study, :neighbor, pair.neighbor),
+      is_pinned: study.rulings.pins.has(pair),
+    })
+    .filter(thread => 0.0 <= thread.top <= 1.0 or 0.0 <= thread.bottom <= 1.0)
+}
+
+// Returns the times that the window may move over.
+pub fn bounds(study: Study) -> Span {
+  station = List.filled_by(study.evidence.station.size, at => F64(study.time_of(at)))
+  Span.around(station + study.evidence.neighbor.map(it => F64(it.stamp)), F64(minute), 0.04)
+}
+
+// Returns a window round a time that shows a legible number of tremors, in a swarm or a lull.
+pub fn window_at(study: Study, time: Int) -> Span {
+  distances = List.filled_by(study.evidence.station.size, at => (study.time_of(at) - time).abs())
+  reach = distances.sorted()[..min(legible_count, distances.size)].last() else 0
+  Span.centered(F64(time), F64(max(reach, minute)) * 2.15)
+}
+
+// The page opens on the largest jump, where there's most to see.
+pub fn opening_window(study: Study) -> Span {
+  if study.evidence.station.is_empty() { return bounds(study) }
+  var time = study.time_of(study.evidence.station.size / 2), largest = 0.0
+  for chapter in story.chapters(study) {
+    size = (chapter.jump() else continue).abs()
+    if size > largest { (largest, time) = (size, chapter.middle()) }
+  }
+
+  window_at(study, time)
+}

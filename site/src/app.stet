@@ -9,6 +9,7 @@ import ./inputs { Inputs }
 import ./lookout
 import ./project { Project }
 import ./ribbon { Ribbon }
+import ./selection
 import ./summary { Summary }
 
 const config = site.Config { base: "./" }
@@ -36,6 +37,7 @@ fn open(project: Project) {
   }
 
   desk.open(project)
+  selection.clear()
   lookout.reset()
 }
 

@@ -23,6 +23,9 @@ pub var study = Study(Project {})
 // Whether the study is still that of an earlier project.
 pub live is_stale = @study.project != @project
 
+// These follow a pin at once, where the study's own wait for the matching.
+pub live rulings = @project.rulings(@study.evidence)
+
 // Long lists take a second or two, so the work is done away from the page's own thread.
 task keep_study_current {
   restart on @project

@@ -31,8 +31,8 @@ pub fn open_example() -> BrowserTab {
 pub fn open_lists(station: Str = station_list(), neighbor: Str = neighbor_list()) -> BrowserTab {
   tab = open_tab("/")
   tab.click("New lists")
-  tab.type("Station to correct", station)
-  tab.type("Trusted neighbor", neighbor)
+  tab.paste("Station to correct", station)
+  tab.paste("Trusted neighbor", neighbor)
   settle()
   tab
 }
@@ -64,3 +64,22 @@ pub fn percent_in(tab: BrowserTab, selector: Str, name: Str) -> F64 {
 }
 
 fn number(text: Str) -> F64 { text.to_float() else panic("{text} isn't a number") }
+
+// Steps through one list to the tremor on this line.
+pub fn choose(tab: BrowserTab, side: Str, line: Int) {
+  for _ in 0..20 {
+    shown =
+      tab.texts(css(".tremor.{side} small"))[0].cut(',').0.strip_prefix("Line ")?.to_int() else 0
+    if shown == line { return }
+    tab.click("{if shown < line { "Later" } else { "Earlier" }} at the {side}")
+  }
+
+  panic("the {side} has no line {line}")
+}
+
+pub fn pin(tab: BrowserTab, station_line: Int, neighbor_line: Int) {
+  choose(tab, "station", station_line)
+  choose(tab, "neighbor", neighbor_line)
+  tab.click("Pin")
+  settle()
+}

@@ -84,3 +84,18 @@ path {
 .lone {
   stroke: #8b8f9c;
 }
+
+.halo {
+  stroke: var(--side);
+  stroke-width: 34;
+  stroke-opacity: 0.3;
+}
+
+.chosen {
+  stroke: #fff;
+  stroke-width: 1.75;
+}
+
+.chosen.tried {
+  stroke-dasharray: 3 6;
+}

@@ -3,15 +3,20 @@ import extra/gestures { Motion }
 import extra/zoomable/buttons
 import ./drawing { Shade, Stretched, TimeAxis, units }
 import ./error_plot
+import ./inspector { Inspector }
 import ./lookout
 import ./project { Side }
 import ./ribbon_plot { Blip, Thread }
+import ./selection
 import ./study { Study }
 
 // These are shares of the chart's height.
 const station_level = 0.2
 const neighbor_level = 0.8
 const tallest = 0.18
+
+// How many pixels from a tremor a click may be.
+const tap_reach = 28.0
 
 // The swings of a tremor as it rings down.
 const swings = [-1.0, 0.85, -0.6, 0.62, -0.38, 0.3, -0.2, 0.13, -0.06, 0.0]
@@ -54,7 +59,17 @@ pub view Ribbon(study: Study) {
         on.zoom={lookout.move(0.5, 0.5, value)}
       />
     </footer>
+    <Inspector study={study}/>
   </section>
+}
+
+fn tap(event: PointerEvent, study: Study) {
+  side: Side = if event.y < event.height / 2.0 { :station } else { :neighbor }
+  blips = ribbon_plot.blips(study, side, ribbon_plot.sizes_of(study.tremors(side)), lookout.framing)
+  match ribbon_plot.nearest_blip(blips, event.x / event.width, tap_reach / event.width) {
+    some(at) => selection.pick(side, at)
+    none => selection.clear()
+  }
 }
 
 fn follow(motion: Motion, width: F64) {
@@ -87,7 +102,7 @@ view Chart(study: Study) {
     tabindex="0"
     on.pointerdown={if event.button == 0 { @pointers.press(event) }}
     on.pointermove={if @pointers.move(event) is some(motion) { follow(motion, event.width) }}
-    on.pointerup={@pointers.lift(event)}
+    on.pointerup={if @pointers.lift(event) { tap(event, study) }}
     on.pointercancel={@pointers.cancel(event)}
     on.wheel={turn_wheel(event)}
     on.keydown={press_key(event)}
@@ -100,8 +115,26 @@ view Chart(study: Study) {
       <path class="threads" d={curves(@threads.filter(it => not it.is_pinned))}/>
       <path class="pinned" d={curves(@threads.filter(it => it.is_pinned))}/>
       for side in Side.all { <Track study={study} side={side}/> }
+      <Chosen study={study}/>
     </Stretched>
   </svg>
+}
+
+view Chosen(study: Study) {
+  for side in Side.all {
+    at = selection.chosen(side) else continue
+    <path
+      class="halo {side.name}"
+      d="M{units(lookout.framing.x_of(study, side, at))} {units(level_of(side))}h0"
+    />
+  }
+  if selection.pair is some(pair) {
+    <path
+      class="chosen"
+      class.tried={not study.pairing.has(pair)}
+      d={curves([ribbon_plot.thread(study, pair, lookout.framing)])}
+    />
+  }
 }
 
 view Track(study: Study, side: Side) {

@@ -1,6 +1,7 @@
 // Works out the close-up of the two lists, with threads between partners. An `x` runs from 0 to 1
 // across the window.
 import ./catalog { Tremor }
+import ./pairing { Pair }
 import ./project { Side }
 import ./rhythm
 import ./span { Span }
@@ -46,15 +47,30 @@ pub fn blips(study: Study, side: Side, sizes: [F64], framing: Framing) -> List<B
   found
 }
 
+// Returns the tremor that a click at `x` is meant for. A tremor's ringing trails to its right.
+pub fn nearest_blip(blips: [Blip], x: F64, reach: F64) -> Size? {
+  var nearest: Size? = none, least = reach
+  for blip in blips {
+    distance = if x < blip.x { 2.0 * (blip.x - x) } else { x - blip.x }
+    if distance < least { (nearest, least) = (blip.at, distance) }
+  }
+
+  nearest
+}
+
+pub fn thread(study: Study, pair: Pair, framing: Framing) -> Thread {
+  Thread {
+    top: framing.x_of(study, :station, pair.station),
+    bottom: framing.x_of(study, :neighbor, pair.neighbor),
+    is_pinned: study.rulings.pins.has(pair),
+  }
+}
+
 // Returns the threads that have an end in the window.
 pub fn threads(study: Study, framing: Framing) -> List<Thread> {
   study.pairing.pairs
-    .map(pair => Thread {
-      top: framing.x_of(study, :station, pair.station),
-      bottom: framing.x_of(study, :neighbor, pair.neighbor),
-      is_pinned: study.rulings.pins.has(pair),
-    })
-    .filter(thread => 0.0 <= thread.top <= 1.0 or 0.0 <= thread.bottom <= 1.0)
+    .map(pair => thread(study, pair, framing))
+    .filter(it => 0.0 <= it.top <= 1.0 or 0.0 <= it.bottom <= 1.0)
 }
 
 // Returns the times that the window may move over.

@@ -6,6 +6,7 @@ import ./desk
 import ./error_chart { ErrorChart }
 import ./examples { Example }
 import ./inputs { Inputs }
+import ./logbook { Logbook }
 import ./lookout
 import ./project { Project }
 import ./ribbon { Ribbon }
@@ -22,6 +23,7 @@ view Page() {
         <Summary study={desk.study}/>
         if not desk.study.stretches.is_empty() { <ErrorChart study={desk.study}/> }
         if desk.study.has_both_lists() { <Ribbon study={desk.study}/> }
+        <Logbook study={desk.study}/>
       </main>
       <Inputs/>
     </div>

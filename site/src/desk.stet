@@ -3,7 +3,7 @@ import storage
 import worker
 import extra/undo
 import ./examples { Example }
-import ./project { Project, Side }
+import ./project { Mark, Project, Side }
 import ./study { Study }
 
 var history = undo.History<Project>.new(max_steps: 50)
@@ -44,6 +44,12 @@ pub fn change(make_change: fn(edit Project)) {
 }
 
 pub fn open(other: Project) { change(it => it = other) }
+
+pub fn pin(mark: Mark) { change(it => it.pin(mark)) }
+
+pub fn bar(mark: Mark) { change(it => it.bar(mark)) }
+
+pub fn forget(mark: Mark) { change(it => it.forget(mark)) }
 
 pub fn type_in(side: Side, text: Str) {
   if @typing_in != side { @history.record(@project) }

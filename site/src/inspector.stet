@@ -67,23 +67,14 @@ view Corrected(correction: Correction) {
 
 view Decision(study: Study, pair: Pair) {
   live standing = verdict.judge(pair, desk.rulings, study)
+  live mark = Mark.of(pair, study.evidence)
 
   fn toggle_pin() {
-    mark = Mark.of(pair, study.evidence)
-    if @standing is :pinned {
-      desk.change(it => it.forget(mark))
-    } else {
-      desk.change(it => it.pin(mark))
-    }
+    if @standing is :pinned { desk.forget(@mark) } else { desk.pin(@mark) }
   }
 
   fn toggle_bar() {
-    mark = Mark.of(pair, study.evidence)
-    if @standing is :barred {
-      desk.change(it => it.forget(mark))
-    } else {
-      desk.change(it => it.bar(mark))
-    }
+    if @standing is :barred { desk.forget(@mark) } else { desk.bar(@mark) }
   }
 
   <p role="status">{@standing.explain(pair, study)}</p>

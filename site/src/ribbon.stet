@@ -22,7 +22,7 @@ const tap_reach = 28.0
 const swings = [-1.0, 0.85, -0.6, 0.62, -0.38, 0.3, -0.2, 0.13, -0.06, 0.0]
 
 pub view Ribbon(study: Study) {
-  <section class="panel ribbon dark" aria-label="Close-up">
+  <section id="close-up" class="panel ribbon dark" aria-label="Close-up">
     <header>
       <h3>"The rhythm, close up" <small>{lookout.window.period()}</small></h3>
       if not study.stretches.is_empty() {

@@ -5,6 +5,8 @@ import ./study { Study }
 import ./words
 
 pub view Summary(study: Study) {
+  live stranded = study.project.stranded_pins(study.evidence).size
+
   <section class="summary">
     if study.project != desk.project and study.evidence.station.is_empty() {
       <h2>"Listening for the rhythm…"</h2>
@@ -21,6 +23,11 @@ pub view Summary(study: Study) {
     } else {
       <h2>{story.headline(study)}</h2>
       <Figures study={study}/>
+    }
+    if @stranded > 0 {
+      <p class="alert warning">
+        "{@stranded.with_noun("pin is", "pins are")} stranded: the lists have changed, and a pinned tremor is missing or out of order. Put the line back, or forget the pin under “Your rulings”."
+      </p>
     }
     if story.is_spread_too_tight(study) {
       <p class="alert warning">

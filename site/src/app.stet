@@ -1,3 +1,4 @@
+import browser
 import icons { Icon }
 import site
 import widgets/menus
@@ -9,6 +10,7 @@ import ./inputs { Inputs }
 import ./logbook { Logbook }
 import ./lookout
 import ./project { Project }
+import ./report
 import ./ribbon { Ribbon }
 import ./selection
 import ./summary { Summary }
@@ -41,6 +43,11 @@ fn open(project: Project) {
   desk.open(project)
   selection.clear()
   lookout.reset()
+}
+
+fn download() {
+  Files.download(File([report.as_csv(desk.study)], "corrected-times.csv"))
+  toasts.show(report.receipt(desk.study))
 }
 
 view Masthead() {
@@ -83,6 +90,13 @@ view Masthead() {
         }
       >
         "New lists"
+      </button>
+      <button
+        class="primary"
+        disabled={desk.is_stale or desk.study.corrections.is_empty()}
+        on.click={download()}
+      >
+        <Icon name={icons.download}/>"Export CSV"
       </button>
     </div>
   </header>

@@ -75,6 +75,13 @@ pub fn Study.partner_of(self, side: Side, at: Size) -> Size? {
   }
 }
 
+pub fn Study.is_pinned(self, side: Side, at: Size) -> Bool {
+  match side {
+    :station => @rulings.pins.partner_of_station(at) is not none
+    :neighbor => @rulings.pins.partner_of_neighbor(at) is not none
+  }
+}
+
 pub fn Study.has_both_lists(self) -> Bool {
   not @evidence.station.is_empty() and not @evidence.neighbor.is_empty()
 }

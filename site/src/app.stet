@@ -7,6 +7,7 @@ import ./desk
 import ./error_chart { ErrorChart }
 import ./examples { Example }
 import ./inputs { Inputs }
+import ./ledger { Ledger }
 import ./logbook { Logbook }
 import ./lookout
 import ./project { Project }
@@ -26,6 +27,7 @@ view Page() {
         if not desk.study.stretches.is_empty() { <ErrorChart study={desk.study}/> }
         if desk.study.has_both_lists() { <Ribbon study={desk.study}/> }
         <Logbook study={desk.study}/>
+        if desk.study.has_both_lists() { <Ledger study={desk.study}/> }
       </main>
       <Inputs/>
     </div>

@@ -33,14 +33,14 @@ test "the station's tremors slide from their recorded times into line with the n
     " {across(540.0).to_fixed(1)} 800.0"
   )
 
-  tab.click("Corrected")
+  tab.click(css(".ribbon button", text: "Corrected"))
   settle()
   expect is_at(tab, ".station .paired", shared) and is_at(tab, ".station .lone", [120.0])
 
   // A slide that's turned round halfway ends up where it was told to.
   tab.click("As recorded")
   wait(300ms)
-  tab.click("Corrected")
+  tab.click(css(".ribbon button", text: "Corrected"))
   settle()
   expect is_at(tab, ".threads", shared)
 }

@@ -1,0 +1,51 @@
+import test_tabs { BrowserTab, css }
+import ./page_helpers { open_lists, pin, set }
+
+with test_tabs
+
+fn row(tab: BrowserTab, recorded: Str) -> List<Text> {
+  tab.type("Search", recorded)
+  test_tabs.wait(1s)
+  tab.texts(css(".ledger tbody td"))
+}
+
+test "the table shows each tremor's correction and standing" {
+  tab = open_lists()
+  pin(tab, 10, 10)
+  set(tab, "Pairs to verify a stretch", "8")
+  expect tab.count(css(".ledger tbody tr")) == 10 and tab.is_visible("1–10 of 16")
+  expect row(tab, "05:10:30") == [
+    "10",
+    "2025-11-03 05:10:30.000",
+    "2025-11-03 05:00:00.000",
+    "±0.69 s",
+    "+10 min 30 s",
+    "1.5",
+    "Pinned",
+    "Verified",
+  ]
+  expect row(tab, "02:00:30") == [
+    "6",
+    "2025-11-03 02:00:30.000",
+    "2025-11-03 02:00:00.000",
+    "±0.61 s",
+    "+30.0 s",
+    "1.5",
+    "Alone",
+    "Unverified: too few pairs",
+  ]
+  tab.click("The neighbor's times")
+  expect row(tab, "03:42:00") == ["8", "2025-11-03 03:42:00.000", "2.5", "Paired"]
+}
+
+test "tremors that are decades apart can be chosen from the tables, in either order" {
+  tab = open_lists(station: "100\n400")
+  tab.click("The neighbor's times")
+  tab.click(css(".ledger button", text: "2025-11-03 01:01:00.000"))
+  tab.click("Corrected times")
+  tab.click(css(".ledger button", text: "1970-01-01 00:06:40.000"))
+  tab.click("Pin")
+  test_tabs.wait(1s)
+  expect tab.texts(css(".ledger tbody td:nth-child(3)"))
+    == ["2025-11-03 00:56:00.000", "2025-11-03 01:01:00.000"]
+}

@@ -1,6 +1,7 @@
 // Which part of the winter is in the close-up, and whether its times are corrected.
 import ./desk
-import ./ribbon_plot { Framing, shortest_window }
+import ./project { Side }
+import ./ribbon_plot { Blip, Framing, shortest_window }
 import ./span { Span }
 
 const slide_ms = 700.0
@@ -19,6 +20,16 @@ pub live window = (@chosen else @opening).kept_in(@bounds)
 pub live framing = Framing {
   window: @window,
   blend: @progress * @progress * (3.0 - 2.0 * @progress),
+}
+
+live station_sizes = ribbon_plot.sizes_of(desk.study.evidence.station)
+live neighbor_sizes = ribbon_plot.sizes_of(desk.study.evidence.neighbor)
+live station_blips = ribbon_plot.blips(desk.study, :station, @station_sizes, @framing)
+live neighbor_blips = ribbon_plot.blips(desk.study, :neighbor, @neighbor_sizes, @framing)
+
+// Returns one station's tremors that are in view.
+pub fn blips(side: Side) -> List<Blip> {
+  if side == :station { @station_blips } else { @neighbor_blips }
 }
 
 task slide {

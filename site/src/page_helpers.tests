@@ -52,7 +52,7 @@ pub fn path_starts(tab: BrowserTab, selector: Str) -> List<(F64, F64)> {
   path = tab.attribute(css(selector), "d") else panic("{selector} has no path")
   path.split('M').list()[1..].map(part => {
     numbers =
-      part.replace("h", " ").replace("L", " ").replace("l", " ").replace("C", " ").words().list()
+      part.replace("h", " ").replace("L", " ").replace("v", " ").replace("C", " ").words().list()
     (number(numbers[0]), number(numbers[1]))
   })
 }

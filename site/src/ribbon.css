@@ -99,3 +99,12 @@ path {
 .chosen.tried {
   stroke-dasharray: 3 6;
 }
+
+.listen {
+  margin-inline-start: auto;
+}
+
+.playhead {
+  stroke: var(--sulfur);
+  stroke-width: 2;
+}

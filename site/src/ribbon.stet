@@ -1,9 +1,11 @@
 // The close-up: each station's tremors as a seismogram, with threads between partners.
+import icons { Icon }
 import extra/gestures { Motion }
 import extra/zoomable/buttons
 import ./drawing { Shade, Stretched, TimeAxis, units }
 import ./error_plot
 import ./inspector { Inspector }
+import ./listening
 import ./lookout
 import ./project { Side }
 import ./ribbon_plot { Blip, Thread }
@@ -25,6 +27,17 @@ pub view Ribbon(study: Study) {
   <section id="close-up" class="panel ribbon dark" aria-label="Close-up">
     <header>
       <h3>"The rhythm, close up" <small>{lookout.window.period()}</small></h3>
+      <button
+        class="ghost small listen"
+        title="The station is in your left ear, and its neighbor in your right"
+        on.click={listening.toggle()}
+      >
+        if listening.playhead is none {
+          <Icon name={icons.headphones}/>"Listen"
+        } else {
+          <Icon name={icons.square}/>"Stop"
+        }
+      </button>
       if not study.stretches.is_empty() {
         <div class="segmented" role="group" aria-label="The station's times">
           <button
@@ -63,10 +76,13 @@ pub view Ribbon(study: Study) {
   </section>
 }
 
-fn tap(event: PointerEvent, study: Study) {
+fn tap(event: PointerEvent) {
   side: Side = if event.y < event.height / 2.0 { :station } else { :neighbor }
-  blips = ribbon_plot.blips(study, side, ribbon_plot.sizes_of(study.tremors(side)), lookout.framing)
-  match ribbon_plot.nearest_blip(blips, event.x / event.width, tap_reach / event.width) {
+  match ribbon_plot.nearest_blip(
+    lookout.blips(side),
+    event.x / event.width,
+    tap_reach / event.width,
+  ) {
     some(at) => selection.pick(side, at)
     none => selection.clear()
   }
@@ -102,7 +118,7 @@ view Chart(study: Study) {
     tabindex="0"
     on.pointerdown={if event.button == 0 { @pointers.press(event) }}
     on.pointermove={if @pointers.move(event) is some(motion) { follow(motion, event.width) }}
-    on.pointerup={if @pointers.lift(event) { tap(event, study) }}
+    on.pointerup={if @pointers.lift(event) { tap(event) }}
     on.pointercancel={@pointers.cancel(event)}
     on.wheel={turn_wheel(event)}
     on.keydown={press_key(event)}
@@ -114,8 +130,9 @@ view Chart(study: Study) {
     <Stretched>
       <path class="threads" d={curves(@threads.filter(it => not it.is_pinned))}/>
       <path class="pinned" d={curves(@threads.filter(it => it.is_pinned))}/>
-      for side in Side.all { <Track study={study} side={side}/> }
+      for side in Side.all { <Track side={side}/> }
       <Chosen study={study}/>
+      if listening.playhead is some(x) { <path class="playhead" d="M{units(x)} 0v{drawing.side}"/> }
     </Stretched>
   </svg>
 }
@@ -137,9 +154,8 @@ view Chosen(study: Study) {
   }
 }
 
-view Track(study: Study, side: Side) {
-  live sizes = ribbon_plot.sizes_of(study.tremors(side))
-  live blips = ribbon_plot.blips(study, side, @sizes, lookout.framing)
+view Track(side: Side) {
+  live blips = lookout.blips(side)
 
   // The more tremors there are in view, the less room each one's ringing gets.
   live width = min(0.02, 0.6 / F64(@blips.size + 1))

@@ -81,3 +81,17 @@ test "the close-up opens on the largest jump, and goes where the error chart is 
   tab.point_at(overview, 300.0, 50.0)
   expect period(tab) == after_click
 }
+
+test "listening crosses the close-up in eight seconds, and can be stopped and begun again" {
+  tab = open_lists()
+  tab.click("Listen")
+  wait(2s)
+  expect path_starts(tab, ".playhead")[0].0.is_near(250.0, 10.0)
+  tab.click("Stop")
+  expect tab.count(css(".playhead")) == 0
+  tab.click("Listen")
+  wait(7s)
+  expect tab.is_visible("Stop")
+  wait(2s)
+  expect tab.is_visible("Listen") and tab.count(css(".playhead")) == 0
+}

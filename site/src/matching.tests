@@ -1,5 +1,5 @@
 import ./helpers { count_shared, count_true, evidence_in, evidence_of, hard_winter, pinning }
-import ./volcano { Recipe, Swarm }
+import ./volcano { Recipe, Swarm, Upset }
 
 test "nearly every shared tremor is paired, and nearly every pair is true" {
   winter = hard_winter(each(0..40))
@@ -61,4 +61,17 @@ test "a wrong pin in a swarm doesn't gather enough chance pairs to be verified" 
   evidence = evidence_of(volcano.simulate_winter(recipe).station, other.neighbor)
   fitted = stretches.fit(find_pairs(evidence, pinning([(100, 100)])), evidence)
   expect not fitted.any(stretch => stretch.is_verified(evidence.settings))
+}
+
+test "thousands of tremors that are half a minute apart are matched" {
+  winter = volcano.simulate_winter(Recipe {
+    seed: 1,
+    days: 2.0,
+    tremors_a_day: 3000.0,
+    upsets: [Upset { on_day: 1.0, jump_seconds: 500.0, seconds_a_day: 4.0 }],
+  })
+
+  pairs = find_pairs(evidence_in(winter), Rulings {}).pairs
+  expect count_true(pairs, winter) * 100 >= count_shared(winter) * 99
+  expect count_true(pairs, winter) * 100 >= pairs.size * 99
 }

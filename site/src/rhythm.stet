@@ -11,9 +11,11 @@ import ./settings { Settings }
 // A link may pass over tremors that only one station heard, to as far as this many places on.
 const reach = 8
 
-// An interval that the neighbor's list has more often than this says too little to be worth the
-// time.
-const most_lookalikes = 150
+// In a thick swarm an interval has hundreds of lookalikes, and only this many either way are tried.
+const most_tried = 150
+
+// The most that two tremors score for being of like strength.
+const best_likeness = 0.6
 
 pub fn propose(
   station: [Tremor],
@@ -99,12 +101,14 @@ fn Search.link(edit self, from: Size, to: Size) {
   slack = 2.0 * @settings.spread_ms() + @settings.steepest_slope() * length.abs()
   first = @intervals.partition_point(interval => interval.length < length - slack)
   end = @intervals.partition_point(interval => interval.length <= length + slack)
-  if end - first > most_lookalikes { return }
 
   // In a drumbeat of even tremors, every interval has lookalikes, and so none is a surprise.
   lookalike_share = F64(end - first - 1) / F64(@neighbor.times.size)
   skipping = F64((to - from) * (to - from + 1))
-  for at in first..end {
+  if lookalike_share * skipping >= best_likeness.exp() { return }
+
+  nearest = @intervals.partition_point(interval => interval.length < length)
+  for at in max(first, nearest - most_tried)..min(end, nearest + most_tried) {
     interval = @intervals[at]
     start = Pair { station: from, neighbor: interval.from }
     finish = Pair { station: to, neighbor: interval.to }
@@ -124,7 +128,7 @@ fn chance_of(interval: Interval, length: F64, settings: Settings) -> F64 {
 fn Search.likeness(self, pair: Pair) -> F64 {
   here = @station.ranks[pair.station] else return 0.0
   there = @neighbor.ranks[pair.neighbor] else return 0.0
-  0.6 - 2.4 * (here - there).abs()
+  best_likeness * (1.0 - 4.0 * (here - there).abs())
 }
 
 fn Search.allows(self, pair: Pair) -> Bool {

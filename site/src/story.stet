@@ -101,3 +101,9 @@ pub fn is_spread_too_tight(study: Study) -> Bool {
   count = study.pairing.pairs.size
   count >= 20 and (squares / F64(count)).sqrt() > 0.65 * study.evidence.settings.spread_ms()
 }
+
+// Whether a line is as steep as the limit on drift allows, and so may need to be steeper.
+pub fn is_drift_limit_reached(study: Study) -> Bool {
+  steepest = study.evidence.settings.steepest_slope()
+  study.stretches.any(stretch => stretch.pairs.size >= 3 and stretch.line.slope.abs() >= steepest)
+}

@@ -1,25 +1,41 @@
-import browser
-import icons { Icon }
 import site
-import widgets/menus
+import widgets/shortcuts { Command }
 import widgets/toasts
 import ./desk
 import ./error_chart { ErrorChart }
-import ./examples { Example }
 import ./inputs { Inputs }
 import ./ledger { Ledger }
 import ./logbook { Logbook }
-import ./lookout
-import ./project { Project }
-import ./report
+import ./masthead { Masthead }
 import ./ribbon { Ribbon }
 import ./selection
 import ./summary { Summary }
 
 const config = site.Config { base: "./" }
 
+type Shortcut = undo | redo | let_go
+
+const commands: List<Command<Shortcut>> = [
+  Command { id: :undo, label: "Undo", keys: "mod+z" },
+  Command { id: :redo, label: "Redo", keys: "mod+shift+z" },
+  Command { id: :let_go, label: "Let go of the chosen tremors", keys: "escape" },
+]
+
+fn run(shortcut: Shortcut) {
+  match shortcut {
+    :undo => desk.step_back()
+    :redo => desk.step_forward()
+    :let_go => selection.clear()
+  }
+}
+
 view Page() {
-  <div class="page">
+  var listener = shortcuts.Listener()
+
+  <div
+    class="page"
+    on.keydown={if @listener.press(event, commands) is some(shortcut) { run(shortcut) }}
+  >
     <Masthead/>
     <div class="bench">
       <main class="findings" class.stale={desk.is_stale}>
@@ -33,73 +49,4 @@ view Page() {
     </div>
     <toasts.ToastList/>
   </div>
-}
-
-// Opening other lists takes away the pins too, so it says how to get them back.
-fn open(project: Project) {
-  if not desk.project.pins.is_empty()
-      or not Example.all.any(it => it.project() == desk.project) and desk.project != Project {} {
-    toasts.show("Undo brings back the lists and pins that were here.")
-  }
-
-  desk.open(project)
-  selection.clear()
-  lookout.reset()
-}
-
-fn download() {
-  Files.download(File([report.as_csv(desk.study)], "corrected-times.csv"))
-  toasts.show(report.receipt(desk.study))
-}
-
-view Masthead() {
-  <header class="masthead dark">
-    <hgroup>
-      <h1>
-        <span class="station">"Two Stations,"</span>" "<span class="neighbor">"One Clock"</span>
-      </h1>
-      <p>"Pair tremors by their rhythm, and find out what a lonely clock did all winter."</p>
-    </hgroup>
-    <div class="row">
-      <button
-        class="ghost icon"
-        aria-label="Undo"
-        title="Undo"
-        disabled={not desk.can_undo}
-        on.click={desk.step_back()}
-      >
-        <Icon name={icons.undo_2}/>
-      </button>
-      <button
-        class="ghost icon"
-        aria-label="Redo"
-        title="Redo"
-        disabled={not desk.can_redo}
-        on.click={desk.step_forward()}
-      >
-        <Icon name={icons.redo_2}/>
-      </button>
-      <menus.Menu>
-        view label() { "Examples" <Icon name={icons.chevron_down}/> }
-        for example in Example.all {
-          <menus.MenuItem on.click={open(example.project())}>{example.title}</menus.MenuItem>
-        }
-      </menus.Menu>
-      <button
-        on.click={
-          open(Project {})
-          Window.focus("list-station")
-        }
-      >
-        "New lists"
-      </button>
-      <button
-        class="primary"
-        disabled={desk.is_stale or desk.study.corrections.is_empty()}
-        on.click={download()}
-      >
-        <Icon name={icons.download}/>"Export CSV"
-      </button>
-    </div>
-  </header>
 }

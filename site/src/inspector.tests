@@ -104,3 +104,14 @@ test "the choice follows its tremor when the list is edited, and goes when that'
   settle()
   expect facts(tab, "station") == ["No tremor chosen at the station"]
 }
+
+test "the keys undo and redo a pin, and Escape lets go of the choice" {
+  tab = open_lists()
+  pin(tab, 3, 3)
+  tab.press("ctrl+z")
+  expect tab.is_visible("Pin")
+  tab.press("ctrl+shift+z")
+  expect tab.is_visible("Unpin")
+  tab.press("escape")
+  expect facts(tab, "neighbor") == ["No tremor chosen at the neighbor"]
+}

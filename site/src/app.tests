@@ -115,3 +115,8 @@ test "the page says when a limit is too tight for the lists" {
   set(tab, "One tremor may differ by", "0.4")
   expect tab.has_text(css(".alert"), "Try raising “One tremor may differ by”.")
 }
+
+test "clicking and typing at random never breaks the page" {
+  set_time_limit(120s)
+  simulate(only: [], () => open_lists().run_random_steps(40))
+}

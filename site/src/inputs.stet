@@ -31,6 +31,10 @@ action open_file(side: Side, file: File) {
   }
 }
 
+// A spreadsheet copies a picture of its cells along with their text, and the drop zone mustn't take
+// that for a file.
+fn keep_as_text(event: TextEvent) { event.stop_propagation() }
+
 view ListField(side: Side, catalog: Catalog) {
   <uploads.DropZone
     class="list-field {side.name}"
@@ -54,6 +58,7 @@ view ListField(side: Side, catalog: Catalog) {
       placeholder="Paste a time and a strength on each line:\n2025-11-03 04:05:06.25  1.4"
       value={desk.project.text(side)}
       on.input={desk.type_in(side, value)}
+      on.paste={keep_as_text(event)}
     ></textarea>
     <Report catalog={catalog}/>
   </uploads.DropZone>

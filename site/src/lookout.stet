@@ -14,7 +14,13 @@ var progress = 0.0
 
 pub live bounds = ribbon_plot.bounds(desk.study)
 live opening = ribbon_plot.opening_window(desk.study)
-pub live window = (@chosen else @opening).kept_in(@bounds)
+
+// A window that was chosen for other lists may be nowhere near these.
+pub live window = if @chosen is some(span) and @bounds.has(span.middle()) {
+  span.kept_in(@bounds)
+} else {
+  @opening.kept_in(@bounds)
+}
 
 // The slide eases in and out.
 pub live framing = Framing {
@@ -50,7 +56,7 @@ pub fn show_corrected(is_corrected: Bool) { @shows_corrected = is_corrected }
 
 pub fn reset() { @chosen = none }
 
-pub fn show(window: Span) { @chosen = window }
+pub fn show(window: Span) { @chosen = window.kept_in(@bounds) }
 
 pub fn go_to(time: Int) { show(ribbon_plot.window_at(desk.study, time)) }
 

@@ -1,5 +1,5 @@
 import test_tabs { BrowserTab, css, wait }
-import ./page_helpers { open_example, open_lists, path_starts, settle }
+import ./page_helpers { neighbor_list, open_example, open_lists, path_starts, settle, station_list }
 
 with test_tabs
 
@@ -94,4 +94,14 @@ test "listening crosses the close-up in eight seconds, and can be stopped and be
   expect tab.is_visible("Stop")
   wait(2s)
   expect tab.is_visible("Listen") and tab.count(css(".playhead")) == 0
+}
+
+test "lists that are pasted over others open afresh, wherever the close-up was" {
+  tab = open_example()
+  tab.click("Zoom in")
+  tab.click("Zoom in")
+  tab.type("Station to correct", station_list())
+  tab.type("Trusted neighbor", neighbor_list())
+  settle()
+  expect period(tab) == "2 Nov 23:48 – 3 Nov 09:21"
 }

@@ -20,7 +20,7 @@ pub fn chosen(side: Side) -> Size? {
   if side == :station { @station } else { @neighbor }
 }
 
-pub fn clear() { set(none, none) }
+pub fn clear() { (@station_tag, @neighbor_tag) = (none, none) }
 
 fn set(station_at: Size?, neighbor_at: Size?) {
   evidence = desk.study.evidence

@@ -158,3 +158,14 @@ rect.unverified {
 
   .findings { grid-area: auto }
 }
+
+@media (width < 30rem) {
+  .masthead .row { --gap: 0.25rem }
+
+  .masthead .row > button:not(.icon) {
+    padding-inline: 0.5rem;
+    font-size: 0.85rem;
+  }
+
+  .masthead .primary svg { display: none }
+}

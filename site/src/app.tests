@@ -120,3 +120,10 @@ test "clicking and typing at random never breaks the page" {
   set_time_limit(120s)
   simulate(only: [], () => open_lists().run_random_steps(40))
 }
+
+test "the page fits a phone" {
+  tab = open_example()
+  tab.resize(360, 740)
+  tab.click("Later at the station")
+  expect not tab.overflows_horizontally(css("html"))
+}

@@ -5,7 +5,7 @@ import ./span { Span }
 pub const side = 1000.0
 
 // Far-off points are brought in, since a clock can be decades out and browsers draw those badly.
-pub fn units(share: F64) -> Text { (share.clamp(-50.0, 50.0) * side).to_fixed(1) }
+pub fn units(share: F64) -> Text { (share.clamp(-1.0, 2.0) * side).to_fixed(1) }
 
 pub fn percent(share: F64) -> Text { "{(share * 100.0).to_fixed(2)}%" }
 

@@ -1,5 +1,5 @@
 .frame {
-  padding: 2.1rem 0.25rem 1.5rem 4.6rem;
+  padding: 2.3rem 0.25rem 1.5rem 4.6rem;
 }
 
 .chart {
@@ -82,4 +82,10 @@
 
 .key-window::before {
   background: color-mix(in srgb, var(--ice), transparent 55%);
+}
+
+@media (width < 40rem) {
+  .frame {
+    padding: 2.5rem 0 1.5rem 3.6rem;
+  }
 }

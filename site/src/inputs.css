@@ -5,6 +5,14 @@
   min-width: 0;
 }
 
+@media (width >= 60rem) and (height >= 52rem) {
+  .inputs {
+    position: sticky;
+    top: 1rem;
+    align-self: start;
+  }
+}
+
 .list-field {
   display: grid;
   gap: 0.35rem;

@@ -12,7 +12,7 @@ const largest_file = 2_000_000
 const problems_shown = 3
 
 pub view Inputs() {
-  <aside class="inputs" aria-label="Lists and settings">
+  <aside id="lists" class="inputs" aria-label="Lists and settings">
     <ListField side={:station} catalog={desk.study.station}/>
     <ListField side={:neighbor} catalog={desk.study.neighbor}/>
     <SettingsFields/>
@@ -55,7 +55,7 @@ view ListField(side: Side, catalog: Catalog) {
       id="list-{side.name}"
       wrap="off"
       spellcheck="false"
-      placeholder="Paste a time and a strength on each line:\n2025-11-03 04:05:06.25  1.4"
+      placeholder="One time and strength on each line:\n2025-11-03 04:05:06.25  1.4"
       value={desk.project.text(side)}
       on.input={desk.type_in(side, value)}
       on.paste={keep_as_text(event)}

@@ -15,7 +15,7 @@
 
 ol,
 ul {
-  max-height: 24rem;
+  max-height: 32rem;
   margin: 0.5rem 0 0;
   padding: 0;
   overflow: auto;
@@ -34,6 +34,7 @@ li {
   flex: 1;
   flex-wrap: wrap;
   align-items: baseline;
+  justify-content: start;
   gap: 0 1rem;
   padding: 0.3rem 0.6rem;
   text-align: start;

@@ -108,3 +108,22 @@ path {
   stroke: var(--sulfur);
   stroke-width: 2;
 }
+
+@media (width < 40rem) {
+  .frame {
+    margin-top: 1.2rem;
+    padding-inline: 0;
+  }
+
+  .track-name {
+    top: -0.5rem;
+  }
+
+  .track-name.neighbor {
+    top: 11.9rem;
+  }
+
+  .listen {
+    order: 1;
+  }
+}

@@ -14,6 +14,11 @@ pre {
   margin: 0;
 }
 
+pre {
+  border: 1px solid var(--border);
+  background: var(--panel);
+}
+
 .figures {
   display: grid;
   grid-template-columns: repeat(auto-fit, minmax(8.5rem, max-content));
@@ -37,4 +42,11 @@ dd small {
   font-size: 0.85rem;
   font-weight: 400;
   color: var(--muted-foreground);
+}
+
+/* On a wide screen the lists are in sight already. */
+@media (width >= 60rem) {
+  .to-lists {
+    display: none;
+  }
 }

@@ -23,6 +23,7 @@ pub view Summary(study: Study) {
     } else {
       <h2>{story.headline(study)}</h2>
       <Figures study={study}/>
+      <a class="to-lists" href="#lists">"Go to the lists and settings"</a>
     }
     if @stranded > 0 {
       <p class="alert warning">

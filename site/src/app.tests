@@ -1,7 +1,9 @@
+import json
 import test_tabs { css, open_tab }
 import ./page_helpers {
   figures, headline, neighbor_list, open_example, open_lists, set, settle, station_list,
 }
+import ./project { Project }
 
 with test_tabs
 
@@ -118,7 +120,18 @@ test "the page says when a limit is too tight for the lists" {
 
 test "clicking and typing at random never breaks the page" {
   set_time_limit(120s)
-  simulate(only: [], () => open_lists().run_random_steps(40))
+
+  // Starting from saved lists spares each run the matching of the large example.
+  tab = test_tabs.open_blank_tab()
+  tab.store(:local, "project", json.encode(Project {
+    station_text: station_list(),
+    neighbor_text: neighbor_list(),
+  }))
+
+  tab.visit("/")
+  settle()
+  expect headline(tab) == "The clock jumped once."
+  simulate(only: [], () => tab.run_random_steps(40))
 }
 
 test "the page fits a phone" {

@@ -21,6 +21,7 @@ pub fn tag_at(tremors: [Tremor], at: Size) -> Tag {
 
 pub fn Tag.find_in(self, tremors: [Tremor]) -> Size? {
   claim if result is some(at) { at < tremors.size and tremors[at].stamp == @stamp }
+  claim if 0 <= @repeat < tremors.count(tremor => tremor.stamp == @stamp) { result is not none }
 
   var repeat = 0
   for at, tremor in tremors {
@@ -90,6 +91,10 @@ pub fn Project.rulings(self, evidence: Evidence) -> Rulings {
     if mark.find_in(evidence) is some(pair) {
       result.pins.pairs.has(pair) or any pin in result.pins.pairs { pair.clashes_with(pin) }
     }
+  }
+
+  claim every pin in result.pins.pairs {
+    any mark in @pins { mark.find_in(evidence) == pin }
   }
 
   var pins = Pairing()

@@ -45,6 +45,10 @@ pub fn Study.new(project: Project) -> Study {
     }
   }
 
+  claim every pin in result.rulings.pins.pairs {
+    any mark in project.pins { mark.find_in(result.evidence) == pin }
+  }
+
   station = catalog.read_station(project.station_text)
   neighbor = catalog.read_neighbor(project.neighbor_text)
   evidence = Evidence {

@@ -1,5 +1,8 @@
 import test_tabs { BrowserTab, css, wait }
-import ./page_helpers { neighbor_list, open_example, open_lists, path_starts, settle, station_list }
+import ./page_helpers {
+  choose, neighbor_list, open_example, open_lists, path_starts, percent_in, set, settle,
+  station_list,
+}
 
 with test_tabs
 
@@ -104,4 +107,30 @@ test "lists that are pasted over others open afresh, wherever the close-up was" 
   tab.type("Trusted neighbor", neighbor_list())
   settle()
   expect period(tab) == "2 Nov 23:48 – 3 Nov 09:21"
+}
+
+test "the close-up marks what's unverified and what's chosen, and the chart above marks the close-up" {
+  tab = open_lists()
+  set(tab, "Pairs to verify a stretch", "8")
+  expect percent_in(tab, ".ribbon rect.unverified", "x").is_near(across(10.0) / 10.0, 0.01)
+  expect percent_in(tab, ".ribbon rect.unverified", "width").is_near(241.0 / 5.724, 0.01)
+  choose(tab, "station", 10)
+  expect is_at(tab, ".halo.station", [310.5]) and is_at(tab, ".halo.neighbor", [300.0])
+
+  // That leaves 286.2 minutes in view, of the 545.9 in the chart above.
+  tab.click("Zoom in")
+  expect percent_in(tab, "rect.window", "width").is_near(286.2 / 5.459, 0.01)
+}
+
+test "a stronger tremor is drawn taller" {
+  tab = open_lists(station: "10 5\n20 0.1\n30 900")
+  tab.type("Trusted neighbor", "15")
+  settle()
+
+  // A trace's first swing is its highest point, and the top of the chart is 0.
+  path = tab.attribute(css(".station .lone"), "d") else ""
+  peaks = path.split('M')
+    .list()[1..]
+    .map(trace => trace.split('L').list()[1].cut(' ').1?.to_float() else panic("no swing"))
+  expect peaks.size == 3 and peaks[2] < peaks[0] < peaks[1] < 200.0
 }

@@ -1,5 +1,5 @@
 import test_tabs { css }
-import ./page_helpers { open_lists, path_starts, percent_in, set }
+import ./page_helpers { open_lists, path_starts, percent_in, set, station_list }
 
 with test_tabs
 
@@ -50,4 +50,14 @@ test "a stretch with too few pairs is shaded and dashed" {
   expect tab.count(css(".fit.unsure")) == 1
   expect percent_in(tab, shade, "x").is_near(across(10.0) / 10.0, 0.01)
   expect percent_in(tab, shade, "width").is_near((across(251.0) - across(10.0)) / 10.0, 0.01)
+}
+
+test "a pair that's late is drawn above the others" {
+  tab = open_lists(station: station_list().replace("1762134030 ", "1762134030.7 "))
+  tab.click("Left over")
+  dots = path_starts(tab, ".dots")
+
+  // It's the fifth of seven pairs and near their middle, so the line takes a seventh of its 0.7 s.
+  per_second = (down(tab, "+0.50 s") - down(tab, "0")) * 2.0
+  expect ((dots[4].1 - down(tab, "0")) / per_second).is_near(0.6, 0.01)
 }

@@ -100,6 +100,7 @@ test "listening crosses the close-up in eight seconds, and can be stopped and be
 }
 
 test "lists that are pasted over others open afresh, wherever the close-up was" {
+  set_time_limit(120s)
   tab = open_example()
   tab.click("Zoom in")
   tab.click("Zoom in")

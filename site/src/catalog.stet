@@ -28,6 +28,7 @@ pub data Catalog {
 
 // The neighbor's clock is trusted, so its times give its order.
 pub fn read_neighbor(text: Str) -> Catalog {
+  claim is_permutation(result.tremors, read_lines(text).tremors)
   claim every at in 1..result.tremors.size {
     result.tremors[at - 1].stamp <= result.tremors[at].stamp
   }
@@ -41,6 +42,24 @@ pub fn read_neighbor(text: Str) -> Catalog {
 // The station's clock may have jumped back, so the order of its lines is the order of its tremors.
 // The exceptions are a list that plainly runs from the newest, and one that's in no order at all.
 pub fn read_station(text: Str) -> Catalog {
+  spec listed = read_lines(text).tremors
+  spec back = steps_back(listed)
+  spec forward = steps_forward(listed)
+  claim is_permutation(result.tremors, listed)
+  claim is_arranged_as_it_says(result)
+
+  // It's in no order if over five of its steps go each way, and so do over a fifth of them.
+  claim (result.arrangement == :sorted)
+    == (back > 5 and forward > 5 and 5 * back > listed.size and 5 * forward > listed.size)
+  claim if result.arrangement != :sorted {
+    (result.arrangement == :reversed) == (back > 2 * forward + 1)
+  }
+
+  // A clock that mostly runs forward keeps its order, however often and however far it's reset.
+  claim if back <= forward and (back <= 5 or 5 * back <= listed.size) {
+    is_in_order_of_lines(result.tremors)
+  }
+
   var catalog = read_lines(text)
   steps = count_steps(catalog.tremors)
   if min(steps.back, steps.forward) > max(5, catalog.tremors.size / 5) {
@@ -54,9 +73,37 @@ pub fn read_station(text: Str) -> Catalog {
   catalog
 }
 
+// The page tells the technician how the lines were arranged, so that has to be so.
+pub spec fn is_arranged_as_it_says(catalog: Catalog) -> Bool {
+  tremors = catalog.tremors
+  match catalog.arrangement {
+    :as_listed => is_in_order_of_lines(tremors)
+    :reversed => every later in 0..tremors.size {
+      every earlier in 0..later { tremors[earlier].line > tremors[later].line }
+    }
+    :sorted => every at in 1..tremors.size { tremors[at - 1].stamp <= tremors[at].stamp }
+  }
+}
+
+pub spec fn is_in_order_of_lines(tremors: [Tremor]) -> Bool {
+  every later in 0..tremors.size {
+    every earlier in 0..later { tremors[earlier].line < tremors[later].line }
+  }
+}
+
+spec fn steps_back(tremors: [Tremor]) -> Int {
+  range_list(1, tremors.size).count(at => tremors[at].stamp < tremors[at - 1].stamp)
+}
+
+spec fn steps_forward(tremors: [Tremor]) -> Int {
+  range_list(1, tremors.size).count(at => tremors[at].stamp > tremors[at - 1].stamp)
+}
+
 data Steps { forward: Int = 0, back: Int = 0 }
 
 fn count_steps(tremors: [Tremor]) -> Steps {
+  claim result.back == steps_back(tremors) and result.forward == steps_forward(tremors)
+
   var steps = Steps {}
   for at in 1..tremors.size {
     if tremors[at].stamp > tremors[at - 1].stamp { steps.forward += 1 }
@@ -67,6 +114,9 @@ fn count_steps(tremors: [Tremor]) -> Steps {
 }
 
 fn read_lines(text: Str) -> Catalog {
+  claim is_in_order_of_lines(result.tremors) and result.arrangement == :as_listed
+  claim result.tremors.size <= most_tremors
+
   var catalog = Catalog {}
   for at, whole_line in text.replace("\r\n", "\n").replace("\r", "\n").lines() {
     (line, _comment) = whole_line.cut('#')

@@ -69,6 +69,19 @@ test "a list that runs from the newest is turned round, and one in no order is s
   expect stamps_of(shuffled) == List.filled_by(20, at => at * 1000)
 }
 
+// A list whose clock starts again from 0 this many times, at even intervals.
+fn with_resets(size: Size, resets: Size) -> Text {
+  List.filled_by(size, at => "{at * (resets + 1) % size}").join("\n")
+}
+
+test "a clock may be reset five times, or at a fifth of its tremors, before its list is sorted" {
+  (size, most_resets) = each((20, 5), (320, 64), (5000, 1000))
+  kept = read_station(with_resets(size, most_resets))
+  expect kept.arrangement == :as_listed
+  expect kept.tremors.map(tremor => tremor.line) == List.filled_by(size, at => at + 1)
+  expect read_station(with_resets(size, most_resets + 1)).arrangement == :sorted
+}
+
 test "lines past the limit are reported" {
   catalog = read_station("1\n".repeat(most_tremors + 1))
   expect catalog.tremors.size == 5000

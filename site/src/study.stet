@@ -26,6 +26,8 @@ pub type Study {
   claim every later in 0..@corrections.size {
     every earlier in 0..later { @corrections[earlier].time < @corrections[later].time }
   }
+  // The recorded order is that of the station's lines, unless the page says that it isn't.
+  claim identical(@evidence.station, @station.tremors) and catalog.is_arranged_as_it_says(@station)
   // No time is verified unless it's within a stretch that has enough pairs.
   claim every at, it in @corrections {
     if it.standing == :verified {
@@ -34,8 +36,10 @@ pub type Study {
   }
 
 pub fn Study.new(project: Project) -> Study {
+  claim identical(result.project, project)
   claim result.evidence.settings == project.settings
-  claim result.evidence.station == result.station.tremors
+  claim identical(result.station, catalog.read_station(project.station_text))
+  claim identical(result.evidence.neighbor, catalog.read_neighbor(project.neighbor_text).tremors)
 
   // A pin whose tremors are listed is a pair, unless it clashes with another pin.
   claim every mark in project.pins {

@@ -2,6 +2,7 @@ import ./pairing { Pair }
 import ./project { Mark, Tag }
 import ./settings { Settings }
 import ./stamps { Stamp }
+import ./volcano { Recipe, Upset }
 
 fn mark(station_seconds: Int, neighbor_seconds: Int, repeat: Int = 0) -> Mark {
   Mark {
@@ -35,6 +36,28 @@ test "the latest ruling on a pair is the one that counts" {
   project.pin(mark(1, 1))
   project.pin(mark(1, 1))
   expect project.pins == [mark(1, 1)] and project.bars == []
+}
+
+test "a winter whose clock is reset to 1970 eight times is corrected in its recorded order" {
+  winter = volcano.simulate_winter(Recipe {
+    seed: 1,
+    days: 90.0,
+    tremors_a_day: 4.5,
+    lag_seconds: 0.0,
+    // The first reset takes back all the years since 1970, and each later one its ten days.
+    upsets: List.filled_by(8, at => Upset {
+      on_day: 10.0 * F64(at + 1),
+      jump_seconds: -864_000.0 - if at == 0 { F64(volcano.autumn / 1000) } else { 0.0 },
+      seconds_a_day: 2.0,
+    }),
+  })
+
+  study = Study(Project { station_text: winter.station, neighbor_text: winter.neighbor })
+  expect study.stretches.size == 9 and study.corrections.size == winter.truths.size
+  for at, it in study.corrections {
+    expect study.evidence.station[at].line == at + 1
+    expect (it.time - winter.truths[at].arrival).abs() <= it.uncertainty
+  }
 }
 
 // The claims say nothing about a call that panics, so this looks for one.

@@ -1,9 +1,7 @@
-import json
 import test_tabs { css, open_tab }
 import ./page_helpers {
-  figures, headline, neighbor_list, open_example, open_lists, set, settle, station_list,
+  figures, headline, neighbor_list, open_example, open_lists, open_saved, set, settle, station_list,
 }
-import ./project { Project }
 
 with test_tabs
 
@@ -120,16 +118,7 @@ test "the page says when a limit is too tight for the lists" {
 
 test "clicking and typing at random never breaks the page" {
   set_time_limit(120s)
-
-  // Starting from saved lists spares each run the matching of the large example.
-  tab = test_tabs.open_blank_tab()
-  tab.store(:local, "project", json.encode(Project {
-    station_text: station_list(),
-    neighbor_text: neighbor_list(),
-  }))
-
-  tab.visit("/")
-  settle()
+  tab = open_saved()
   expect headline(tab) == "The clock jumped once."
   simulate(only: [], () => tab.run_random_steps(40))
 }

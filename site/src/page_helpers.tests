@@ -1,4 +1,6 @@
-import test_tabs { BrowserTab, css, open_tab, wait }
+import json
+import test_tabs { BrowserTab, css, open_blank_tab, open_tab, wait }
+import ./project { Project }
 
 // 2025-11-03 00:00 UTC, in seconds.
 const monday = 1_762_128_000
@@ -33,6 +35,19 @@ pub fn open_lists(station: Str = station_list(), neighbor: Str = neighbor_list()
   tab.click("New lists")
   tab.paste("Station to correct", station)
   tab.paste("Trusted neighbor", neighbor)
+  settle()
+  tab
+}
+
+pub fn usual_project() -> Project {
+  Project { station_text: station_list(), neighbor_text: neighbor_list() }
+}
+
+// Starting from a saved project spares a test the matching of the large example.
+pub fn open_saved(project: Project = usual_project()) -> BrowserTab {
+  tab = open_blank_tab()
+  tab.store(:local, "project", json.encode(project))
+  tab.visit("/")
   settle()
   tab
 }

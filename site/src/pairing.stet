@@ -10,6 +10,11 @@ pub fn Pair.is_before(self, other: Pair) -> Bool {
 
 // Two pairs clash if they share a tremor, or if the stations disagree about which came first.
 pub fn Pair.clashes_with(self, other: Pair) -> Bool {
+  claim result
+    == (@station == other.station
+      or @neighbor == other.neighbor
+      or (@station < other.station) != (@neighbor < other.neighbor))
+
   not @is_before(other) and not other.is_before(self)
 }
 

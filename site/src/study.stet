@@ -21,6 +21,10 @@ pub type Study {
   // Every pin is a pair, and every pair is in the fit.
   claim every pin in @rulings.pins.pairs { @pairing.pairs.has(pin) }
   claim @stretches.flat_map(stretch => stretch.pairs) == @pairing.pairs
+  // A pair that's been ruled out is never made.
+  claim every pair in @pairing.pairs {
+    @rulings.pins.pairs.has(pair) or not @rulings.bars.has(pair)
+  }
   // Once there's a fit, every tremor has a corrected time, and those are in the recorded order.
   claim @corrections.size == if @stretches.is_empty() { 0 } else { @evidence.station.size }
   claim every later in 0..@corrections.size {
@@ -40,6 +44,7 @@ pub fn Study.new(project: Project) -> Study {
   claim result.evidence.settings == project.settings
   claim identical(result.station, catalog.read_station(project.station_text))
   claim identical(result.evidence.neighbor, catalog.read_neighbor(project.neighbor_text).tremors)
+  claim identical(result.rulings, project.rulings(result.evidence))
 
   // A pin whose tremors are listed is a pair, unless it clashes with another pin.
   claim every mark in project.pins {

@@ -14,6 +14,11 @@ pub fn judge(pair: Pair, rulings: Rulings, study: Study) -> Verdict {
     every pin in rulings.pins.pairs { not pair.clashes_with(pin) }
   }
 
+  claim if every pin in rulings.pins.pairs { not pair.clashes_with(pin) } { result.can_be_pinned() }
+
+  // The same button unpins a pair that's pinned, and "Not a pair" would forget its pin.
+  claim (result is :pinned) == rulings.pins.pairs.has(pair)
+
   if rulings.pins.has(pair) { return :pinned }
   if rulings.pins.pairs.first_where(pin => pair.clashes_with(pin)) is some(pin) {
     return :blocked(pin)

@@ -4,6 +4,7 @@ import worker
 import extra/undo
 import ./examples { Example }
 import ./project { Mark, Project, Side }
+import ./settings { Settings }
 import ./study { Study }
 
 var history = undo.History<Project>.new(max_steps: 50)
@@ -35,8 +36,12 @@ task keep_study_current {
   @study = await worker.run(() => Study(latest)) else Study(latest)
 }
 
-// Makes a change as one step for Undo.
-pub fn change(make_change: fn(edit Project)) {
+// A tab that was frozen has missed what other tabs saved, and would save over their pins.
+fn catch_up() { @saved.read_again() }
+
+// Makes a change as one step for Undo. It's private, so that no view can edit the pins in passing.
+fn change(make_change: fn(edit Project)) {
+  catch_up()
   var changed = copy @project
   @history.change(edit changed, make_change)
   @typing_in = none
@@ -45,6 +50,10 @@ pub fn change(make_change: fn(edit Project)) {
 
 pub fn open(other: Project) { change(it => it = other) }
 
+pub fn replace_list(side: Side, text: Str) { change(it => it.text(side) = text) }
+
+pub fn adjust(make_change: fn(edit Settings)) { change(it => make_change(edit it.settings)) }
+
 pub fn pin(mark: Mark) { change(it => it.pin(mark)) }
 
 pub fn bar(mark: Mark) { change(it => it.bar(mark)) }
@@ -52,17 +61,20 @@ pub fn bar(mark: Mark) { change(it => it.bar(mark)) }
 pub fn forget(mark: Mark) { change(it => it.forget(mark)) }
 
 pub fn type_in(side: Side, text: Str) {
+  catch_up()
   if @typing_in != side { @history.record(@project) }
   @typing_in = side
   @saved.change(it => it.text(side) = text)
 }
 
 pub fn step_back() {
+  catch_up()
   var earlier = copy @project
   if @history.undo(edit earlier) { restore(earlier) }
 }
 
 pub fn step_forward() {
+  catch_up()
   var later = copy @project
   if @history.redo(edit later) { restore(later) }
 }

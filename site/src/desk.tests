@@ -1,5 +1,7 @@
+import json
 import test_tabs { BrowserTab, css }
 import ./page_helpers { choose, neighbor_list, open_saved, path_starts, set, settle, station_list }
+import ./project { Tag }
 
 with test_tabs
 
@@ -31,4 +33,57 @@ test "a dozen pins outlast every change that isn't meant to remove one" {
   settle()
   expect tab.value("Trusted neighbor").starts_with("1762127000")
   expect rulings_shown(tab) == before and path_starts(tab, ".error-chart .pins").size == 12
+}
+
+// Another tab pins the first tremors, and this one is frozen, so it doesn't hear of that.
+fn pin_elsewhere(tab: BrowserTab) {
+  var theirs = json.decode<Project>(tab.stored(:local, "project") else panic("nothing is saved"))
+  theirs.pin(Mark {
+    station: Tag { stamp: 1_762_128_630_000, repeat: 0 },
+    neighbor: Tag { stamp: 1_762_128_600_000, repeat: 0 },
+  })
+
+  tab.store(:local, "project", json.encode(theirs), is_heard: false)
+}
+
+test "a tab that has missed another tab's pin doesn't erase it" {
+  deed = each("pin", "set", "type and undo", "undo", "redo")
+  tab = open_saved()
+  page_helpers.pin(tab, 3, 3)
+  if deed == "redo" { tab.click("Undo") }
+  pin_elsewhere(tab)
+  match deed {
+    "pin" => page_helpers.pin(tab, 4, 4)
+    "set" => set(tab, "Pairs to verify a stretch", "8")
+    "type and undo" => {
+      tab.type("Station to correct", "{station_list()}\n1762161630")
+      tab.click("Undo")
+    }
+    "undo" => tab.click("Undo")
+    else => tab.click("Redo")
+  }
+
+  tab.reload()
+  settle()
+  pinned_at = tab.texts(css(".rulings .when")).map(when => "{when[11..16]}")
+  expect pinned_at.join(" ") == match deed {
+    "pin" => "01:01 00:10 01:08"
+    "redo" => "00:10"
+    else => "01:01 00:10"
+  }
+}
+
+test "two tabs that pin by turns keep each other's pins" {
+  tabs = [open_saved(), test_tabs.open_tab("/")]
+  settle()
+  for line in 1..=4 { page_helpers.pin(tabs[line % 2], line, line) }
+  expect rulings_shown(tabs[0]).size == 4 and rulings_shown(tabs[1]) == rulings_shown(tabs[0])
+}
+
+test "pins add up even when they can't be saved" {
+  tab = open_saved()
+  tab.set_storage_full(true)
+  for line in 1..=3 { page_helpers.pin(tab, line, line) }
+  tab.click("Undo")
+  expect rulings_shown(tab).size == 2
 }

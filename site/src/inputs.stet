@@ -25,7 +25,7 @@ action open_file(side: Side, file: File) {
   if Files.size(file) > largest_file {
     toasts.show("That file is too large to be a list of tremors.", kind: :error)
   } else if await Files.read_text(file) is some(text) {
-    desk.change(it => it.text(side) = text)
+    desk.replace_list(side, text)
   } else {
     toasts.show("That file couldn't be read as UTF-8 text.", kind: :error)
   }
@@ -93,20 +93,20 @@ view SettingsFields() {
   <section class="settings">
     <h2>"Travel time"</h2>
     <Setting caption="Tremors reach the station later by" unit="s">
-      <input value={@settings.lag} on.change={desk.change(it => it.settings.lag = value)}/>
+      <input value={@settings.lag} on.change={desk.adjust(it => it.lag = value)}/>
     </Setting>
     <Setting caption="That average is known to" unit="s">
       <input
         inputmode="decimal"
         value={@settings.lag_doubt}
-        on.change={desk.change(it => it.settings.lag_doubt = value)}
+        on.change={desk.adjust(it => it.lag_doubt = value)}
       />
     </Setting>
     <Setting caption="One tremor may differ by" unit="s">
       <input
         inputmode="decimal"
         value={@settings.spread}
-        on.change={desk.change(it => it.settings.spread = value)}
+        on.change={desk.adjust(it => it.spread = value)}
       />
     </Setting>
     <p>
@@ -117,14 +117,14 @@ view SettingsFields() {
       <input
         inputmode="decimal"
         value={@settings.most_drift_a_day}
-        on.change={desk.change(it => it.settings.most_drift_a_day = value)}
+        on.change={desk.adjust(it => it.most_drift_a_day = value)}
       />
     </Setting>
     <Setting caption="Pairs to verify a stretch" unit="">
       <input
         inputmode="numeric"
         value={@settings.fewest_pairs}
-        on.change={desk.change(it => it.settings.fewest_pairs = value)}
+        on.change={desk.adjust(it => it.fewest_pairs = value)}
       />
     </Setting>
   </section>

@@ -22,6 +22,9 @@ pub fn Tally.new(settings: Settings) -> Tally {
 }
 
 pub fn Tally.add(edit self, reading: Reading) {
+  // No reading is passed over, however far off it is.
+  claim identical(@count, old @count + 1.0)
+
   across = reading.stamp - @mean.stamp
   up = reading.error - @mean.error
   @count += 1.0
@@ -30,6 +33,18 @@ pub fn Tally.add(edit self, reading: Reading) {
   @stamp_squares += across * (reading.stamp - @mean.stamp)
   @error_squares += up * (reading.error - @mean.error)
   @products += across * (reading.error - @mean.error)
+}
+
+// The tally of all these readings, each added once.
+pub spec fn tally_of(readings: [Reading], settings: Settings) -> Tally {
+  last = readings.last() else return Tally(settings)
+  tally_of(readings[..readings.size - 1], settings).plus(last)
+}
+
+// A claim can't call `add` itself, since that edits.
+fn Tally.plus(take self, reading: Reading) -> Tally {
+  @add(reading)
+  self
 }
 
 // How firmly the slope is held. Knowing the limit on drift adds a little, so that readings that are

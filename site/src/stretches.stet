@@ -26,17 +26,24 @@ pub fn Stretch.is_verified(self, settings: Settings) -> Bool {
   @pairs.size >= settings.fewest_pairs
 }
 
+// Whether every one of its pairs went into its line, and nothing else did.
+pub spec fn is_fitted_to_all(stretch: Stretch, evidence: Evidence) -> Bool {
+  readings = stretch.pairs.map(pair => evidence.reading(pair))
+  identical(stretch.line, line.tally_of(readings, evidence.settings).line())
+}
+
 pub fn fit(pairing: Pairing, evidence: Evidence) -> List<Stretch> {
   // Fitting leaves no pair out, however badly it fits. Such a pair gets a stretch of its own.
   claim result.flat_map(stretch => stretch.pairs) == pairing.pairs
+  claim every stretch in result { is_fitted_to_all(stretch, evidence) }
 
   readings = pairing.pairs.map(pair => evidence.reading(pair))
   ends = best_ends(readings, evidence.settings)
   var stretches = List<Stretch>(), start: Size = 0
   while start < readings.size {
     end = ends[start]
-    line = line_through(readings[start..end], evidence.settings)
-    stretches.push(Stretch { pairs: pairing.pairs[start..end], line })
+    fitted = line_through(readings[start..end], evidence.settings)
+    stretches.push(Stretch { pairs: pairing.pairs[start..end], line: fitted })
     start = end
   }
 
@@ -44,6 +51,8 @@ pub fn fit(pairing: Pairing, evidence: Evidence) -> List<Stretch> {
 }
 
 fn line_through(readings: [Reading], settings: Settings) -> Line {
+  claim identical(result, line.tally_of(readings, settings).line())
+
   var tally = Tally(settings)
   for reading in readings { tally.add(reading) }
   tally.line()

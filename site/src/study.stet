@@ -21,6 +21,7 @@ pub type Study {
   // Every pin is a pair, and every pair is in the fit.
   claim every pin in @rulings.pins.pairs { @pairing.pairs.has(pin) }
   claim @stretches.flat_map(stretch => stretch.pairs) == @pairing.pairs
+  claim every stretch in @stretches { stretches.is_fitted_to_all(stretch, @evidence) }
   // A pair that's been ruled out is never made.
   claim every pair in @pairing.pairs {
     @rulings.pins.pairs.has(pair) or not @rulings.bars.has(pair)

@@ -38,6 +38,22 @@ test "the latest ruling on a pair is the one that counts" {
   expect project.pins == [mark(1, 1)] and project.bars == []
 }
 
+test "a pin that's 2 s late among 12 pairs moves the corrected times by its share" {
+  seconds = [0, 700, 1900, 2300, 4400, 5000, 7700, 8000, 9500, 9900, 12_100, 13_000]
+  var project = Project {
+    station_text: seconds.map(it => "{it + if it == 7700 { 32 } else { 30 }}").join("\n"),
+    neighbor_text: seconds.map(it => "{it}").join("\n"),
+  }
+
+  project.pin(mark(7732, 7700))
+  study = Study(project)
+  expect study.stretches.map(stretch => stretch.pairs.size) == [12]
+
+  // A line passes through the mean of its pairs, so all 2 s are shared out, but for rounding.
+  moved_back = List.filled_by(12, at => study.evidence.station[at].stamp - study.time_of(at))
+  expect (moved_back.sum() - 12 * 30_000 - 2000).abs() <= 6
+}
+
 test "a winter whose clock is reset to 1970 eight times is corrected in its recorded order" {
   winter = volcano.simulate_winter(Recipe {
     seed: 1,

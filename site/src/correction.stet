@@ -2,7 +2,7 @@
 import ./line { Line }
 import ./order { Proposal }
 import ./settings { Settings }
-import ./stretches { Evidence, Stretch }
+import ./stretches { Evidence, Stretch, are_in_order }
 
 // A longer run of tremors without partners could hide a jump that was later undone.
 pub const longest_unpaired_run = 20
@@ -26,8 +26,34 @@ pub spec fn is_supported(station: Int, stretches: [Stretch], fewest_pairs: Int) 
   }
 }
 
+// Whether a tremor within a stretch was corrected by that stretch's line. If it then had to be
+// moved to keep the order, its uncertainty has grown by as much.
+pub spec fn follows(stretch: Stretch, at: Int, given: Correction, evidence: Evidence) -> Bool {
+  on_line = by_line(at, stretch.line, :verified, evidence)
+  moved = (given.time - on_line.time).abs()
+  given.uncertainty == on_line.uncertainty + moved
+    and (given.standing == :verified)
+      == (is_vouched_for(at, stretch, evidence) and moved <= on_line.uncertainty)
+}
+
+// The stretch has enough pairs, and the tremor either has a partner, or is in a run of at most 20
+// that have none and has a stamp that's in order.
+spec fn is_vouched_for(at: Int, stretch: Stretch, evidence: Evidence) -> Bool {
+  (pairs, tremors) = (stretch.pairs, evidence.station)
+  is_paired = any pair in pairs { pair.station == at }
+  is_in_short_run = any next in 1..pairs.size {
+    pairs[next - 1].station < at < pairs[next].station <= pairs[next - 1].station + 21
+  }
+
+  is_in_order = 0 < at < tremors.size - 1
+    and tremors[at - 1].stamp <= tremors[at].stamp <= tremors[at + 1].stamp
+  pairs.size >= evidence.settings.fewest_pairs and (is_paired or (is_in_short_run and is_in_order))
+}
+
 // With no stretches there's nothing to correct by, so the result is empty.
 pub fn correct(stretches: [Stretch], evidence: Evidence) -> List<Correction> {
+  proved require are_in_order(stretches)
+
   claim result.size == if stretches.is_empty() { 0 } else { evidence.station.size }
   claim every later in 0..result.size {
     every earlier in 0..later { result[earlier].time < result[later].time }
@@ -36,6 +62,12 @@ pub fn correct(stretches: [Stretch], evidence: Evidence) -> List<Correction> {
   claim every at, correction in result {
     if correction.standing == :verified {
       is_supported(at, stretches, evidence.settings.fewest_pairs)
+    }
+  }
+
+  claim every stretch in stretches {
+    every at, correction in result {
+      if stretch.spans(at) { follows(stretch, at, correction, evidence) }
     }
   }
 
@@ -68,6 +100,12 @@ fn Correction.moved_to(self, time: Int) -> Correction {
 data Estimate { correction: Correction, is_paired: Bool = false }
 
 fn estimate(at: Size, stretches: [Stretch], splits: [Int], evidence: Evidence) -> Estimate {
+  proved require are_in_order(stretches)
+
+  claim every stretch in stretches {
+    if stretch.spans(at) { result == within(at, stretch, evidence) }
+  }
+
   claim if result.correction.standing == :verified {
     is_supported(at, stretches, evidence.settings.fewest_pairs)
   }

@@ -61,6 +61,18 @@ test "a mistyped stamp keeps its place, is marked, and moves no paired tremor" {
   expect found[2].uncertainty > 99_799_000
 }
 
+test "equal stamps end up a millisecond apart, and are still verified" {
+  found = corrected([0, 100, 150, 150, 150, 200], [0, 100, 200], [(0, 0), (1, 1), (5, 2)])
+  expect found.map(it => it.time) == [0, 100_000, 150_000, 150_001, 150_002, 200_000]
+  expect found[4].uncertainty == found[2].uncertainty + 2
+  expect found.all(it => it.standing == :verified)
+}
+
+test "of two unpaired tremors that are out of order, either could be wrong, so neither is verified" {
+  found = corrected([0, 100, 160, 150, 200], [0, 100, 200], [(0, 0), (1, 1), (4, 2)])
+  expect standings(found) == [:verified, :verified, :out_of_order, :out_of_order, :verified]
+}
+
 test "a long run without pairs is unverified, even inside a verified stretch" {
   unpaired = each(20, 21)
   station = List.filled_by(unpaired + 3, at => at * 100)

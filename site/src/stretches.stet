@@ -22,6 +22,11 @@ pub fn Stretch.first(self) -> Pair { @pairs[0] }
 
 pub fn Stretch.last(self) -> Pair { @pairs[@pairs.size - 1] }
 
+// Whether one of the station's tremors is from the first of these pairs to the last.
+pub spec fn Stretch.spans(self, station: Int) -> Bool {
+  @pairs[0].station <= station <= @pairs[@pairs.size - 1].station
+}
+
 pub fn Stretch.is_verified(self, settings: Settings) -> Bool {
   @pairs.size >= settings.fewest_pairs
 }
@@ -32,10 +37,28 @@ pub spec fn is_fitted_to_all(stretch: Stretch, evidence: Evidence) -> Bool {
   identical(stretch.line, line.tally_of(readings, evidence.settings).line())
 }
 
+// Whether the pairs run forward within each stretch, and no two stretches overlap.
+pub spec fn are_in_order(stretches: [Stretch]) -> Bool {
+  each_runs_forward = every stretch in stretches {
+    every later in 0..stretch.pairs.size {
+      every earlier in 0..later {
+        stretch.pairs[earlier].station < stretch.pairs[later].station
+      }
+    }
+  }
+
+  each_runs_forward and every later in 0..stretches.size {
+    every earlier in 0..later {
+      stretches[earlier].last().station < stretches[later].first().station
+    }
+  }
+}
+
 pub fn fit(pairing: Pairing, evidence: Evidence) -> List<Stretch> {
   // Fitting leaves no pair out, however badly it fits. Such a pair gets a stretch of its own.
   claim result.flat_map(stretch => stretch.pairs) == pairing.pairs
   claim every stretch in result { is_fitted_to_all(stretch, evidence) }
+  claim are_in_order(result)
 
   readings = pairing.pairs.map(pair => evidence.reading(pair))
   ends = best_ends(readings, evidence.settings)

@@ -39,6 +39,20 @@ pub type Study {
       correction.is_supported(at, @stretches, @evidence.settings.fewest_pairs)
     }
   }
+  // Nor is any time verified in a stretch that has too few.
+  claim every stretch in @stretches {
+    every at, it in @corrections {
+      if stretch.spans(at) and stretch.pairs.size < @evidence.settings.fewest_pairs {
+        it.standing != :verified
+      }
+    }
+  }
+  // Within a stretch, each time comes from its line, and is verified unless there's a reason.
+  claim every stretch in @stretches {
+    every at, it in @corrections {
+      if stretch.spans(at) { correction.follows(stretch, at, it, @evidence) }
+    }
+  }
 
 pub fn Study.new(project: Project) -> Study {
   claim identical(result.project, project)

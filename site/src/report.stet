@@ -11,11 +11,47 @@ const headings: List<Text> = [
 
 // Every cell is a number, a time or one of the page's own words, so none can be run as a formula.
 pub fn as_csv(study: Study) -> Text {
+  claim result.bytes == csv_line(headings) + rows(study).flat_map(row => csv_line(row))
+
   var writer = csv.Writer.for_programs(',')
   writer.write_row(headings)
-  for at, correction in study.corrections { writer.write_row(cells(at, correction, study)) }
+  for row in rows(study) { writer.write_row(row) }
   writer.take_text()
 }
+
+spec fn csv_line(row: [Text]) -> [u8] { csv.format_row(row, row.size, ',') + "\r\n".bytes }
+
+fn rows(study: Study) -> List<List<Text>> {
+  // Each tremor has a row, in the order that it was recorded.
+  claim result.size == study.corrections.size
+  claim every at, row in result { tells_of(row, at, study) }
+
+  List.filled_by(study.corrections.size, at => cells(at, study.corrections[at], study))
+}
+
+// Whether each cell that a rule is about says what the study found, under the right heading.
+spec fn tells_of(row: [Text], at: Int, study: Study) -> Bool {
+  tremor = study.evidence.station[at]
+  found = study.corrections[at]
+  is_pinned = any pin in study.rulings.pins.pairs { pin.station == at }
+  is_alone = every pair in study.pairing.pairs { pair.station != at }
+  row.size == headings.size
+    and cell(row, "line") == "{tremor.line}"
+    and cell(row, "recorded_time") == stamps.iso(tremor.stamp)
+    and cell(row, "corrected_time") == stamps.iso(found.time)
+    and cell(row, "uncertainty_s") == seconds(found.uncertainty)
+    and cell(row, "status") == (if found.standing == :verified { "verified" } else { "unverified" })
+    and cell(row, "note") == found.standing.reason
+    and cell(row, "pinned") == (if is_pinned { "yes" } else { "no" })
+    and (if is_alone { cell(row, "partner_time") == "" })
+    and every pair in study.pairing.pairs {
+      if pair.station == at {
+        cell(row, "partner_time") == stamps.iso(study.evidence.neighbor[pair.neighbor].stamp)
+      }
+    }
+}
+
+spec fn cell(row: [Text], heading: Str) -> Text? { row.get(try headings.find(heading)) }
 
 fn cells(at: Size, correction: Correction, study: Study) -> List<Text> {
   tremor = study.evidence.station[at]

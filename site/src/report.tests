@@ -1,5 +1,11 @@
 import test_tabs { open_tab }
-import ./page_helpers { open_lists, pin, set, settle, station_list }
+import time
+import ./page_helpers { doubtful_project, open_lists, open_saved, pin, set, settle, station_list }
+import ./pairing { Pair }
+import ./project { Mark, Project }
+import ./settings { Settings }
+import ./verdict
+import ./volcano { Recipe, Upset }
 
 test "the export has every tremor, with its time, uncertainty and standing" with test_tabs {
   tab = open_lists(station: "{station_list()}\n1762161630\nsmudge")
@@ -33,4 +39,95 @@ test "nothing can be exported without a fit, or while the fit is out of date" wi
   expect tab.is_enabled("Export CSV")
   tab.type("Station to correct", "{station_list()}\n1762161630")
   expect tab.is_disabled("Export CSV")
+}
+
+test "the export calls a time unverified, whatever the reason" with test_tabs {
+  tab = open_saved(project: doubtful_project())
+  tab.click("Export CSV")
+  expect tab.is_visible("Exported 19 times. 11 are marked unverified.")
+  said = csv.rows(tab.downloads()[0].text(), ',')[1..].map(row => "{row[6]}: {row[7]}")
+  expect said[..8].all(it => it == "unverified: too few pairs")
+  expect said[8..13] == [
+    "unverified: between two stretches",
+    "verified: ",
+    "verified: ",
+    "unverified: out of order",
+    "verified: ",
+  ]
+  expect said[13..18].all(it => it == "verified: ") and said[18] == "unverified: no pairs around it"
+}
+
+// What a reader of the file finds in a row, with its times in milliseconds.
+data Exported { line: Int, corrected: Int, partner: Int?, is_verified: Bool, is_pinned: Bool }
+
+fn read_back(file: Str) -> List<Exported> {
+  csv.rows(file, ',')[1..].map(row => Exported {
+    line: row[0].to_int() else panic("no line"),
+    corrected: time.parse(row[2])?.ms() else panic("no corrected time"),
+    partner: time.parse(row[8])?.ms(),
+    is_verified: row[6] == "verified",
+    is_pinned: row[9] == "yes",
+  })
+}
+
+// The rules of SPEC.md, as the technician could check them from the file. The pins are mostly
+// wrong.
+test "the export keeps the rules, whatever the clock did and whatever is pinned" (
+  seed: u16,
+  jumps: [i16; 3],
+  tries: [(u8, i8); 14],
+  extra_pairs: u8,
+) {
+  winter = volcano.simulate_winter(Recipe {
+    seed,
+    days: 20.0,
+    tremors_a_day: 4.0,
+    upsets: List.filled_by(3, at => Upset {
+      on_day: 5.0 * F64(at + 1),
+      jump_seconds: 30.0 * F64(jumps[at]),
+      seconds_a_day: 3.0,
+    }),
+  })
+
+  fewest_pairs = 3 + Int(extra_pairs) % 16
+  var project = Project {
+    station_text: winter.station,
+    neighbor_text: winter.neighbor,
+    settings: Settings { fewest_pairs },
+  }
+
+  unpinned = Study(project)
+  evidence = unpinned.evidence
+  var pinned = List<(Int, Int)>()
+  for (place, shift) in tries {
+    station = Int(place) % evidence.station.size
+    near = (winter.truths[station].partner else station) + Int(shift) % 3
+    pair = Pair { station, neighbor: near.clamp(0, evidence.neighbor.size - 1) }
+    if not verdict.judge(pair, project.rulings(evidence), unpinned).can_be_pinned() { continue }
+    project.pin(Mark.of(pair, evidence))
+    pinned.push((station + 1, evidence.neighbor[pair.neighbor].stamp))
+  }
+
+  study = Study(project)
+  file = read_back(as_csv(study))
+  expect file.map(row => row.line) == List.filled_by(winter.truths.size, at => at + 1)
+  for at in 1..file.size { expect file[at - 1].corrected < file[at].corrected }
+  partners = file.filter_map(row => row.partner)
+  expect Set.of(partners).size == partners.size
+  expect file.filter(row => row.is_pinned).map(row => (row.line, row.partner else 0))
+    == pinned.sorted()
+
+  var in_large_stretches = Set<Int>()
+  for stretch in study.stretches.filter(it => it.pairs.size >= fewest_pairs) {
+    for at in stretch.first().station..=stretch.last().station { in_large_stretches.add(at + 1) }
+  }
+
+  for row in file {
+    if not in_large_stretches.has(row.line) { expect not row.is_verified }
+
+    // A verified time can't be far from its own partner's.
+    if row.is_verified and row.partner is some(partner) {
+      expect (row.corrected - partner).abs() < 4000
+    }
+  }
 }

@@ -97,6 +97,20 @@ pub fn Study.tremors(self, side: Side) -> [Tremor] {
 
 // Returns the position of a tremor's partner in the other list.
 pub fn Study.partner_of(self, side: Side, at: Size) -> Size? {
+  claim every pair in @pairing.pairs {
+    if side == :station {
+      (pair.station == at) == (result == pair.neighbor)
+    } else {
+      (pair.neighbor == at) == (result == pair.station)
+    }
+  }
+
+  claim if result is some(partner) {
+    any pair in @pairing.pairs {
+      partner == if side == :station { pair.neighbor } else { pair.station }
+    }
+  }
+
   match side {
     :station => @pairing.partner_of_station(at)
     :neighbor => @pairing.partner_of_neighbor(at)

@@ -1,5 +1,7 @@
 import test_tabs { css }
-import ./page_helpers { open_lists, path_starts, percent_in, set, station_list }
+import ./page_helpers {
+  doubtful_project, open_lists, open_saved, path_starts, percent_in, set, station_list,
+}
 
 with test_tabs
 
@@ -60,4 +62,17 @@ test "a pair that's late is drawn above the others" {
   // It's the fifth of seven pairs and near their middle, so the line takes a seventh of its 0.7 s.
   per_second = (down(tab, "+0.50 s") - down(tab, "0")) * 2.0
   expect ((dots[4].1 - down(tab, "0")) / per_second).is_near(0.6, 0.01)
+}
+
+test "every unverified tremor is shaded, whatever the reason" {
+  tab = open_saved(project: doubtful_project())
+  shade = ".error-chart rect.unverified"
+  expect tab.count(css(shade)) == 3
+
+  // The last tremor is at minute 549.5, so here the chart is 555.7 minutes wide.
+  for at, (from, to) in [(10.0, 251.0), (300.0, 319.0), (540.0, 549.5)] {
+    one = "{shade}:nth-of-type({at + 1})"
+    expect percent_in(tab, one, "x").is_near((from - 10.0 + 8.09) / 5.557, 0.02)
+    expect percent_in(tab, one, "width").is_near((to - from) / 5.557, 0.02)
+  }
 }

@@ -1,5 +1,5 @@
 // Works out the chart of the clock's error. Its points run from 0 to 1, across and up.
-import ./correction
+import ./correction { Correction }
 import ./span { Span }
 import ./stamps { minute }
 import ./story
@@ -85,6 +85,8 @@ fn height(stretch: Stretch, stamp: F64, lens: Lens, jumped: F64) -> F64 {
 }
 
 fn segment(stretch: Stretch, lens: Lens, jumped: F64, study: Study) -> Segment {
+  claim result.is_verified == (stretch.pairs.size >= study.evidence.settings.fewest_pairs)
+
   first = study.evidence.reading(stretch.first()).stamp
   last = study.evidence.reading(stretch.last()).stamp
   var middle = List<Point>(), upper = List<Point>(), lower = List<Point>()
@@ -119,16 +121,51 @@ fn flags(study: Study, times: Span) -> List<Flag> {
   found
 }
 
-// Returns the periods that hold unverified tremors. Each reaches to the verified ones round it.
 pub fn unverified_spans(study: Study) -> List<Span> {
-  var spans = List<Span>(), start: Int? = none
-  for at, it in study.corrections {
-    is_verified = it.standing == :verified
-    if not is_verified and start is none { start = study.time_of(max(0, at - 1)) }
-    if (is_verified or at == study.corrections.size - 1) and start.take() is some(since) {
-      spans.push(Span { start: F64(since), length: F64(it.time - since) })
+  unverified_periods(study.corrections)
+    .map(it => Span { start: F64(it.from), length: F64(it.to - it.from) })
+}
+
+data Period { from: Int, to: Int }
+
+spec fn is_covered(time: Int, periods: [Period]) -> Bool {
+  any period in periods { period.from <= time <= period.to }
+}
+
+// Returns the periods that hold unverified tremors. Each reaches to the verified ones round it.
+fn unverified_periods(corrections: [Correction]) -> List<Period> {
+  proved require every later in 0..corrections.size {
+    every earlier in 0..later { corrections[earlier].time < corrections[later].time }
+  }
+
+  claim every it in corrections {
+    if it.standing == :verified {
+      every period in result { not (period.from < it.time < period.to) }
+    } else {
+      is_covered(it.time, result)
     }
   }
 
-  spans
+  var periods = List<Period>(), start: Int? = none
+  for at, it in corrections {
+    invariant (start is none)
+      == (at == 0 or at == corrections.size or corrections[at - 1].standing == :verified)
+    invariant if start is some(since) { since <= corrections[at - 1].time }
+    invariant every i, one in corrections {
+      if one.standing == :verified {
+        (every period in periods { not (period.from < one.time < period.to) })
+          and (if start is some(since) { i >= at or one.time <= since })
+      } else if i < at {
+        is_covered(one.time, periods) or (start is some(since) and since <= one.time)
+      }
+    }
+
+    is_verified = it.standing == :verified
+    if not is_verified and start is none { start = corrections[max(0, at - 1)].time }
+    if (is_verified or at == corrections.size - 1) and start.take() is some(since) {
+      periods.push(Period { from: since, to: it.time })
+    }
+  }
+
+  periods
 }

@@ -1,6 +1,7 @@
 import test_tabs { BrowserTab, css }
 import ./page_helpers {
-  choose, figures, headline, open_lists, path_starts, pin, set, settle, station_list,
+  choose, doubtful_project, figures, headline, open_lists, open_saved, path_starts, pin, set,
+  settle, station_list,
 }
 
 with test_tabs
@@ -114,4 +115,21 @@ test "the keys undo and redo a pin, and Escape lets go of the choice" {
   expect tab.is_visible("Unpin")
   tab.press("escape")
   expect facts(tab, "neighbor") == ["No tremor chosen at the neighbor"]
+}
+
+test "a chosen tremor says why it's unverified, whatever the reason" {
+  tab = open_saved(project: doubtful_project())
+  said = [8, 9, 10, 12, 19].map(line => {
+    choose(tab, "station", line)
+    tab.texts(css(".tremor.station .unsure")).join("")
+  })
+
+  expect said == [
+    "Unverified: too few pairs",
+    "Unverified: between two stretches",
+    "",
+    "Unverified: out of order",
+    "Unverified: no pairs around it",
+  ]
+  expect figures(tab)[1] == "8 of 19"
 }

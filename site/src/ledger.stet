@@ -1,62 +1,11 @@
 // Both lists as tables to search, sort and choose from.
-import fields
 import extra/data_table { Column, DataTable, Query }
 import widgets/tabs
+import ./ledger_rows { Entry, entries }
 import ./project { Side }
 import ./selection
-import ./stamps
 import ./study { Study }
 import ./words
-
-// A neighbor's row has no correction.
-pub data Entry {
-  at: Size,
-  line: Int,
-  recorded: Text,
-  strength: F64?,
-  pairing: Text,
-  corrected: Text = "",
-  uncertainty: Int? = none,
-  error: Int? = none,
-  status: Text = "Unverified",
-  note: Text = "",
-}
-
-pub Entry is fields.Fields
-
-fn entries(study: Study, side: Side) -> List<Entry> {
-  List.filled_by(study.tremors(side).size, at => entry(study, side, at))
-}
-
-fn entry(study: Study, side: Side, at: Size) -> Entry {
-  tremor = study.tremors(side)[at]
-  pairing = if study.is_pinned(side, at) {
-    "Pinned"
-  } else if study.partner_of(side, at) is none {
-    "Alone"
-  } else {
-    "Paired"
-  }
-
-  listed = Entry {
-    at,
-    line: tremor.line,
-    recorded: stamps.plain(tremor.stamp),
-    strength: tremor.strength,
-    pairing,
-  }
-
-  if side == :neighbor { return listed }
-  correction = study.corrections.get(at) else return listed
-  Entry {
-    ..listed,
-    corrected: stamps.plain(correction.time),
-    uncertainty: correction.uncertainty,
-    error: tremor.stamp - correction.time,
-    status: if correction.standing == :verified { "Verified" } else { "Unverified" },
-    note: correction.standing.reason,
-  }
-}
 
 fn columns_for(side: Side) -> List<Column> {
   line = data_table.column("line", "Line")

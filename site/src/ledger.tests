@@ -1,5 +1,5 @@
 import test_tabs { BrowserTab, css }
-import ./page_helpers { open_lists, pin, set }
+import ./page_helpers { doubtful_project, open_lists, open_saved, pin, set }
 
 with test_tabs
 
@@ -48,4 +48,14 @@ test "tremors that are decades apart can be chosen from the tables, in either or
   test_tabs.wait(1s)
   expect tab.texts(css(".ledger tbody td:nth-child(3)"))
     == ["2025-11-03 00:56:00.000", "2025-11-03 01:01:00.000"]
+}
+
+test "the table calls a time unverified, whatever the reason" {
+  tab = open_saved(project: doubtful_project())
+  status = css(".ledger tbody td:last-child")
+  expect tab.texts(status)[7..]
+    == ["Unverified: too few pairs", "Unverified: between two stretches", "Verified"]
+  tab.click("Next page")
+  expect tab.texts(status)[..3] == ["Verified", "Unverified: out of order", "Verified"]
+  expect tab.texts(status)[8] == "Unverified: no pairs around it"
 }

@@ -45,13 +45,18 @@ pub fn usual_project() -> Project {
 }
 
 // The usual lists, with a tremor for each reason to be unverified, since it takes eight pairs here.
-// Lines 1 to 8 have too few, line 9 is beside the jump, line 12 is mistyped, and 19 is past the end.
+// Lines 1 to 8 have too few, line 9 is beside the jump, line 12 is mistyped, and 19 is past the
+// end.
 pub fn doubtful_project() -> Project {
   var lines = station_list().lines().map(line => "{line}")
   lines.insert(8, "{monday + 235 * 60} 1.5")
   lines.insert(11, "{monday + 86_400} 1.5")
   lines.push("{monday + 560 * 60} 1.5")
-  Project { ..usual_project(), station_text: lines.join("\n"), settings: Settings { fewest_pairs: 8 } }
+  Project {
+    ..usual_project(),
+    station_text: lines.join("\n"),
+    settings: Settings { fewest_pairs: 8 },
+  }
 }
 
 // Starting from a saved project spares a test the matching of the large example.

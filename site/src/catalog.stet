@@ -147,7 +147,11 @@ fn split_fields(line: Str) -> List<Text> {
   spaced.words().list().map(word => "{word}")
 }
 
-fn is_heading(fields: [Text]) -> Bool { not fields[0].bytes.any(byte => byte.is_digit()) }
+// A heading is skipped without a word, so a line that has any time or number in it isn't one.
+fn is_heading(fields: [Text]) -> Bool {
+  not fields[0].bytes.any(byte => byte.is_digit())
+    and not fields.any(field => field[0].is_digit() or read_number(field) is not none)
+}
 
 fn read_tremor(fields: [Text], line: Int) -> Tremor {
   (stamp, fields_used) = read_stamp(fields) else fail Fault.no_time
@@ -165,11 +169,20 @@ fn read_tremor(fields: [Text], line: Int) -> Tremor {
 // Returns the time that the fields begin with, and how many of them it takes up.
 fn read_stamp(fields: [Text]) -> (Stamp, Size)? {
   if read_number(fields[0]) is some(seconds) { return (try stamps.from_seconds(seconds), 1) }
-  if fields[0].cut('T') is (date, some(time_of_day)) {
-    return (try stamps.read_date_time(date, time_of_day), 1)
+  (date, joined_time) = fields[0].cut('T')
+  time_of_day = joined_time else try fields.get(1)
+  used: Size = if joined_time is none { 2 } else { 1 }
+  if fields.get(used) is some(offset) and is_offset(offset) {
+    return (try stamps.read_date_time(date, "{time_of_day}{offset}"), used + 1)
   }
 
-  (try stamps.read_date_time(fields[0], try fields.get(1)), 2)
+  (try stamps.read_date_time(date, time_of_day), used)
+}
+
+// Nobody writes a strength as +0100 or -05:00. But -1200 could be an amplitude, so it's left as
+// one.
+fn is_offset(field: Str) -> Bool {
+  field.bytes is ['+' | '-', '0', '0'..='9', '0'..='9', '0'..='9'] | ['+' | '-', _, _, ':', _, _]
 }
 
 fn read_number(field: Str) -> F64? {

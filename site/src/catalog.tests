@@ -52,6 +52,53 @@ test "a line that can't be read is reported, and the rest are kept" {
   ]
 }
 
+test "a tremor that can't be read isn't taken for a heading, even at the top" {
+  line = each("ASK 2025-11-03 04:05:06 1.4", "Nov 3 2025 04:05:06", "NaN,1.4", "? -0.5")
+  catalog = read_station("Askja, north rim\ntime (UTC+0), M0\n{line}\n{line}\n10")
+  expect stamps_of(catalog) == [10_000]
+  expect catalog.problems.map(problem => problem.line) == [3, 4]
+}
+
+test "an offset that stands apart from its time isn't taken for a strength" {
+  (written, strength) = each(
+    ("2026-11-03 05:05:06.25 +0100", none),
+    ("2026-11-02T23:05:06.25 -0500", none),
+    ("2026-11-03 04:05:06.25 +0000 1.5", some(1.5)),
+    ("2026-11-03 14:05:06.25 +10:00, 1.5", some(1.5)),
+    ("2026-11-03 04:05:06.25 -1200", some(-1200.0)),
+    ("2026-11-03 04:05:06.25 -0.50", some(-0.5)),
+  )
+  expect read_neighbor(written)
+    == Catalog { tremors: [Tremor { stamp: morning, strength, line: 1 }] }
+}
+
+type Written = tremor(Stamp) | smudge | comment | blank
+
+test "each line is a tremor or is named, under its own number" (lines: List<Written>) {
+  ending = each("\n", "\r\n", "\r")
+  var text = "", tremors = List<Tremor>(), named = List<Int>()
+  for at, line in lines {
+    match line {
+      :tremor(stamp) => {
+        text.add("{stamps.plain(stamp)} 2")
+        tremors.push(Tremor { stamp, strength: 2.0, line: at + 1 })
+      }
+      :smudge => {
+        text.add("lost 3 hours")
+        named.push(at + 1)
+      }
+      :comment => text.add("# 10 1.5")
+      :blank => {}
+    }
+
+    text.add(ending)
+  }
+
+  catalog = read_station(text)
+  expect catalog.tremors.sorted_by(tremor => tremor.line) == tremors
+  expect catalog.problems.map(problem => problem.line) == named
+}
+
 test "the station's order survives a jump back, but the neighbor's list is sorted" {
   expect stamps_of(read_station("5\n6\n2\n3")) == [5000, 6000, 2000, 3000]
   expect stamps_of(read_station("5\n2")) == [5000, 2000]

@@ -13,6 +13,9 @@ import ./summary { Summary }
 
 const config = site.Config { base: "./" }
 
+// The page says that nothing leaves this browser.
+claim never uses network
+
 type Shortcut = undo | redo | let_go
 
 const commands: List<Command<Shortcut>> = [

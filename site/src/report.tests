@@ -1,4 +1,4 @@
-import test_tabs { open_tab }
+import test_tabs { css, open_tab }
 import time
 import ./page_helpers { doubtful_project, open_lists, open_saved, pin, set, settle, station_list }
 import ./pairing { Pair }
@@ -128,6 +128,35 @@ test "the export keeps the rules, whatever the clock did and whatever is pinned"
     // A verified time can't be far from its own partner's.
     if row.is_verified and row.partner is some(partner) {
       expect (row.corrected - partner).abs() < 4000
+    }
+  }
+}
+
+test "the largest lists go through the page, and come out near their true times" with test_tabs {
+  set_time_limit(120s)
+  winter = volcano.simulate_winter(Recipe {
+    seed: 1,
+    days: 180.0,
+    tremors_a_day: 36.0,
+    lag_seconds: 0.0,
+    upsets: [
+      Upset { on_day: 0.0, seconds_a_day: 3.0 },
+      Upset { on_day: 90.0, jump_seconds: -7200.0, seconds_a_day: -5.0 },
+    ],
+  })
+
+  tab = open_saved(project: Project {
+    station_text: winter.station,
+    neighbor_text: winter.neighbor,
+  })
+
+  tab.click("Export CSV")
+  file = read_back(tab.downloads()[0].text())
+  expect file.size == 5000 and file.count(row => row.is_verified) >= 4950
+  expect tab.has_text(css(".toast"), "{winter.truths.size - 5000} lines were left out.")
+  for at, row in file {
+    if row.is_verified {
+      expect (row.corrected - winter.truths[at].arrival).abs() < 200
     }
   }
 }

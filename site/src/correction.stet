@@ -175,6 +175,11 @@ fn between(
   split: Int,
   evidence: Evidence,
 ) -> Correction {
+  spec from = by_line(before.last().station, before.line, :near_break, evidence).time
+  spec to = by_line(after.first().station, after.line, :near_break, evidence).time
+  claim result.covers_if_between(from, to, by_line(at, before.line, :near_break, evidence))
+  claim result.covers_if_between(from, to, by_line(at, after.line, :near_break, evidence))
+
   early = by_line(at, before.line, :near_break, evidence)
   late = by_line(at, after.line, :near_break, evidence)
   (likely, other) = if at < split { (early, late) } else { (late, early) }
@@ -188,6 +193,13 @@ fn between(
   Correction {
     ..likely,
     uncertainty: max(likely.uncertainty, (other.time - likely.time).abs() + other.uncertainty),
+  }
+}
+
+spec fn Correction.covers_if_between(self, from: Int, to: Int, other: Correction) -> Bool {
+  (earliest, latest) = (other.time - other.uncertainty, other.time + other.uncertainty)
+  if from <= latest and earliest <= to {
+    @time - @uncertainty <= earliest and latest <= @time + @uncertainty
   }
 }
 

@@ -43,6 +43,16 @@ test "a tremor that could be on either side of a jump has an uncertainty that co
   expect 60_000 < found[3].uncertainty < 61_500
 }
 
+test "a jump forward is placed in the longest silence, and the tremors on both sides allow for it" {
+  found = corrected(
+    [0, 10, 20, 200, 300, 800, 900, 1060, 1070, 1080],
+    [0, 10, 20, 1000, 1010, 1020],
+    [(0, 0), (1, 1), (2, 2), (7, 3), (8, 4), (9, 5)],
+  )
+  expect seconds_of(found[3..7]) == [200, 300, 740, 840]
+  expect found[3..7].all(it => it.standing == :near_break and 60_000 < it.uncertainty < 61_500)
+}
+
 test "a jump back is placed where the stamps go back, and leaves no doubt" {
   found = corrected(
     [900, 910, 920, 950, 100, 200, 210, 220],
@@ -59,6 +69,11 @@ test "a mistyped stamp keeps its place, is marked, and moves no paired tremor" {
   expect found.map(it => it.time) == [0, 100_000, 199_999, 200_000, 300_000]
   expect standings(found) == [:verified, :verified, :out_of_order, :verified, :verified]
   expect found[2].uncertainty > 99_799_000
+}
+
+test "a mistyped stamp moves no paired tremor in an unverified stretch either" {
+  found = corrected([0, 99_999, 100, 150], [0, 100], [(0, 0), (2, 1)])
+  expect found.map(it => it.time) == [0, 99_999, 100_000, 150_000]
 }
 
 test "equal stamps end up a millisecond apart, and are still verified" {

@@ -40,6 +40,7 @@ spec fn tells_of(row: [Text], at: Int, study: Study) -> Bool {
     and cell(row, "recorded_time") == stamps.iso(tremor.stamp)
     and cell(row, "corrected_time") == stamps.iso(found.time)
     and cell(row, "uncertainty_s") == seconds(found.uncertainty)
+    and cell(row, "clock_error_s") == seconds(tremor.stamp - found.time)
     and cell(row, "status") == (if found.standing == :verified { "verified" } else { "unverified" })
     and cell(row, "note") == found.standing.reason
     and cell(row, "pinned") == (if is_pinned { "yes" } else { "no" })

@@ -1,6 +1,8 @@
 import test_tabs { css, open_tab }
 import time
-import ./page_helpers { doubtful_project, open_lists, open_saved, pin, set, settle, station_list }
+import ./page_helpers {
+  choose, doubtful_project, neighbor_list, open_lists, open_saved, pin, set, settle, station_list,
+}
 import ./pairing { Pair }
 import ./project { Mark, Project }
 import ./settings { Settings }
@@ -41,6 +43,27 @@ test "nothing can be exported without a fit, or while the fit is out of date" wi
   expect tab.is_disabled("Export CSV")
 }
 
+test "no change to the settings, the neighbor or the pins can be missed by an export"
+    with test_tabs {
+  deed = each("set", "paste", "pin")
+  tab = open_saved()
+  choose(tab, "station", 3)
+  choose(tab, "neighbor", 3)
+
+  match deed {
+    "set" => {
+      tab.type("Pairs to verify a stretch", "8")
+      tab.press("enter")
+    }
+    "paste" => tab.type("Trusted neighbor", "5\n{neighbor_list()}")
+    else => tab.click("Pin")
+  }
+
+  expect tab.is_disabled("Export CSV")
+  settle()
+  expect tab.is_enabled("Export CSV")
+}
+
 test "the export calls a time unverified, whatever the reason" with test_tabs {
   tab = open_saved(project: doubtful_project())
   tab.click("Export CSV")
@@ -58,12 +81,24 @@ test "the export calls a time unverified, whatever the reason" with test_tabs {
 }
 
 // What a reader of the file finds in a row, with its times in milliseconds.
-data Exported { line: Int, corrected: Int, partner: Int?, is_verified: Bool, is_pinned: Bool }
+data Exported {
+  line: Int,
+  recorded: Int,
+  corrected: Int,
+  uncertainty: Int,
+  error: Int,
+  partner: Int?,
+  is_verified: Bool,
+  is_pinned: Bool,
+}
 
 fn read_back(file: Str) -> List<Exported> {
   csv.rows(file, ',')[1..].map(row => Exported {
     line: row[0].to_int() else panic("no line"),
+    recorded: time.parse(row[1])?.ms() else panic("no recorded time"),
     corrected: time.parse(row[2])?.ms() else panic("no corrected time"),
+    uncertainty: row[3].replace(".", "").to_int() else panic("no uncertainty"),
+    error: row[4].replace(".", "").to_int() else panic("no clock error"),
     partner: time.parse(row[8])?.ms(),
     is_verified: row[6] == "verified",
     is_pinned: row[9] == "yes",
@@ -122,7 +157,10 @@ test "the export keeps the rules, whatever the clock did and whatever is pinned"
     for at in stretch.first().station..=stretch.last().station { in_large_stretches.add(at + 1) }
   }
 
-  for row in file {
+  for at, row in file {
+    found = study.corrections[at]
+    expect row.corrected == found.time and row.uncertainty == found.uncertainty
+    expect row.recorded == evidence.station[at].stamp and row.error == row.recorded - row.corrected
     if not in_large_stretches.has(row.line) { expect not row.is_verified }
 
     // A verified time can't be far from its own partner's.

@@ -26,12 +26,17 @@ test "a dozen pins outlast every change that isn't meant to remove one" {
   tab.add_file("hut.txt", "text/plain", "1762127000\n{neighbor_list()}".bytes)
   tab.type("Open a file for the neighbor", "hut.txt")
   settle()
+  expect tab.value("Trusted neighbor").starts_with("1762127000")
+  tab.add_file("askja.txt", "text/plain", "1762127500\n{station_list()}".bytes)
+  tab.type("Open a file for the station", "askja.txt")
+  tab.type("Trusted neighbor", "1762127000\n{neighbor_list()}\n")
+  settle()
   tab.click("New lists")
   expect rulings_shown(tab) == []
   tab.click("Undo")
   tab.reload()
   settle()
-  expect tab.value("Trusted neighbor").starts_with("1762127000")
+  expect tab.value("Station to correct").starts_with("1762127500")
   expect rulings_shown(tab) == before and path_starts(tab, ".error-chart .pins").size == 12
 }
 

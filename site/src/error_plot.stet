@@ -122,6 +122,8 @@ fn flags(study: Study, times: Span) -> List<Flag> {
 }
 
 pub fn unverified_spans(study: Study) -> List<Span> {
+  claim result.size == unverified_periods(study.corrections).size
+
   unverified_periods(study.corrections)
     .map(it => Span { start: F64(it.from), length: F64(it.to - it.from) })
 }

@@ -27,6 +27,12 @@ pub fn entries(study: Study, side: Side) -> List<Entry> {
     row.at == at and row.status == if is_verified { "Verified" } else { "Unverified" }
   }
 
+  claim every at, it in study.corrections {
+    if side == :station {
+      result[at].corrected == stamps.plain(it.time) and result[at].uncertainty == it.uncertainty
+    }
+  }
+
   List.filled_by(study.tremors(side).size, at => entry(study, side, at))
 }
 

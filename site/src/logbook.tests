@@ -1,5 +1,5 @@
 import test_tabs { css }
-import ./page_helpers { figures, open_lists, pin, set, settle, station_list }
+import ./page_helpers { figures, open_lists, open_saved, pin, set, settle, station_list }
 
 with test_tabs
 
@@ -15,6 +15,17 @@ test "the log lists each stretch and break, and a click shows one close up" {
 
   tab.click(css(".chapters li:first-child button"))
   expect tab.texts(css(".ribbon h3 small")) == ["2 Nov 23:48 – 3 Nov 04:03"]
+}
+
+test "a pin that stands alone is an unverified stretch, and every stranded pin is counted" {
+  tab = open_saved()
+  pin(tab, 6, 7)
+  expect tab.texts(css(".support"))
+    == ["Unverified 5 pairs", "Unverified 1 pair", "Unverified 1 pair", "8 pairs"]
+  pin(tab, 16, 16)
+  tab.type("Trusted neighbor", "5")
+  settle()
+  expect tab.has_text(css(".alert"), "2 pins are stranded")
 }
 
 test "a pin whose line is deleted is reported, and holds again when the line is back" {

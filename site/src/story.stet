@@ -80,6 +80,18 @@ pub fn headline(study: Study) -> Text {
 
 // Returns the largest correction to a verified time, as how far ahead the clock was then.
 pub fn worst_error(study: Study) -> Int? {
+  claim every at, it in study.corrections {
+    if it.standing == :verified {
+      result is some(worst) and (study.evidence.station[at].stamp - it.time).abs() <= worst.abs()
+    }
+  }
+
+  claim if result is some(worst) {
+    any at, it in study.corrections {
+      it.standing == :verified and study.evidence.station[at].stamp - it.time == worst
+    }
+  }
+
   var worst: Int? = none
   for at, correction in study.corrections {
     error = study.evidence.station[at].stamp - correction.time

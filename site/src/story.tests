@@ -36,6 +36,17 @@ expect headline(steady_clock(-75)) == "The clock was 1 min 15 s behind."
 expect headline(steady_clock(5, count: 5))
   == "There are too few pairs to be sure what the clock did."
 
+test "pairs in different stretches don't add up to enough" {
+  seconds = [0, 700, 1900, 2300, 4400, 5000, 7700, 8000, 9500, 9900]
+  study = Study(Project {
+    station_text: seconds.map(it => "{it + if it < 5000 { 5 } else { 300 }}").join("\n"),
+    neighbor_text: seconds.map(it => "{it}").join("\n"),
+  })
+
+  expect study.stretches.map(stretch => stretch.pairs.size) == [5, 5]
+  expect headline(study) == "There are too few pairs to be sure what the clock did."
+}
+
 expect worst_error(steady_clock(-75)) == -75_000
 expect worst_error(steady_clock(5, count: 5)) is none
 

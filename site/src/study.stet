@@ -118,6 +118,10 @@ pub fn Study.partner_of(self, side: Side, at: Size) -> Size? {
 }
 
 pub fn Study.is_pinned(self, side: Side, at: Size) -> Bool {
+  claim result == any pin in @rulings.pins.pairs {
+    at == if side == :station { pin.station } else { pin.neighbor }
+  }
+
   match side {
     :station => @rulings.pins.partner_of_station(at) is not none
     :neighbor => @rulings.pins.partner_of_neighbor(at) is not none
@@ -132,6 +136,11 @@ pub fn Study.verified_count(self) -> Int { @corrections.count(it => it.standing 
 
 // Returns the median uncertainty of the verified times.
 pub fn Study.typical_uncertainty(self) -> Int? {
+  claim (result is none) == (@verified_count() == 0)
+  claim if result is some(typical) {
+    any it in @corrections { it.standing == :verified and it.uncertainty == typical }
+  }
+
   sorted = @corrections.filter(it => it.standing == :verified).map(it => it.uncertainty).sorted()
   sorted.get(sorted.size / 2)
 }

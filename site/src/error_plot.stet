@@ -150,6 +150,7 @@ fn unverified_periods(corrections: [Correction]) -> List<Period> {
 
   var periods = List<Period>(), start: Int? = none
   for at, it in corrections {
+    // A period is open just while the latest tremor is unverified.
     invariant (start is none)
       == (at == 0 or at == corrections.size or corrections[at - 1].standing == :verified)
     invariant if start is some(since) { since <= corrections[at - 1].time }

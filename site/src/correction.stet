@@ -71,6 +71,14 @@ pub fn correct(stretches: [Stretch], evidence: Evidence) -> List<Correction> {
     }
   }
 
+  claim every next in 1..stretches.size {
+    every at, correction in result {
+      if stretches[next - 1].last().station < at < stretches[next].first().station {
+        allows_for_both(stretches[next - 1], stretches[next], at, correction, evidence)
+      }
+    }
+  }
+
   if stretches.is_empty() { return [] }
   splits = List.filled_by(
     stretches.size - 1,
@@ -104,6 +112,12 @@ fn estimate(at: Size, stretches: [Stretch], splits: [Int], evidence: Evidence) -
 
   claim every stretch in stretches {
     if stretch.spans(at) { result == within(at, stretch, evidence) }
+  }
+
+  claim every next in 1..stretches.size {
+    if stretches[next - 1].last().station < at < stretches[next].first().station {
+      allows_for_both(stretches[next - 1], stretches[next], at, result.correction, evidence)
+    }
   }
 
   claim if result.correction.standing == :verified {
@@ -175,10 +189,7 @@ fn between(
   split: Int,
   evidence: Evidence,
 ) -> Correction {
-  spec from = by_line(before.last().station, before.line, :near_break, evidence).time
-  spec to = by_line(after.first().station, after.line, :near_break, evidence).time
-  claim result.covers_if_between(from, to, by_line(at, before.line, :near_break, evidence))
-  claim result.covers_if_between(from, to, by_line(at, after.line, :near_break, evidence))
+  claim allows_for_both(before, after, at, result, evidence)
 
   early = by_line(at, before.line, :near_break, evidence)
   late = by_line(at, after.line, :near_break, evidence)
@@ -194,6 +205,20 @@ fn between(
     ..likely,
     uncertainty: max(likely.uncertainty, (other.time - likely.time).abs() + other.uncertainty),
   }
+}
+
+// Whether an uncertainty takes in each line's time, if that could fall between the two stretches.
+pub spec fn allows_for_both(
+  before: Stretch,
+  after: Stretch,
+  at: Int,
+  given: Correction,
+  evidence: Evidence,
+) -> Bool {
+  from = by_line(before.last().station, before.line, :near_break, evidence).time
+  to = by_line(after.first().station, after.line, :near_break, evidence).time
+  given.covers_if_between(from, to, by_line(at, before.line, :near_break, evidence))
+    and given.covers_if_between(from, to, by_line(at, after.line, :near_break, evidence))
 }
 
 spec fn Correction.covers_if_between(self, from: Int, to: Int, other: Correction) -> Bool {

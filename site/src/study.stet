@@ -53,6 +53,14 @@ pub type Study {
       if stretch.spans(at) { correction.follows(stretch, at, it, @evidence) }
     }
   }
+  // Between two stretches, an uncertainty allows for either line.
+  claim every next in 1..@stretches.size {
+    every at, it in @corrections {
+      if @stretches[next - 1].last().station < at < @stretches[next].first().station {
+        correction.allows_for_both(@stretches[next - 1], @stretches[next], at, it, @evidence)
+      }
+    }
+  }
 
 pub fn Study.new(project: Project) -> Study {
   claim identical(result.project, project)

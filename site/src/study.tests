@@ -76,6 +76,19 @@ test "a winter whose clock is reset to 1970 eight times is corrected in its reco
   }
 }
 
+test "a clock that ends the winter being reset at every tremor keeps its recorded order" {
+  autumn = volcano.simulate_winter(Recipe { seed: 1, days: 50.0, tremors_a_day: 3.0 })
+
+  // With a failing battery, each stamp is only the seconds since the station last woke.
+  wakings = List.filled_by(130, at => "{at * 24_103 % 40_000}\n").join("")
+  study = Study(Project { station_text: autumn.station + wakings, neighbor_text: autumn.neighbor })
+  expect study.evidence.station.map(tremor => tremor.line)
+    == List.filled_by(autumn.truths.size + 130, at => at + 1)
+  for at in autumn.truths.size..study.corrections.size {
+    expect study.time_of(at) > volcano.autumn and study.corrections[at].standing != :verified
+  }
+}
+
 // The claims say nothing about a call that panics, so this looks for one.
 test "any lists, pins and settings can be studied" (
   station: List<Stamp>,

@@ -78,9 +78,7 @@ pub spec fn is_arranged_as_it_says(catalog: Catalog) -> Bool {
   tremors = catalog.tremors
   match catalog.arrangement {
     :as_listed => is_in_order_of_lines(tremors)
-    :reversed => every later in 0..tremors.size {
-      every earlier in 0..later { tremors[earlier].line > tremors[later].line }
-    }
+    :reversed => is_from_last_line(tremors)
     :sorted => every at in 1..tremors.size { tremors[at - 1].stamp <= tremors[at].stamp }
   }
 }
@@ -88,6 +86,12 @@ pub spec fn is_arranged_as_it_says(catalog: Catalog) -> Bool {
 pub spec fn is_in_order_of_lines(tremors: [Tremor]) -> Bool {
   every later in 0..tremors.size {
     every earlier in 0..later { tremors[earlier].line < tremors[later].line }
+  }
+}
+
+pub spec fn is_from_last_line(tremors: [Tremor]) -> Bool {
+  every later in 0..tremors.size {
+    every earlier in 0..later { tremors[earlier].line > tremors[later].line }
   }
 }
 

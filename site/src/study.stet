@@ -33,6 +33,9 @@ pub type Study {
   }
   // The recorded order is that of the station's lines, unless the page says that it isn't.
   claim identical(@evidence.station, @station.tremors) and catalog.is_arranged_as_it_says(@station)
+  // Whatever its stamps are, the list is never shuffled.
+  claim catalog.is_in_order_of_lines(@evidence.station)
+    or catalog.is_from_last_line(@evidence.station)
   // No time is verified unless it's within a stretch that has enough pairs.
   claim every at, it in @corrections {
     if it.standing == :verified {

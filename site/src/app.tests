@@ -43,6 +43,25 @@ test "lines that can't be read are named" {
   expect figures(tab)[0] == "15 of 16"
 }
 
+test "a list that seems to be in no order is sorted only while the technician says so" {
+  sort = "It's in no order, so sort it by time"
+  tab = open_lists()
+  expect not tab.is_visible(sort)
+  lines = station_list().lines()
+  tab.type("Station to correct", List.filled_by(16, at => "{lines[at * 7 % 16]}").join("\n"))
+  settle()
+  expect tab.has_text(css(".station .report"), "It seems to be in no order")
+  expect headline(tab) == "No shared rhythm was found."
+  tab.click(sort)
+  tab.reload()
+  settle()
+  expect tab.has_text(css(".station .report"), "so it's sorted by time")
+  expect figures(tab)[..2] == ["15 of 16", "16 of 16"]
+  tab.click(sort)
+  settle()
+  expect headline(tab) == "No shared rhythm was found."
+}
+
 test "each setting changes the result, and one that's out of range is refused" {
   tab = open_lists()
   set(tab, "Tremors reach the station later by", "-4")

@@ -17,8 +17,9 @@ pub table Fault   | advice: Str {
 // A line that was left out.
 pub data Problem { line: Int, fault: Fault }
 
-// How the lines were put in the order that the station recorded them.
-pub type Arrangement = as_listed | reversed | sorted
+// How the lines were put in the order that the station recorded them. A `jumbled` list is left as
+// it's listed, though it seems to be in no order.
+pub type Arrangement = as_listed | jumbled | reversed | sorted
 
 pub data Catalog {
   tremors: List<Tremor> = [],
@@ -40,8 +41,9 @@ pub fn read_neighbor(text: Str) -> Catalog {
 }
 
 // The station's clock may have jumped back, so the order of its lines is the order of its tremors.
-// The exceptions are a list that plainly runs from the newest, and one that's in no order at all.
-pub fn read_station(text: Str) -> Catalog {
+// A list that plainly runs from the newest is turned round. One that's in no order looks just like
+// a clock that's reset again and again, so only the technician can say that it may be sorted.
+pub fn read_station(text: Str, may_sort: Bool = false) -> Catalog {
   spec listed = read_lines(text).tremors
   spec back = steps_back(listed)
   spec forward = steps_forward(listed)
@@ -49,22 +51,22 @@ pub fn read_station(text: Str) -> Catalog {
   claim is_arranged_as_it_says(result)
 
   // It's in no order if over five of its steps go each way, and so do over a fifth of them.
-  claim (result.arrangement == :sorted)
-    == (back > 5 and forward > 5 and 5 * back > listed.size and 5 * forward > listed.size)
-  claim if result.arrangement != :sorted {
-    (result.arrangement == :reversed) == (back > 2 * forward + 1)
-  }
+  spec is_jumbled =
+    back > 5 and forward > 5 and 5 * back > listed.size and 5 * forward > listed.size
+  claim (result.arrangement == :sorted) == (is_jumbled and may_sort)
+  claim (result.arrangement == :jumbled) == (is_jumbled and not may_sort)
+  claim (result.arrangement == :reversed) == (not is_jumbled and back > 2 * forward + 1)
 
   // A clock that mostly runs forward keeps its order, however often and however far it's reset.
-  claim if back <= forward and (back <= 5 or 5 * back <= listed.size) {
+  claim if back <= forward and not (is_jumbled and may_sort) {
     is_in_order_of_lines(result.tremors)
   }
 
   var catalog = read_lines(text)
   steps = count_steps(catalog.tremors)
   if min(steps.back, steps.forward) > max(5, catalog.tremors.size / 5) {
-    catalog.tremors.sort_by(tremor => tremor.stamp)
-    catalog.arrangement = :sorted
+    if may_sort { catalog.tremors.sort_by(tremor => tremor.stamp) }
+    catalog.arrangement = if may_sort { :sorted } else { :jumbled }
   } else if steps.back > 2 * steps.forward + 1 {
     catalog.tremors.reverse()
     catalog.arrangement = :reversed
@@ -77,7 +79,7 @@ pub fn read_station(text: Str) -> Catalog {
 pub spec fn is_arranged_as_it_says(catalog: Catalog) -> Bool {
   tremors = catalog.tremors
   match catalog.arrangement {
-    :as_listed => is_in_order_of_lines(tremors)
+    :as_listed | :jumbled => is_in_order_of_lines(tremors)
     :reversed => is_from_last_line(tremors)
     :sorted => every at in 1..tremors.size { tremors[at - 1].stamp <= tremors[at].stamp }
   }

@@ -106,12 +106,12 @@ test "the station's order survives a jump back, but the neighbor's list is sorte
   expect read_neighbor("5\n2").arrangement == :sorted
 }
 
-test "a list that runs from the newest is turned round, and one in no order is sorted" {
+test "a list that runs from the newest is turned round, and one in no order may be sorted" {
   newest_first = read_station("9\n8\n7\n10\n6\n5")
   expect newest_first.arrangement == :reversed
   expect stamps_of(newest_first) == [5000, 6000, 10_000, 7000, 8000, 9000]
 
-  shuffled = read_station(List.filled_by(20, at => "{at * 7 % 20}").join("\n"))
+  shuffled = read_station(List.filled_by(20, at => "{at * 7 % 20}").join("\n"), may_sort: true)
   expect shuffled.arrangement == :sorted
   expect stamps_of(shuffled) == List.filled_by(20, at => at * 1000)
 }
@@ -121,12 +121,13 @@ fn with_resets(size: Size, resets: Size) -> Text {
   List.filled_by(size, at => "{at * (resets + 1) % size}").join("\n")
 }
 
-test "a clock may be reset five times, or at a fifth of its tremors, before its list is sorted" {
+test "a clock may be reset five times, or at a fifth of its tremors, before it seems jumbled" {
   (size, most_resets) = each((20, 5), (320, 64), (5000, 1000))
-  kept = read_station(with_resets(size, most_resets))
+  kept = read_station(with_resets(size, most_resets), may_sort: true)
   expect kept.arrangement == :as_listed
   expect kept.tremors.map(tremor => tremor.line) == List.filled_by(size, at => at + 1)
-  expect read_station(with_resets(size, most_resets + 1)).arrangement == :sorted
+  expect read_station(with_resets(size, most_resets + 1)).arrangement == :jumbled
+  expect read_station(with_resets(size, most_resets + 1), may_sort: true).arrangement == :sorted
 }
 
 test "lines past the limit are reported" {

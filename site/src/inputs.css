@@ -28,14 +28,14 @@
   justify-content: space-between;
 }
 
-.list-field label {
+.list-field header label {
   display: flex;
   align-items: center;
   gap: 0.5rem;
   font-weight: 650;
 }
 
-.list-field label::before {
+.list-field header label::before {
   content: "";
   width: 0.65rem;
   height: 0.65rem;
@@ -57,6 +57,11 @@ textarea {
   margin: 0;
   font-size: 0.8rem;
   color: var(--muted-foreground);
+}
+
+.sort-choice {
+  font-size: 0.8rem;
+  font-weight: 400;
 }
 
 .problems {

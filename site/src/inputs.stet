@@ -61,6 +61,7 @@ view ListField(side: Side, catalog: Catalog) {
       on.paste={keep_as_text(event)}
     ></textarea>
     <Report catalog={catalog}/>
+    if side == :station and catalog.arrangement is :jumbled | :sorted { <SortChoice/> }
   </uploads.DropZone>
 }
 
@@ -72,6 +73,7 @@ view Report(catalog: Catalog) {
     }
     match catalog.arrangement {
       :as_listed => ""
+      :jumbled => ". It seems to be in no order, unless the clock was reset again and again."
       :reversed => ". It ran from the newest, so it's read from the bottom."
       :sorted => ". It wasn't in order, so it's sorted by time."
     }
@@ -85,6 +87,17 @@ view Report(catalog: Catalog) {
       }
     </div>
   }
+}
+
+view SortChoice() {
+  <label class="sort-choice">
+    <input
+      type="checkbox"
+      checked={desk.project.settings.may_sort}
+      on.change={desk.adjust(it => it.may_sort = checked)}
+    />
+    "It's in no order, so sort it by time"
+  </label>
 }
 
 view SettingsFields() {

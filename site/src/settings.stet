@@ -20,6 +20,8 @@ pub data Settings is Json {
   spread: Spread = 1.0,
   most_drift_a_day: Drift = 20.0,
   fewest_pairs: PairCount = 6,
+  // Whether a station's list that seems to be in no order really is, so that it should be sorted.
+  may_sort: Bool = false,
 }
 
 pub fn Settings.lag_ms(self) -> F64 { @lag * 1000.0 }

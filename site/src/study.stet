@@ -33,8 +33,9 @@ pub type Study {
   }
   // The recorded order is that of the station's lines, unless the page says that it isn't.
   claim identical(@evidence.station, @station.tremors) and catalog.is_arranged_as_it_says(@station)
-  // Whatever its stamps are, the list is never shuffled.
-  claim catalog.is_in_order_of_lines(@evidence.station)
+  // Whatever its stamps are, the list is never shuffled unless the technician has asked for that.
+  claim @project.settings.may_sort
+    or catalog.is_in_order_of_lines(@evidence.station)
     or catalog.is_from_last_line(@evidence.station)
   // No time is verified unless it's within a stretch that has enough pairs.
   claim every at, it in @corrections {
@@ -68,7 +69,10 @@ pub type Study {
 pub fn Study.new(project: Project) -> Study {
   claim identical(result.project, project)
   claim result.evidence.settings == project.settings
-  claim identical(result.station, catalog.read_station(project.station_text))
+  claim identical(
+    result.station,
+    catalog.read_station(project.station_text, may_sort: project.settings.may_sort),
+  )
   claim identical(result.evidence.neighbor, catalog.read_neighbor(project.neighbor_text).tremors)
   claim identical(result.rulings, project.rulings(result.evidence))
 
@@ -84,7 +88,7 @@ pub fn Study.new(project: Project) -> Study {
     any mark in project.pins { mark.find_in(result.evidence) == pin }
   }
 
-  station = catalog.read_station(project.station_text)
+  station = catalog.read_station(project.station_text, may_sort: project.settings.may_sort)
   neighbor = catalog.read_neighbor(project.neighbor_text)
   evidence = Evidence {
     station: station.tremors,

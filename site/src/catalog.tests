@@ -72,6 +72,16 @@ test "an offset that stands apart from its time isn't taken for a strength" {
     == Catalog { tremors: [Tremor { stamp: morning, strength, line: 1 }] }
 }
 
+test "a row with an empty cell keeps its other cell in its own column" {
+  expect read_station(each("2026-11-03 04:05:06,25\t", "3.11.2026 04:05:06,25"))
+    == Catalog { tremors: [Tremor { stamp: morning, strength: none, line: 1 }] }
+}
+
+test "a strength with no time is named, and isn't taken for Unix seconds" {
+  expect read_station(each(",1.5", "\t1,5", ";1,5", "\"\",\"1.5\""))
+    == Catalog { problems: [Problem { line: 1, fault: :no_time }] }
+}
+
 type Written = tremor(Stamp) | smudge | comment | blank
 
 test "each line is a tremor or is named, under its own number" (lines: List<Written>) {

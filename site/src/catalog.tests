@@ -82,6 +82,35 @@ test "a strength with no time is named, and isn't taken for Unix seconds" {
     == Catalog { problems: [Problem { line: 1, fault: :no_time }] }
 }
 
+// How a spreadsheet or a program may write the two cells of a row.
+table Dialect       | separator: Str | decimal_mark: Str | quote: Str {
+  commas            | ","            | "."               | ""
+  quoted            | ","            | "."               | "\""
+  quoted_icelandic  | ","            | ","               | "\""
+  tabs              | "\t"           | "."               | ""
+  icelandic_tabs    | "\t"           | ","               | ""
+  semicolons        | ";"            | ","               | ""
+  quoted_semicolons | ";"            | ","               | "\""
+}
+
+fn Dialect.cell(self, text: Str) -> Text { "{@quote}{text.replace(".", @decimal_mark)}{@quote}" }
+
+test "a row is read as it was written, whichever cells are empty" (stamp: Stamp?, tenths: i16?) {
+  dialect = each(Dialect.all)
+  time = each(
+    stamp.map(ms => stamps.plain(ms)),
+    stamp.map(ms => stamps.iso(ms)),
+    stamp.map(ms => (F64(ms) / 1000.0).to_fixed(3)),
+  )
+  strength = tenths.map(it => F64(it) / 10.0)
+  cells = [time else "", strength.map(it => it.to_fixed(1)) else ""]
+  expect read_station(cells.map(it => dialect.cell(it)).join(dialect.separator)) == match stamp {
+    some(ms) => Catalog { tremors: [Tremor { stamp: ms, strength, line: 1 }] }
+    none if strength is none => Catalog {}
+    none => Catalog { problems: [Problem { line: 1, fault: :no_time }] }
+  }
+}
+
 type Written = tremor(Stamp) | smudge | comment | blank
 
 test "each line is a tremor or is named, under its own number" (lines: List<Written>) {

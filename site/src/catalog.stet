@@ -126,7 +126,8 @@ fn read_lines(text: Str) -> Catalog {
   var catalog = Catalog {}
   for at, whole_line in text.replace("\r\n", "\n").replace("\r", "\n").lines() {
     (line, _comment) = whole_line.cut('#')
-    fields = split_fields(line)
+    row = split_row(line)
+    fields = row.fields
     is_first = catalog.tremors.is_empty() and catalog.problems.is_empty()
     if fields.is_empty() or (is_first and is_heading(fields)) { continue }
     if catalog.tremors.size == most_tremors {
@@ -134,7 +135,7 @@ fn read_lines(text: Str) -> Catalog {
       continue
     }
 
-    tremor = read_tremor(fields, at + 1) catch fault {
+    tremor = read_tremor(row, at + 1) catch fault {
       catalog.problems.push(Problem { line: at + 1, fault })
       continue
     }
@@ -145,12 +146,36 @@ fn read_lines(text: Str) -> Catalog {
   catalog
 }
 
-// Where tabs or semicolons part the fields, a comma is a decimal mark.
-fn split_fields(line: Str) -> List<Text> {
-  bare = line.replace("\u{feff}", "").replace("\u{a0}", " ").replace("\"", "").trim()
-  has_decimal_commas = bare.has('\t') or bare.has(';')
-  spaced = bare.replace(",", if has_decimal_commas { "." } else { " " }).replace(";", " ")
-  spaced.words().list().map(word => "{word}")
+// Empty cells aren't among the fields.
+data Row { fields: List<Text>, is_first_cell_empty: Bool }
+
+fn split_row(line: Str) -> Row {
+  bare = unquoted(line.replace("\u{feff}", "").replace("\u{a0}", " "))
+  spaced = bare.replace(",", if has_decimal_commas(bare) { "." } else { " " }).replace(";", " ")
+  Row {
+    fields: spaced.words().list().map(word => "{word}"),
+    is_first_cell_empty: bare.replace(" ", "").bytes is [',' | ';' | '\t', ..],
+  }
+}
+
+// A comma inside a quoted time is a decimal mark, so the one after it becomes a semicolon.
+fn unquoted(line: Str) -> Text {
+  (time, rest) = line.cut_text("\",")
+  if rest is some(strength) and time.starts_with("\"") and time.has(',') {
+    return "{time};{strength}".replace("\"", "")
+  }
+
+  line.replace("\"", "")
+}
+
+// Where tabs or semicolons part the fields, a comma is a decimal mark. In a row that ends with its
+// fraction of a second, the only sign may be the tab before an empty cell, or an Icelandic date.
+fn has_decimal_commas(line: Str) -> Bool {
+  if line.has(';') or line.trim().has('\t') { return true }
+  (time, some(fraction)) = line.replace("Z", "").trim().cut(',') else return false
+  (date, clock) = time.cut(' ')
+  if (clock else date).has('.') or fraction.parse_digits(10) is none { return false }
+  line.has('\t') or date.has('.')
 }
 
 // A heading is skipped without a word, so a line that has any time or number in it isn't one.
@@ -159,7 +184,11 @@ fn is_heading(fields: [Text]) -> Bool {
     and not fields.any(field => field[0].is_digit() or read_number(field) is not none)
 }
 
-fn read_tremor(fields: [Text], line: Int) -> Tremor {
+fn read_tremor(row: Row, line: Int) -> Tremor {
+  fields = row.fields
+
+  // A number in the second column is a strength, though alone it would pass for Unix seconds.
+  if row.is_first_cell_empty and read_number(fields[0]) is not none { fail Fault.no_time }
   (stamp, fields_used) = read_stamp(fields) else fail Fault.no_time
   match fields[fields_used..] {
     [] => Tremor { stamp, strength: none, line }

@@ -12,6 +12,9 @@ test "a tremor can be written in each of the usual ways" {
     "2026-11-03\t04:05:06,250\t1,5",
     "\u{feff}\"2026-11-03T05:05:06.25+01:00\",\"1.5\"",
     "1793678706.25 1.5",
+    "\t2026-11-03 04:05:06.25 1.5",
+    "2026-11-03T04:05:06.25Z,1.5\t# felt at the hut",
+    "3.11.2026,04:05:06.25,1.5",
   )
   expect read_station(line)
     == Catalog { tremors: [Tremor { stamp: morning, strength: 1.5, line: 1 }] }

@@ -75,6 +75,11 @@ test "an offset that stands apart from its time isn't taken for a strength" {
     == Catalog { tremors: [Tremor { stamp: morning, strength, line: 1 }] }
 }
 
+test "a time in Hawaii or New Zealand isn't read as one in UTC" {
+  line = each("2026-11-02 18:05:06.25 -1000", "2026-11-03 17:05:06.25 +1300")
+  expect read_neighbor(line).tremors.all(tremor => tremor.stamp == morning)
+}
+
 test "a row with an empty cell keeps its other cell in its own column" {
   expect read_station(each("2026-11-03 04:05:06,25\t", "3.11.2026 04:05:06,25"))
     == Catalog { tremors: [Tremor { stamp: morning, strength: none, line: 1 }] }

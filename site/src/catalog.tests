@@ -80,6 +80,22 @@ test "a time in Hawaii or New Zealand isn't read as one in UTC" {
   expect read_neighbor(line).tremors.all(tremor => tremor.stamp == morning)
 }
 
+test "a time with any offset is read rightly or named, however the offset is written" {
+  minutes = 15 * each(-48..=56)
+  sign = if minutes < 0 { each("-", "−") } else { "+" }
+  (hours, rest) = ((minutes.abs() / 60).zero_pad(2), (minutes.abs() % 60).zero_pad(2))
+  digits = each("{hours}:{rest}", "{hours}{rest}", copy hours)
+
+  // Hours alone can't give a part of an hour, and -12 is an ordinary strength in decibels.
+  if digits.size == 2 and (rest != "00" or minutes.abs() >= 600) { return }
+  local = stamps.plain(morning + minutes * stamps.minute)
+  (strength, written) = each((none, ""), (some(1.5), " 1.5"))
+  catalog = read_neighbor("{local}{each("", " ")}{sign}{digits}{written}")
+  if catalog.problems.is_empty() or digits.has(':') {
+    expect catalog.tremors == [Tremor { stamp: morning, strength, line: 1 }]
+  }
+}
+
 test "a row with an empty cell keeps its other cell in its own column" {
   expect read_station(each("2026-11-03 04:05:06,25\t", "3.11.2026 04:05:06,25"))
     == Catalog { tremors: [Tremor { stamp: morning, strength: none, line: 1 }] }

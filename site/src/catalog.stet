@@ -10,6 +10,7 @@ pub data Tremor { stamp: Stamp, strength: F64?, line: Int }
 pub table Fault   | advice: Str {
   no_time         | "needs a time such as 2026-11-03 04:05:06.25"
   no_strength     | "has a strength that isn't a number"
+  unclear_offset  | "may have an offset or a strength, so write it like +10:00 or 1000.0"
   too_many_fields | "has more than a time and a strength"
   too_many_lines  | "is past the limit of 5,000 tremors"
 }
@@ -150,7 +151,7 @@ fn read_lines(text: Str) -> Catalog {
 data Row { fields: List<Text>, is_first_cell_empty: Bool }
 
 fn split_row(line: Str) -> Row {
-  bare = unquoted(line.replace("\u{feff}", "").replace("\u{a0}", " "))
+  bare = unquoted(line.replace("\u{feff}", "").replace("\u{a0}", " ").replace("−", "-"))
   spaced = bare.replace(",", if has_decimal_commas(bare) { "." } else { " " }).replace(";", " ")
   Row {
     fields: spaced.words().list().map(word => "{word}"),
@@ -192,6 +193,8 @@ fn read_tremor(row: Row, line: Int) -> Tremor {
   (stamp, fields_used) = read_stamp(fields) else fail Fault.no_time
   match fields[fields_used..] {
     [] => Tremor { stamp, strength: none, line }
+    [number, ..] if could_be_offset(number) and read_number(fields[0]) is none =>
+      fail Fault.unclear_offset
     [strength] => Tremor {
       stamp,
       strength: read_number(strength) else fail Fault.no_strength,
@@ -214,13 +217,21 @@ fn read_stamp(fields: [Text]) -> (Stamp, Size)? {
   (try stamps.read_date_time(date, time_of_day), used)
 }
 
-// Nobody writes a strength as +0100 or -05:00. But -1200 could be an amplitude, so it's left as
-// one.
+// Nobody writes a strength as +0100 or -05:00.
 fn is_offset(field: Str) -> Bool {
   field.bytes is ['+' | '-', '0', '0'..='9', '0'..='9', '0'..='9'] | ['+' | '-', _, _, ':', _, _]
 }
 
+// But -1200 or +05 could be either, and a wrong guess would put the time hours out.
+fn could_be_offset(field: Str) -> Bool {
+  match field.bytes {
+    ['+' | '-', '0', '0'..='9'] => true
+    ['+' | '-', '1', '0'..='4', _, _] => field[3..] is "00" | "15" | "30" | "45"
+    else => false
+  }
+}
+
 fn read_number(field: Str) -> F64? {
-  number = try field.replace("−", "-").to_float()
+  number = try field.to_float()
   if number.is_finite() { number } else { none }
 }

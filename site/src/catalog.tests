@@ -68,7 +68,9 @@ test "an offset that stands apart from its time isn't taken for a strength" {
     ("2026-11-02T23:05:06.25 -0500", none),
     ("2026-11-03 04:05:06.25 +0000 1.5", some(1.5)),
     ("2026-11-03 14:05:06.25 +10:00, 1.5", some(1.5)),
-    ("2026-11-03 04:05:06.25 -1200", some(-1200.0)),
+    ("2026-11-03 04:05:06.25 -1200.0", some(-1200.0)),
+    ("2026-11-03 04:05:06.25 -1201", some(-1201.0)),
+    ("1793678706.25 -1200", some(-1200.0)),
     ("2026-11-03 04:05:06.25 -0.50", some(-0.5)),
   )
   expect read_neighbor(written)
@@ -77,7 +79,7 @@ test "an offset that stands apart from its time isn't taken for a strength" {
 
 test "a time in Hawaii or New Zealand isn't read as one in UTC" {
   line = each("2026-11-02 18:05:06.25 -1000", "2026-11-03 17:05:06.25 +1300")
-  expect read_neighbor(line).tremors.all(tremor => tremor.stamp == morning)
+  expect read_neighbor(line) == Catalog { problems: [Problem { line: 1, fault: :unclear_offset }] }
 }
 
 test "a time with any offset is read rightly or named, however the offset is written" {

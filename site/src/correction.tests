@@ -96,6 +96,20 @@ test "a long run without pairs is unverified, even inside a verified stretch" {
   expect found.count(it => it.standing == :far_from_pairs) == if unpaired == 20 { 0 } else { 21 }
 }
 
+test "a jump in the lull between two swarms passes for drift, so a tremor there isn't verified" {
+  // The clock jumps by 2 min on the 10th of 30 days, and only the station hears a tremor on the
+  // 15th.
+  (lull, spring) = (15 * 86_400, 30 * 86_400)
+  found = corrected(
+    [0, 100, 300, lull + 120, spring + 120, spring + 320, spring + 420],
+    [0, 100, 300, spring, spring + 200, spring + 300],
+    [(0, 0), (1, 1), (2, 2), (4, 3), (5, 4), (6, 5)],
+  )
+  expect seconds_of(found)[3] - lull > 55
+  expect standings(found)
+    == [:verified, :verified, :verified, :far_from_pairs, :verified, :verified, :verified]
+}
+
 test "over many winters, the true time is nearly always within the uncertainty" {
   var total = 0, verified = 0, missed = 0, widest = 0
   for seed in 0..40 {

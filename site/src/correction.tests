@@ -1,6 +1,8 @@
+import random
 import ./helpers { evidence_in, evidence_of, hard_winter, pinning }
 import ./matching
 import ./pairing { Rulings }
+import ./volcano { Recipe, Swarm, Upset }
 
 // Corrects the station's seconds by the given pairs alone. Three pairs verify a stretch.
 fn corrected(station: [Int], neighbor: [Int], pairs: [(Size, Size)]) -> List<Correction> {
@@ -128,4 +130,48 @@ test "over many winters, the true time is nearly always within the uncertainty" 
   }
 
   expect missed * 100 <= total and verified * 100 >= total * 98 and widest < 1200
+}
+
+// A quiet volcano with a few swarms, a neighbor that's off for a while, and a jump on any day.
+fn patchy_winter(seed: Int) -> Recipe {
+  var rng = random.new(seed)
+  silent_from = 40.0 * rng.float()
+  Recipe {
+    seed,
+    days: 60.0,
+    tremors_a_day: 0.05 + 0.5 * rng.float(),
+    swarms: List.filled_by(1 + rng.below(3), _ => Swarm {
+      on_day: 60.0 * rng.float(),
+      hours: 1.0 + 5.0 * rng.float(),
+      tremors: 30,
+    }),
+    neighbor_outage: (silent_from, silent_from + 40.0 * rng.float()),
+    upsets: [
+      Upset { on_day: 0.0, seconds_a_day: 2.0 },
+      Upset {
+        on_day: 60.0 * rng.float(),
+        jump_seconds: 600.0 * rng.float() - 300.0,
+        seconds_a_day: 2.0,
+      },
+    ],
+  }
+}
+
+test "however patchy the pairs are, a verified time is never far from the truth" {
+  set_time_limit(120s)
+  var paired = 0, verified = 0
+  for seed in 0..1000 {
+    winter = volcano.simulate_winter(patchy_winter(seed))
+    evidence = evidence_in(winter)
+    pairing = matching.find_pairs(evidence, Rulings {})
+    paired += pairing.pairs.size
+    for at, correction in correct(stretches.fit(pairing, evidence), evidence) {
+      if correction.standing != :verified { continue }
+      verified += 1
+      expect (correction.time - winter.truths[at].arrival).abs() < 5000
+    }
+  }
+
+  // Tremors that have no partner are still verified where it's safe.
+  expect verified * 10 > paired * 11
 }

@@ -1,6 +1,7 @@
 // Gives each of the station's tremors its true time, an uncertainty, and how far to trust them.
 import ./line { Line }
 import ./order { Proposal }
+import ./pairing { Pair }
 import ./settings { Settings }
 import ./stretches { Evidence, Stretch, are_in_order }
 
@@ -36,18 +37,32 @@ pub spec fn follows(stretch: Stretch, at: Int, given: Correction, evidence: Evid
       == (is_vouched_for(at, stretch, evidence) and moved <= on_line.uncertainty)
 }
 
-// The stretch has enough pairs, and the tremor either has a partner, or is in a run of at most 20
-// that have none and has a stamp that's in order.
+// The stretch has enough pairs, and the tremor either has a partner, or has a stamp that's in order
+// and is in a run of at most 20 that have none, in a gap that can't hide a jump.
 spec fn is_vouched_for(at: Int, stretch: Stretch, evidence: Evidence) -> Bool {
   (pairs, tremors) = (stretch.pairs, evidence.station)
   is_paired = any pair in pairs { pair.station == at }
   is_in_short_run = any next in 1..pairs.size {
     pairs[next - 1].station < at < pairs[next].station <= pairs[next - 1].station + 21
+      and is_bridged(pairs[next - 1], pairs[next], stretch, evidence)
   }
 
   is_in_order = 0 < at < tremors.size - 1
     and tremors[at - 1].stamp <= tremors[at].stamp <= tremors[at + 1].stamp
   pairs.size >= evidence.settings.fewest_pairs and (is_paired or (is_in_short_run and is_in_order))
+}
+
+// A gap is no longer than the rest of its stretch, or else too short for drift to matter.
+spec fn is_bridged(from: Pair, to: Pair, stretch: Stretch, evidence: Evidence) -> Bool {
+  (tremors, settings) = (evidence.station, evidence.settings)
+  if [stretch.first(), from, to, stretch.last()].any(it => it.station >= tremors.size) {
+    return false
+  }
+
+  gap = tremors[to.station].stamp - tremors[from.station].stamp
+  before = tremors[from.station].stamp - tremors[stretch.first().station].stamp
+  after = tremors[stretch.last().station].stamp - tremors[to.station].stamp
+  gap <= before + after or not (F64(gap) * settings.steepest_slope() > settings.spread_ms())
 }
 
 // With no stretches there's nothing to correct by, so the result is empty.
@@ -140,14 +155,18 @@ fn estimate(at: Size, stretches: [Stretch], splits: [Int], evidence: Evidence) -
 }
 
 fn within(at: Size, stretch: Stretch, evidence: Evidence) -> Estimate {
+  claim if are_in_order([stretch]) and stretch.spans(at) {
+    (result.correction.standing == :verified) == is_vouched_for(at, stretch, evidence)
+  }
+
   next = stretch.pairs.partition_point(pair => pair.station < at)
   is_paired = stretch.pairs[next].station == at
   standing: Standing = if not stretch.is_verified(evidence.settings) {
     :few_pairs
   } else if is_paired {
     :verified
-  } else if stretch.pairs[next].station - stretch.pairs[next - 1].station - 1
-      > longest_unpaired_run {
+  } else if stretch.pairs[next].station - stretch.pairs[next - 1].station - 1 > longest_unpaired_run
+      or could_hide_jump(stretch, next, evidence) {
     :far_from_pairs
   } else if steps_back(at, evidence) or steps_back(at + 1, evidence) {
     :out_of_order
@@ -156,6 +175,17 @@ fn within(at: Size, stretch: Stretch, evidence: Evidence) -> Estimate {
   }
 
   Estimate { correction: by_line(at, stretch.line, standing, evidence), is_paired }
+}
+
+// If the gap before this pair is most of the stretch, the line just joins its two ends, and a jump
+// there passes for drift. That matters once the clock can drift by more than travel times differ.
+fn could_hide_jump(stretch: Stretch, next: Int, evidence: Evidence) -> Bool {
+  claim result == not is_bridged(stretch.pairs[next - 1], stretch.pairs[next], stretch, evidence)
+
+  (tremors, settings) = (evidence.station, evidence.settings)
+  gap = tremors[stretch.pairs[next].station].stamp - tremors[stretch.pairs[next - 1].station].stamp
+  length = tremors[stretch.last().station].stamp - tremors[stretch.first().station].stamp
+  2 * gap > length and F64(gap) * settings.steepest_slope() > settings.spread_ms()
 }
 
 // Whether this tremor's stamp is earlier than the one before it.

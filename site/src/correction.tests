@@ -112,6 +112,15 @@ test "a jump in the lull between two swarms passes for drift, so a tremor there 
     == [:verified, :verified, :verified, :far_from_pairs, :verified, :verified, :verified]
 }
 
+test "a gap may be half of its stretch, or as long as it takes to drift by a travel time" {
+  // At 20 s a day, it takes 4,320 s to drift by 1 s.
+  (rest, longest) = each((10_000, 10_000), (100, 4319))
+  gap = longest + each(0, 2)
+  found =
+    corrected([0, rest, rest + 50, rest + gap], [0, rest, rest + gap], [(0, 0), (1, 1), (3, 2)])
+  expect (found[2].standing == :verified) == (gap == longest)
+}
+
 test "over many winters, the true time is nearly always within the uncertainty" {
   var total = 0, verified = 0, missed = 0, widest = 0
   for seed in 0..40 {

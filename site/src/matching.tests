@@ -1,5 +1,7 @@
+import random
 import ./helpers { count_shared, count_true, evidence_in, evidence_of, hard_winter, pinning }
-import ./volcano { Recipe, Swarm, Upset }
+import ./stamps { day, minute }
+import ./volcano { Recipe, Swarm, Truth, Upset, Winter, autumn }
 
 test "nearly every shared tremor is paired, and nearly every pair is true" {
   winter = hard_winter(each(0..40))
@@ -46,6 +48,39 @@ test "a pin at each end settles an even drumbeat" {
   drumbeat = List.filled_by(200, at => "{at * 600}").join("\n")
   pairs = find_pairs(evidence_of(drumbeat, drumbeat), pinning([(3, 0), (199, 196)])).pairs
   expect pairs == List.filled_by(197, at => Pair { station: at + 3, neighbor: at })
+}
+
+// An ordinary winter with a drumbeat in the middle, and no strengths to tell the beats apart. The
+// station's clock is 30 s ahead throughout.
+fn drumming_winter(seed: Int, beats: Int, period: Int, jitter: Int) -> Winter {
+  var rng = random.new(seed), winter = Winter {}, neighbor_count: Size = 0
+  var origins = List.filled_by(400, _ => autumn + rng.below(100 * day))
+  for beat in 0..beats {
+    origins.push(autumn + 50 * day + beat * period + rng.below(jitter + 1))
+  }
+
+  for origin in origins.sorted() {
+    var partner: Size? = none
+    if rng.chance(0.8) {
+      winter.neighbor.add("{stamps.plain(origin)}\n")
+      partner = neighbor_count
+      neighbor_count += 1
+    }
+
+    if rng.chance(0.8) {
+      arrival = origin + 100 + rng.below(1400)
+      winter.station.add("{stamps.plain(arrival + 30_000)}\n")
+      winter.truths.push(Truth { arrival, partner })
+    }
+  }
+
+  winter
+}
+
+test "a drumbeat among ordinary tremors is paired in step with them" {
+  winter = drumming_winter(8, 150, minute, 0)
+  pairs = find_pairs(evidence_in(winter), Rulings {}).pairs
+  expect count_true(pairs, winter) == pairs.size and pairs.size == count_shared(winter)
 }
 
 test "a wrong pin in a swarm doesn't gather enough chance pairs to be verified" {

@@ -83,6 +83,19 @@ test "a drumbeat among ordinary tremors is paired in step with them" {
   expect count_true(pairs, winter) == pairs.size and pairs.size == count_shared(winter)
 }
 
+test "however regular a part of the winter is, a steady clock is one stretch of true pairs" {
+  set_time_limit(120s)
+  for seed in 0..200 {
+    var rng = random.new(seed)
+    jitter = [0, 500, 2000, 5000][rng.below(4)]
+    winter = drumming_winter(seed, 10 + rng.below(500), 15_000 + rng.below(20 * minute), jitter)
+    evidence = evidence_in(winter)
+    pairing = find_pairs(evidence, Rulings {})
+    expect stretches.fit(pairing, evidence).size == 1
+    expect count_true(pairing.pairs, winter) >= max(pairing.pairs.size, count_shared(winter)) - 2
+  }
+}
+
 test "a wrong pin in a swarm doesn't gather enough chance pairs to be verified" {
   seed = each(0..20)
   recipe = Recipe {

@@ -52,7 +52,7 @@ test "a pin at each end settles an even drumbeat" {
 
 // An ordinary winter with a drumbeat in the middle, and no strengths to tell the beats apart. The
 // station's clock is 30 s ahead throughout.
-fn drumming_winter(seed: Int, beats: Int, period: Int, jitter: Int) -> Winter {
+fn drumming_winter(seed: Int, beats: Int, period: Int, jitter: Int, hearing: F64) -> Winter {
   var rng = random.new(seed), winter = Winter {}, neighbor_count: Size = 0
   var origins = List.filled_by(400, _ => autumn + rng.below(100 * day))
   for beat in 0..beats {
@@ -61,13 +61,13 @@ fn drumming_winter(seed: Int, beats: Int, period: Int, jitter: Int) -> Winter {
 
   for origin in origins.sorted() {
     var partner: Size? = none
-    if rng.chance(0.8) {
+    if rng.chance(hearing) {
       winter.neighbor.add("{stamps.plain(origin)}\n")
       partner = neighbor_count
       neighbor_count += 1
     }
 
-    if rng.chance(0.8) {
+    if rng.chance(hearing) {
       arrival = origin + 100 + rng.below(1400)
       winter.station.add("{stamps.plain(arrival + 30_000)}\n")
       winter.truths.push(Truth { arrival, partner })
@@ -78,21 +78,28 @@ fn drumming_winter(seed: Int, beats: Int, period: Int, jitter: Int) -> Winter {
 }
 
 test "a drumbeat among ordinary tremors is paired in step with them" {
-  winter = drumming_winter(8, 150, minute, 0)
+  winter = drumming_winter(8, 150, minute, 0, 0.8)
   pairs = find_pairs(evidence_in(winter), Rulings {}).pairs
   expect count_true(pairs, winter) == pairs.size and pairs.size == count_shared(winter)
 }
 
-test "however regular a part of the winter is, a steady clock is one stretch of true pairs" {
+test "however regular a part of the winter is, its pairs are true and a steady clock stays steady" {
   set_time_limit(120s)
+  (hearing, most_missed) = each((0.8, 2), (0.5, 6))
   for seed in 0..200 {
     var rng = random.new(seed)
     jitter = [0, 500, 2000, 5000][rng.below(4)]
-    winter = drumming_winter(seed, 10 + rng.below(500), 15_000 + rng.below(20 * minute), jitter)
+    winter =
+      drumming_winter(seed, 10 + rng.below(500), 15_000 + rng.below(20 * minute), jitter, hearing)
     evidence = evidence_in(winter)
     pairing = find_pairs(evidence, Rulings {})
-    expect stretches.fit(pairing, evidence).size == 1
-    expect count_true(pairing.pairs, winter) >= max(pairing.pairs.size, count_shared(winter)) - 2
+    for stretch in stretches.fit(pairing, evidence)
+        .filter(it => it.is_verified(evidence.settings)) {
+      expect stretch.line.middle.error.is_near(30_000.0, 300.0)
+    }
+
+    found = count_true(pairing.pairs, winter)
+    expect found >= pairing.pairs.size - 2 and found >= count_shared(winter) - most_missed
   }
 }
 

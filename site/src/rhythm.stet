@@ -14,6 +14,9 @@ const reach = 8
 // In a thick swarm an interval has hundreds of lookalikes, and only this many either way are tried.
 const most_tried = 150
 
+// An interval is compared with those that begin up to this many tremors either side of it.
+const vicinity = 12
+
 // The most that two tremors score for being of like strength.
 const best_likeness = 0.6
 
@@ -28,7 +31,7 @@ pub fn propose(
     settings,
     station: Beats.of(station),
     neighbor: Beats.of(neighbor),
-    intervals: intervals_of(neighbor),
+    intervals: intervals_of(neighbor, settings),
     // There are this many places where a run could begin, and chance should pay for few of them.
     run_price: F64(station.size * neighbor.size + 1).ln() + 1.0,
     leaders: Leaders.new(neighbor.size),
@@ -57,19 +60,38 @@ pub fn strength_ranks(tremors: [Tremor]) -> List<F64?> {
   }))
 }
 
-// The time between two of the neighbor's tremors.
-data Interval { length: F64, from: Size, to: Size }
+// The time between two of the neighbor's tremors. `echo_share` is how often the tremors round it
+// are followed by the same interval.
+data Interval { length: F64, from: Size, to: Size, echo_share: F64 }
 
-fn intervals_of(tremors: [Tremor]) -> List<Interval> {
+fn intervals_of(tremors: [Tremor], settings: Settings) -> List<Interval> {
   var intervals = List<Interval>()
   for from, tremor in tremors {
     for to in from + 1..min(from + 1 + reach, tremors.size) {
-      intervals.push(Interval { length: F64(tremors[to].stamp - tremor.stamp), from, to })
+      length = F64(tremors[to].stamp - tremor.stamp)
+      echo_share = share_of_echoes(tremors, from, length, 2.0 * settings.spread_ms())
+      intervals.push(Interval { length, from, to, echo_share })
     }
   }
 
   intervals.sort_with((a, b) => a.length < b.length)
   intervals
+}
+
+// A few hours of even beats are a small share of a winter, but they're no surprise to each other.
+fn share_of_echoes(tremors: [Tremor], from: Size, length: F64, slack: F64) -> F64 {
+  (first, last) = (max(0, from - vicinity), min(from + vicinity, tremors.size - 1))
+  var echoes = 0.0
+  for start in first..=last {
+    due = F64(tremors[start].stamp) + length
+    later = tremors[start + 1..min(start + 1 + 2 * reach, tremors.size)]
+    if start != from and later.any(it => (F64(it.stamp) - due).abs() <= slack) { echoes += 1.0 }
+  }
+
+  // Any swarm has some echoes by chance, and `chance_of` has allowed for those.
+  others = F64(last - first)
+  by_chance = others * 2.0 * slack * others / F64(tremors[last].stamp - tremors[first].stamp + 1)
+  if echoes > by_chance + 3.0 * by_chance.sqrt() + 1.0 { echoes / others } else { 0.0 }
 }
 
 // The end of a chain. `before` is the position of the step that leads to it.
@@ -112,7 +134,7 @@ fn Search.link(edit self, from: Size, to: Size) {
     interval = @intervals[at]
     start = Pair { station: from, neighbor: interval.from }
     finish = Pair { station: to, neighbor: interval.to }
-    chance = max(chance_of(interval, length, @settings), lookalike_share)
+    chance = max(chance_of(interval, length, @settings), max(lookalike_share, interval.echo_share))
     gain = @likeness(finish) - (chance * skipping).ln()
     if gain > 0.0 and @allows(start) and @allows(finish) { @extend(start, finish, gain) }
   }

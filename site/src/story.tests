@@ -1,6 +1,7 @@
 import ./examples { Example }
 import ./project { Project }
 import ./settings { Settings }
+import ./volcano { Recipe }
 
 fn titles(study: Study) -> List<Text> { chapters(study).map(chapter => chapter.title()) }
 
@@ -54,4 +55,23 @@ test "an allowance for travel time that's too small is noticed" {
   project = Example.long_winter.project()
   expect not is_spread_too_tight(Study(project))
   expect is_spread_too_tight(Study(Project { ..project, settings: Settings { spread: 0.4 } }))
+}
+
+// A clock that keeps time, with travel times that differ by up to this many seconds either way.
+fn scattered(seed: Int, spread_seconds: F64, settings: Settings = Settings {}) -> Study {
+  winter = volcano.simulate_winter(Recipe {
+    seed,
+    days: 100.0,
+    tremors_a_day: 3.0,
+    lag_seconds: 0.0,
+    spread_seconds,
+  })
+
+  Study(Project { station_text: winter.station, neighbor_text: winter.neighbor, settings })
+}
+
+test "an allowance that's ten times too small is noticed, though the pairs that it lets in agree" {
+  study = scattered(2, 10.0)
+  expect (worst_error(study) else 0).abs() > 5000
+  expect is_spread_too_tight(study)
 }

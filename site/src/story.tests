@@ -75,3 +75,14 @@ test "an allowance that's ten times too small is noticed, though the pairs that 
   expect (worst_error(study) else 0).abs() > 5000
   expect is_spread_too_tight(study)
 }
+
+test "whatever the travel times, the page warns if they spoil a verified time, and not if they're allowed for" {
+  spread = each(0.5, 1.5, 2.0, 3.0, 5.0, 10.0, 20.0, 40.0)
+  for seed in 0..20 {
+    study = scattered(seed, spread)
+    if (worst_error(study) else 0).abs() > 1000 { expect is_spread_too_tight(study) }
+    expect not is_spread_too_tight(scattered(seed, spread, settings: Settings {
+      spread: 1.2 * spread,
+    }))
+  }
+}

@@ -99,7 +99,7 @@ fn look_for_partner(station: Size, stretch: Stretch, evidence: Evidence) -> Look
 }
 
 // Returns the mean time between the few tremors round this position.
-fn spacing_near(at: Size, tremors: [Tremor]) -> F64 {
+pub fn spacing_near(at: Size, tremors: [Tremor]) -> F64 {
   (first, last) = (max(0, at - 3), min(at + 2, tremors.size - 1))
   if first >= last { return F64.infinity() }
   F64(tremors[last].stamp - tremors[first].stamp) / F64(last - first)

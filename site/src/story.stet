@@ -1,4 +1,5 @@
 // What the clock did, in words.
+import ./matching
 import ./stamps { day }
 import ./stretches { Break, Stretch }
 import ./study { Study }
@@ -101,8 +102,12 @@ pub fn worst_error(study: Study) -> Int? {
   worst
 }
 
-// Whether the pairs lie further from their lines than the allowance for travel time explains.
 pub fn is_spread_too_tight(study: Study) -> Bool {
+  do_pairs_scatter(study) or has_many_near_misses(study)
+}
+
+// Whether the pairs lie further from their lines than the allowance for travel time explains.
+fn do_pairs_scatter(study: Study) -> Bool {
   var squares = 0.0
   for stretch in study.stretches {
     for pair in stretch.pairs {
@@ -112,6 +117,30 @@ pub fn is_spread_too_tight(study: Study) -> Bool {
 
   count = study.pairing.pairs.size
   count >= 20 and (squares / F64(count)).sqrt() > 0.65 * study.evidence.settings.spread_ms()
+}
+
+// An allowance that's far too small lets in only the pairs that happen to agree. It shows in those
+// that it leaves out: lone tremors at both stations, nearly together more often than chance allows.
+fn has_many_near_misses(study: Study) -> Bool {
+  (neighbor, settings) = (study.evidence.neighbor, study.evidence.settings)
+  reach = 20.0 * settings.spread_ms()
+  var misses = 0.0, by_chance = 0.0
+  for at, correction in study.corrections {
+    expected = F64(correction.time) - settings.lag_ms()
+    next = neighbor.partition_point(tremor => F64(tremor.stamp) < expected - reach)
+    chance = 2.0 * reach / matching.spacing_near(next, neighbor)
+
+    // In a swarm, a near miss says nothing.
+    if study.partner_of(:station, at) is not none or chance > 0.2 { continue }
+    by_chance += chance
+    if neighbor.get(next) is some(tremor)
+        and F64(tremor.stamp) <= expected + reach
+        and study.partner_of(:neighbor, next) is none {
+      misses += 1.0
+    }
+  }
+
+  misses > by_chance + 3.0 * by_chance.sqrt() + 5.0
 }
 
 // Whether a line is as steep as the limit on drift allows, and so may need to be steeper.

@@ -1,4 +1,5 @@
 import ./examples { Example }
+import ./helpers
 import ./project { Project }
 import ./settings { Settings }
 import ./volcano { Recipe }
@@ -85,4 +86,12 @@ test "whatever the travel times, the page warns if they spoil a verified time, a
       spread: 1.2 * spread,
     }))
   }
+}
+
+test "swarms, bends and jumps don't bring on the warning about travel time" {
+  winter = helpers.hard_winter(each(0..40))
+  expect not is_spread_too_tight(Study(Project {
+    station_text: winter.station,
+    neighbor_text: winter.neighbor,
+  }))
 }

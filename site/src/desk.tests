@@ -92,3 +92,15 @@ test "pins add up even when they can't be saved" {
   tab.click("Undo")
   expect rulings_shown(tab).size == 2
 }
+
+test "a look at an example or a slip on New lists doesn't lose the pins" {
+  tab = open_saved()
+  page_helpers.pin(tab, 3, 3)
+  for target in each(["New lists"].list(), ["Examples", "Reset to 1970"].list()) {
+    tab.click(target)
+  }
+
+  tab.reload()
+  settle()
+  expect tab.value("Station to correct") == station_list() and rulings_shown(tab).size == 1
+}

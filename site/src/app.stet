@@ -1,4 +1,5 @@
 import site
+import widgets/dialog
 import widgets/shortcuts { Command }
 import widgets/toasts
 import ./desk
@@ -15,6 +16,9 @@ const config = site.Config { base: "./" }
 
 // The page says that nothing leaves this browser.
 claim never uses network
+
+// Undo doesn't outlast a reload, so the technician's own work is only replaced with their consent.
+claim before desk.open_over_anything(_) { dialog.confirm returned true }
 
 type Shortcut = undo | redo | let_go
 

@@ -48,7 +48,7 @@ fn change(make_change: fn(edit Project)) {
   @saved.set(changed)
 }
 
-pub fn open(other: Project) { change(it => it = other) }
+pub fn open_over_anything(other: Project) { change(it => it = other) }
 
 pub fn replace_list(side: Side, text: Str) { change(it => it.text(side) = text) }
 

@@ -15,7 +15,7 @@ fn open(project: Project) {
     toasts.show("Undo brings back the lists and pins that were here.")
   }
 
-  desk.open(project)
+  desk.open_over_anything(project)
   selection.clear()
   lookout.reset()
 }

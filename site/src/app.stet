@@ -22,7 +22,7 @@ claim before desk.open_over_anything(_) { dialog.confirm returned true }
 
 type Shortcut = undo | redo | let_go
 
-const commands: List<Command<Shortcut>> = [
+live commands: List<Command<Shortcut>> = [
   Command { id: :undo, label: "Undo", keys: "mod+z" },
   Command { id: :redo, label: "Redo", keys: "mod+shift+z" },
   Command { id: :let_go, label: "Let go of the chosen tremors", keys: "escape" },
@@ -41,7 +41,7 @@ view Page() {
 
   <div
     class="page"
-    on.keydown={if @listener.press(event, commands) is some(shortcut) { run(shortcut) }}
+    on.keydown={if @listener.press(event, @commands) is some(shortcut) { run(shortcut) }}
   >
     <Masthead/>
     <div class="bench">
@@ -55,5 +55,6 @@ view Page() {
       <Inputs/>
     </div>
     <toasts.ToastList/>
+    <dialog.ConfirmDialog/>
   </div>
 }

@@ -93,6 +93,10 @@ test "lists outlast a reload, and Undo brings back ones that were replaced" {
   tab.reload()
   expect tab.is_disabled("Undo")
   tab.click("New lists")
+  tab.click("Cancel")
+  expect tab.value("Station to correct") == station_list()
+  tab.click("New lists")
+  tab.click("Replace")
   expect tab.value("Station to correct") == "" and tab.is_focused("Station to correct")
   tab.click("Undo")
   settle()

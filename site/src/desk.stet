@@ -48,6 +48,15 @@ fn change(make_change: fn(edit Project)) {
   @saved.set(changed)
 }
 
+// Opens another project, unless this one is the technician's own work.
+pub fn open_if_nothing_is_lost(other: Project) -> Bool {
+  catch_up()
+  is_own_work =
+    @project != Project {} and not Example.all.any(example => example.project() == @project)
+  if not is_own_work { change(it => it = other) }
+  not is_own_work
+}
+
 pub fn open_over_anything(other: Project) { change(it => it = other) }
 
 pub fn replace_list(side: Side, text: Str) { change(it => it.text(side) = text) }

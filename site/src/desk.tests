@@ -32,6 +32,7 @@ test "a dozen pins outlast every change that isn't meant to remove one" {
   tab.type("Trusted neighbor", "1762127000\n{neighbor_list()}\n")
   settle()
   tab.click("New lists")
+  tab.click("Replace")
   expect rulings_shown(tab) == []
   tab.click("Undo")
   tab.reload()
@@ -103,4 +104,11 @@ test "a look at an example or a slip on New lists doesn't lose the pins" {
   tab.reload()
   settle()
   expect tab.value("Station to correct") == station_list() and rulings_shown(tab).size == 1
+}
+
+test "a tab that still shows an example asks before it replaces another tab's work" {
+  tab = page_helpers.open_example()
+  tab.store(:local, "project", json.encode(page_helpers.usual_project()), is_heard: false)
+  tab.click("New lists")
+  expect tab.is_visible("Replace your lists and pins?")
 }

@@ -1,6 +1,7 @@
 // The page's title, and the buttons that act on the whole project.
 import browser
 import icons { Icon }
+import widgets/dialog
 import widgets/menus
 import widgets/toasts
 import ./desk
@@ -10,18 +11,23 @@ import ./project { Project }
 import ./report
 import ./selection
 
-fn open(project: Project) {
-  if holds_own_work(desk.project) {
-    toasts.show("Undo brings back the lists and pins that were here.")
+action open(project: Project) {
+  skip if running
+
+  if not desk.open_if_nothing_is_lost(project) {
+    is_agreed = await dialog.confirm(
+      "Replace your lists and pins?",
+      detail: "Undo can bring them back, but only until this page is closed or reloaded.",
+      accept: "Replace",
+      is_destructive: true,
+    )
+    if not is_agreed { return }
+    desk.open_over_anything(project)
   }
 
-  desk.open_over_anything(project)
   selection.clear()
   lookout.reset()
-}
-
-fn holds_own_work(project: Project) -> Bool {
-  project != Project {} and not Example.all.any(example => example.project() == project)
+  if project.station_text.is_empty() { Window.focus("list-station") }
 }
 
 fn download() {
@@ -62,14 +68,7 @@ pub view Masthead() {
           <menus.MenuItem on.click={open(example.project())}>{example.title}</menus.MenuItem>
         }
       </menus.Menu>
-      <button
-        on.click={
-          open(Project {})
-          Window.focus("list-station")
-        }
-      >
-        "New lists"
-      </button>
+      <button on.click={open(Project {})}>"New lists"</button>
       <button
         class="primary"
         disabled={desk.is_stale or desk.study.corrections.is_empty()}

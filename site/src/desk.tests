@@ -112,3 +112,12 @@ test "a tab that still shows an example asks before it replaces another tab's wo
   tab.click("New lists")
   expect tab.is_visible("Replace your lists and pins?")
 }
+
+test "Undo brings back a list that was pasted over by mistake" {
+  tab = page_helpers.open_lists(station: "", neighbor: "")
+  tab.paste("Station to correct", station_list())
+  tab.press("ctrl+a")
+  tab.paste("Station to correct", neighbor_list())
+  tab.click("Undo")
+  expect tab.value("Station to correct") == station_list()
+}

@@ -121,3 +121,28 @@ test "Undo brings back a list that was pasted over by mistake" {
   tab.click("Undo")
   expect tab.value("Station to correct") == station_list()
 }
+
+type Edit = add_key | backspace | add_list | cut_line | replace_all | clear
+
+fn Edit.applied_to(self, text: Str) -> Text {
+  match self {
+    :add_key => "{text}7"
+    :backspace => text.first_bytes(max(0, text.size - 1))
+    :add_list => "{text}\n{station_list()}"
+    :cut_line => "{text.cut('\n').1 else ""}"
+    :replace_all => text.replace("1762", "1763")
+    :clear => ""
+  }
+}
+
+test "whatever was typed before, Undo takes back just an edit that erases more than a key" {
+  tab = open_saved()
+  for earlier in [each(Edit.all), Edit.add_list, each(Edit.all[..3])] {
+    tab.type("Station to correct", earlier.applied_to(tab.value("Station to correct")))
+  }
+
+  before = tab.value("Station to correct")
+  tab.type("Station to correct", each(Edit.all[3..]).applied_to(before))
+  tab.click("Undo")
+  expect tab.value("Station to correct") == before
+}

@@ -71,9 +71,24 @@ pub fn forget(mark: Mark) { change(it => it.forget(mark)) }
 
 pub fn type_in(side: Side, text: Str) {
   catch_up()
-  if @typing_in != side { @history.record(@project) }
+  if @typing_in != side or erases_more_than_a_key(@project.text(side), text) {
+    @history.record(@project)
+  }
+
   @typing_in = side
   @saved.change(it => it.text(side) = text)
+}
+
+// One character takes up to four bytes.
+fn erases_more_than_a_key(before: [u8], after: [u8]) -> Bool {
+  var start = 0, end = 0
+  shorter = min(before.size, after.size)
+  while start < shorter and before[start] == after[start] { start += 1 }
+  while start + end < shorter and before[before.size - 1 - end] == after[after.size - 1 - end] {
+    end += 1
+  }
+
+  before.size - start - end > 4
 }
 
 pub fn step_back() {

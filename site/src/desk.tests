@@ -122,27 +122,36 @@ test "Undo brings back a list that was pasted over by mistake" {
   expect tab.value("Station to correct") == station_list()
 }
 
+const short_list = "1762 1\n1762 2"
+
 type Edit = add_key | backspace | add_list | cut_line | replace_all | clear
 
 fn Edit.applied_to(self, text: Str) -> Text {
   match self {
     :add_key => "{text}7"
     :backspace => text.first_bytes(max(0, text.size - 1))
-    :add_list => "{text}\n{station_list()}"
+    :add_list => "{text}\n{short_list}"
     :cut_line => "{text.cut('\n').1 else ""}"
     :replace_all => text.replace("1762", "1763")
     :clear => ""
   }
 }
 
-test "whatever was typed before, Undo takes back just an edit that erases more than a key" {
-  tab = open_saved()
-  for earlier in [each(Edit.all), Edit.add_list, each(Edit.all[..3])] {
-    tab.type("Station to correct", earlier.applied_to(tab.value("Station to correct")))
-  }
+fn make(tab: BrowserTab, step: Edit) {
+  tab.type("Station to correct", step.applied_to(tab.value("Station to correct")))
+}
 
-  before = tab.value("Station to correct")
-  tab.type("Station to correct", each(Edit.all[3..]).applied_to(before))
-  tab.click("Undo")
-  expect tab.value("Station to correct") == before
+test "whatever was typed before, Undo takes back just an edit that erases more than a key" {
+  set_time_limit(120s)
+  tab = open_saved()
+  for earlier in Edit.all {
+    for erasure in Edit.all[3..] {
+      tab.type("Station to correct", short_list)
+      for step in [earlier, Edit.add_list, Edit.add_key] { make(tab, step) }
+      before = tab.value("Station to correct")
+      make(tab, erasure)
+      tab.click("Undo")
+      expect tab.value("Station to correct") == before
+    }
+  }
 }

@@ -135,3 +135,10 @@ test "a stronger tremor is drawn taller" {
     .map(trace => trace.split('L').list()[1].cut(' ').1?.to_float() else panic("no swing"))
   expect peaks.size == 3 and peaks[2] < peaks[0] < peaks[1] < 200.0
 }
+
+test "the keyboard can find out which station is in which ear" {
+  tab = page_helpers.open_saved()
+  tab.press_in("As recorded", "shift+tab")
+  page_helpers.settle()
+  expect tab.is_visible("The station is in your left ear, and its neighbor in your right")
+}

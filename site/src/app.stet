@@ -2,6 +2,7 @@ import site
 import widgets/dialog
 import widgets/shortcuts { Command }
 import widgets/toasts
+import widgets/tooltips
 import ./desk
 import ./error_chart { ErrorChart }
 import ./inputs { Inputs }
@@ -55,6 +56,7 @@ view Page() {
       <Inputs/>
     </div>
     <toasts.ToastList/>
+    <tooltips.Tooltips/>
     <dialog.ConfirmDialog/>
   </div>
 }

@@ -92,7 +92,7 @@ view Ruling(mark: Mark, study: Study, name: Str) {
     <button
       class="ghost icon small"
       aria-label="Forget {@times}"
-      title="Forget"
+      data-tip="Forget"
       on.click={desk.forget(mark)}
     >
       <Icon name={icons.x}/>

@@ -47,7 +47,7 @@ pub view Masthead() {
       <button
         class="ghost icon"
         aria-label="Undo"
-        title="Undo"
+        data-tip="Undo"
         disabled={not desk.can_undo}
         on.click={desk.step_back()}
       >
@@ -56,7 +56,7 @@ pub view Masthead() {
       <button
         class="ghost icon"
         aria-label="Redo"
-        title="Redo"
+        data-tip="Redo"
         disabled={not desk.can_redo}
         on.click={desk.step_forward()}
       >

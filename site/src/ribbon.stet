@@ -29,7 +29,7 @@ pub view Ribbon(study: Study) {
       <h3>"The rhythm, close up" <small>{lookout.window.period()}</small></h3>
       <button
         class="ghost small listen"
-        title="The station is in your left ear, and its neighbor in your right"
+        data-tip="The station is in your left ear, and its neighbor in your right"
         on.click={listening.toggle()}
       >
         if listening.playhead is none {

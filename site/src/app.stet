@@ -23,6 +23,7 @@ claim before desk.open_over_anything(_) { dialog.confirm returned true }
 
 type Shortcut = undo | redo | let_go
 
+// As a constant, this would hold up the proof of the claim above.
 live commands: List<Command<Shortcut>> = [
   Command { id: :undo, label: "Undo", keys: "mod+z" },
   Command { id: :redo, label: "Redo", keys: "mod+shift+z" },

@@ -55,6 +55,8 @@ spec fn is_vouched_for(at: Int, stretch: Stretch, evidence: Evidence) -> Bool {
 // A gap is no longer than the rest of its stretch, or else too short for drift to matter.
 spec fn is_bridged(from: Pair, to: Pair, stretch: Stretch, evidence: Evidence) -> Bool {
   (tremors, settings) = (evidence.station, evidence.settings)
+
+  // A claim has to make sense for any stretch, even one that isn't from these lists.
   if [stretch.first(), from, to, stretch.last()].any(it => it.station >= tremors.size) {
     return false
   }

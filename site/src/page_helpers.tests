@@ -59,6 +59,27 @@ pub fn doubtful_project() -> Project {
   }
 }
 
+fn on_monday(times: Str) -> Text { times.words().list().map(it => "2025-11-03 {it}").join("\n") }
+
+// The clock jumps by 10 min at 03:50. Only the station hears lines 8 and 9, and line 9 pairs by
+// chance with the tremor at 04:05, which only the neighbor hears.
+pub fn chance_pair_project() -> Project {
+  Project {
+    station_text: on_monday(
+      """
+      00:10:30 00:23:30 01:01:30 01:08:30 01:40:30 02:27:30 03:42:30 04:02:30
+      04:05:30 04:21:30 05:10:30 05:29:30 06:26:30 07:00:30 07:42:30 07:55:30
+      """
+    ),
+    neighbor_text: on_monday(
+      """
+      00:10:00 00:23:00 01:01:00 01:08:00 01:40:00 02:27:00 03:42:00 04:05:00
+      04:11:00 05:00:00 05:19:00 06:16:00 06:50:00 07:32:00 07:45:00
+      """
+    ),
+  }
+}
+
 // Starting from a saved project spares a test the matching of the large example.
 pub fn open_saved(project: Project = usual_project()) -> BrowserTab {
   tab = open_blank_tab()

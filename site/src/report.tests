@@ -1,7 +1,8 @@
-import test_tabs { css, open_tab }
+import test_tabs { BrowserTab, css, open_tab }
 import time
 import ./page_helpers {
-  choose, doubtful_project, neighbor_list, open_lists, open_saved, pin, set, settle, station_list,
+  chance_pair_project, choose, doubtful_project, figures, headline, neighbor_list, open_lists,
+  open_saved, pin, set, settle, station_list,
 }
 import ./pairing { Pair }
 import ./project { Mark, Project }
@@ -78,6 +79,56 @@ test "the export calls a time unverified, whatever the reason" with test_tabs {
     "verified: ",
   ]
   expect said[13..18].all(it => it == "verified: ") and said[18] == "unverified: no pairs around it"
+}
+
+// Exports, and returns the rows below the headings.
+fn export_rows(tab: BrowserTab) -> List<List<Text>> {
+  tab.click("Export CSV")
+  file = tab.downloads().last() else panic("nothing was exported")
+  csv.rows(file.text(), ',')[1..]
+}
+
+fn unverified_lines(tab: BrowserTab) -> List<Text> {
+  export_rows(tab).filter(row => row[6] != "verified").map(row => "{row[0]}: {row[7]}")
+}
+
+test "a chance pair next to a jump isn't verified, and nor is the tremor before it" with test_tabs {
+  tab = open_saved(project: chance_pair_project())
+  expect headline(tab) == "The clock jumped once."
+  expect unverified_lines(tab) == ["8: next to a jump", "9: next to a jump", "10: next to a jump"]
+  expect figures(tab)[..2] == ["15 of 16", "13 of 16"]
+  ninth = export_rows(tab)[8]
+  expect ninth[2] == "2025-11-03T04:05:00.000Z" and ninth[8] == ninth[2] and ninth[3] == "0.860"
+}
+
+test "a pin next to a jump verifies its own side of it" with test_tabs {
+  tab = open_saved(project: chance_pair_project())
+  pin(tab, 10, 9)
+  expect unverified_lines(tab) == ["8: next to a jump", "9: next to a jump"]
+  pin(tab, 9, 8)
+  expect unverified_lines(tab) == [] and figures(tab)[1] == "16 of 16"
+}
+
+test "once a chance pair is ruled out, the pair before it is next to the jump" with test_tabs {
+  tab = open_saved(project: chance_pair_project())
+  choose(tab, "station", 9)
+  choose(tab, "neighbor", 8)
+  tab.click("Not a pair")
+  settle()
+  expect unverified_lines(tab) == [
+    "7: next to a jump",
+    "8: between two stretches",
+    "9: between two stretches",
+    "10: next to a jump",
+  ]
+}
+
+test "a pair next to a jump counts in its stretch, and keeps any other reason" with test_tabs {
+  tab = open_saved(project: chance_pair_project())
+  set(tab, "Pairs to verify a stretch", "8")
+  expect unverified_lines(tab)
+    == ["8: next to a jump", "9: next to a jump"]
+      + List.filled_by(7, at => "{10 + at}: too few pairs")
 }
 
 // What a reader of the file finds in a row, with its times in milliseconds.

@@ -1,9 +1,9 @@
 // Gives each of the station's tremors its true time, an uncertainty, and how far to trust them.
 import ./line { Line }
 import ./order { Proposal }
-import ./pairing { Pair }
+import ./pairing { Pair, Pairing }
 import ./settings { Settings }
-import ./stretches { Evidence, Stretch, are_in_order }
+import ./stretches { Evidence, Stretch, are_in_order, break_between }
 
 // A longer run of tremors without partners could hide a jump that was later undone.
 pub const longest_unpaired_run = 20
@@ -65,6 +65,29 @@ spec fn is_bridged(from: Pair, to: Pair, stretch: Stretch, evidence: Evidence) -
   before = tremors[from.station].stamp - tremors[stretch.first().station].stamp
   after = tremors[stretch.last().station].stamp - tremors[to.station].stamp
   gap <= before + after or not (F64(gap) * settings.steepest_slope() > settings.spread_ms())
+}
+
+// The pair that's nearest a jump may be chance, so unless it's pinned, nothing vouches for it or for
+// the tremors between it and the next pair of its stretch.
+pub spec fn is_next_to_jump(
+  at: Int,
+  stretches: [Stretch],
+  pins: Pairing,
+  evidence: Evidence,
+) -> Bool {
+  any next in 1..stretches.size {
+    (before, after) = (stretches[next - 1], stretches[next])
+    break_between(before, after, evidence) is :jump(_)
+      and (rests_on(before.last(), at, before, pins) or rests_on(after.first(), at, after, pins))
+  }
+}
+
+// Whether a pair isn't pinned, and no other pair of its stretch is between it and this tremor.
+spec fn rests_on(outermost: Pair, at: Int, stretch: Stretch, pins: Pairing) -> Bool {
+  (from, to) = (min(at, outermost.station), max(at, outermost.station))
+  stretch.spans(at)
+    and not pins.pairs.has(outermost)
+    and every pair in stretch.pairs { pair == outermost or not (from <= pair.station <= to) }
 }
 
 // With no stretches there's nothing to correct by, so the result is empty.

@@ -51,6 +51,12 @@ pub type Study {
       }
     }
   }
+  // Nor is any that's next to a jump.
+  claim every at, it in @corrections {
+    if correction.is_next_to_jump(at, @stretches, @rulings.pins, @evidence) {
+      it.standing != :verified
+    }
+  }
   // Within a stretch, each time comes from its line, and is verified unless there's a reason.
   claim every stretch in @stretches {
     every at, it in @corrections {

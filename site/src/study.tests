@@ -2,7 +2,7 @@ import ./pairing { Pair }
 import ./project { Mark, Tag }
 import ./settings { Settings }
 import ./stamps { Stamp }
-import ./volcano { Recipe, Upset }
+import ./volcano { Recipe, Swarm, Upset }
 
 fn mark(station_seconds: Int, neighbor_seconds: Int, repeat: Int = 0) -> Mark {
   Mark {
@@ -87,6 +87,35 @@ test "a clock that ends the winter being reset at every tremor keeps its recorde
   for at in autumn.truths.size..study.corrections.size {
     expect study.time_of(at) > volcano.autumn and study.corrections[at].standing != :verified
   }
+}
+
+test "when the clock jumps in a thick swarm, a chance pair leaves no verified time far out" {
+  set_time_limit(120s)
+  var with_chance_pair = 0
+  for seed in 0..200 {
+    jump_seconds = if seed % 2 == 0 { 600.0 } else { -200.0 }
+    winter = volcano.simulate_winter(Recipe {
+      seed,
+      days: 2.0,
+      tremors_a_day: 5.0,
+      hearing: 0.5,
+      lag_seconds: 0.0,
+      swarms: [Swarm { on_day: 1.0, hours: 2.0, tremors: 100 }],
+      upsets: [Upset { on_day: 1.02, jump_seconds, seconds_a_day: 0.0 }],
+    })
+
+    study = Study(Project { station_text: winter.station, neighbor_text: winter.neighbor })
+    misses = List.filled_by(
+      winter.truths.size,
+      at => (study.time_of(at) - winter.truths[at].arrival).abs(),
+    )
+    if study.pairing.pairs.any(pair => misses[pair.station] > 5000) { with_chance_pair += 1 }
+    for at, it in study.corrections {
+      if it.standing == :verified { expect misses[at] <= 5000 }
+    }
+  }
+
+  expect with_chance_pair >= 5
 }
 
 // The claims say nothing about a call that panics, so this looks for one.

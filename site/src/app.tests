@@ -24,7 +24,7 @@ test "the page asks for each list in turn, and then sums up the match" {
   settle()
   expect headline(tab) == "The clock jumped once."
 
-  expect figures(tab)[..3] == ["15 of 16", "16 of 16", "+10 min 30 s"]
+  expect figures(tab)[..3] == ["15 of 16", "14 of 16", "+10 min 30 s"]
   expect tab.texts(css(".report")) == ["16 tremors, 3 Nov 2025 – 3 Nov 2025"; 2]
 }
 
@@ -56,7 +56,7 @@ test "a list that seems to be in no order is sorted only while the technician sa
   tab.reload()
   settle()
   expect tab.has_text(css(".station .report"), "so it's sorted by time")
-  expect figures(tab)[..2] == ["15 of 16", "16 of 16"]
+  expect figures(tab)[..2] == ["15 of 16", "14 of 16"]
   tab.click(sort)
   settle()
   expect headline(tab) == "No shared rhythm was found."
@@ -68,13 +68,13 @@ test "each setting changes the result, and one that's out of range is refused" {
   expect figures(tab)[2] == "+10 min 34 s"
   set(tab, "That average is known to", "50")
 
-  // The median margin is the one at minute 465, which is 1 s × √(1/8 + 76² / 70,203), or 0.455 s.
-  expect figures(tab)[3] == "±50.5 s"
+  // The median margin is the one at minute 319, which is 1 s × √(1/8 + 70² / 70,203), or 0.442 s.
+  expect figures(tab)[3] == "±50.4 s"
   set(tab, "Pairs to verify a stretch", "8")
-  expect figures(tab)[1] == "8 of 16"
+  expect figures(tab)[1] == "7 of 16"
   set(tab, "Pairs to verify a stretch", "1")
   set(tab, "One tremor may differ by", "wide")
-  expect figures(tab)[1] == "8 of 16"
+  expect figures(tab)[1] == "7 of 16"
 }
 
 test "a list can come from a file" {

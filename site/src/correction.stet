@@ -14,6 +14,7 @@ pub table Standing | reason: Str {
   near_break       | "between two stretches"
   far_from_pairs   | "no pairs around it"
   out_of_order     | "out of order"
+  next_to_jump     | "next to a jump"
 }
 
 // The time and its uncertainty either way are in milliseconds.
@@ -28,13 +29,21 @@ pub spec fn is_supported(station: Int, stretches: [Stretch], fewest_pairs: Int) 
 }
 
 // Whether a tremor within a stretch was corrected by that stretch's line. If it then had to be
-// moved to keep the order, its uncertainty has grown by as much.
-pub spec fn follows(stretch: Stretch, at: Int, given: Correction, evidence: Evidence) -> Bool {
+// moved to keep the order, its uncertainty has grown by as much. A jump is given as the reason only
+// for a time that would otherwise be verified.
+pub spec fn follows(
+  stretch: Stretch,
+  at: Int,
+  given: Correction,
+  is_by_jump: Bool,
+  evidence: Evidence,
+) -> Bool {
   on_line = by_line(at, stretch.line, :verified, evidence)
   moved = (given.time - on_line.time).abs()
+  is_sound = is_vouched_for(at, stretch, evidence) and moved <= on_line.uncertainty
   given.uncertainty == on_line.uncertainty + moved
-    and (given.standing == :verified)
-      == (is_vouched_for(at, stretch, evidence) and moved <= on_line.uncertainty)
+    and (given.standing == :verified) == (is_sound and not is_by_jump)
+    and (given.standing == :next_to_jump) == (is_sound and is_by_jump)
 }
 
 // The stretch has enough pairs, and the tremor either has a partner, or has a stamp that's in order
@@ -67,8 +76,8 @@ spec fn is_bridged(from: Pair, to: Pair, stretch: Stretch, evidence: Evidence) -
   gap <= before + after or not (F64(gap) * settings.steepest_slope() > settings.spread_ms())
 }
 
-// The pair that's nearest a jump may be chance, so unless it's pinned, nothing vouches for it or for
-// the tremors between it and the next pair of its stretch.
+// The pair that's nearest a jump may be chance, so unless it's pinned, nothing vouches for it or
+// for the tremors between it and the next pair of its stretch.
 pub spec fn is_next_to_jump(
   at: Int,
   stretches: [Stretch],
@@ -77,9 +86,18 @@ pub spec fn is_next_to_jump(
 ) -> Bool {
   any next in 1..stretches.size {
     (before, after) = (stretches[next - 1], stretches[next])
-    break_between(before, after, evidence) is :jump(_)
+    is_jump_between(before, after, evidence)
       and (rests_on(before.last(), at, before, pins) or rests_on(after.first(), at, after, pins))
   }
+}
+
+pub spec fn is_jump_between(before: Stretch, after: Stretch, evidence: Evidence) -> Bool {
+  // A claim has to make sense for any stretches, even ones that aren't from these lists.
+  are_listed = every pair in [before.last(), after.first()] {
+    pair.station < evidence.station.size and pair.neighbor < evidence.neighbor.size
+  }
+
+  are_listed and break_between(before, after, evidence) is :jump(_)
 }
 
 // Whether a pair isn't pinned, and no other pair of its stretch is between it and this tremor.
@@ -91,7 +109,7 @@ spec fn rests_on(outermost: Pair, at: Int, stretch: Stretch, pins: Pairing) -> B
 }
 
 // With no stretches there's nothing to correct by, so the result is empty.
-pub fn correct(stretches: [Stretch], evidence: Evidence) -> List<Correction> {
+pub fn correct(stretches: [Stretch], pins: Pairing, evidence: Evidence) -> List<Correction> {
   proved require are_in_order(stretches)
 
   claim result.size == if stretches.is_empty() { 0 } else { evidence.station.size }
@@ -107,7 +125,8 @@ pub fn correct(stretches: [Stretch], evidence: Evidence) -> List<Correction> {
 
   claim every stretch in stretches {
     every at, correction in result {
-      if stretch.spans(at) { follows(stretch, at, correction, evidence) }
+      is_by_jump = is_next_to_jump(at, stretches, pins, evidence)
+      if stretch.spans(at) { follows(stretch, at, correction, is_by_jump, evidence) }
     }
   }
 
@@ -130,7 +149,31 @@ pub fn correct(stretches: [Stretch], evidence: Evidence) -> List<Correction> {
     is_anchored: it.is_paired,
   }))
 
-  List.filled_by(times.size, at => estimates[at].correction.moved_to(times[at]))
+  List.filled_by(times.size, at => {
+    found = estimates[at].correction.moved_to(times[at])
+    is_doubted = found.standing == :verified and borders_jump(at, stretches, pins, evidence)
+    if is_doubted { Correction { ..found, standing: :next_to_jump } } else { found }
+  })
+}
+
+fn borders_jump(at: Size, stretches: [Stretch], pins: Pairing, evidence: Evidence) -> Bool {
+  proved require are_in_order(stretches)
+
+  claim result == is_next_to_jump(at, stretches, pins, evidence)
+
+  begun = stretches.partition_point(stretch => stretch.first().station <= at)
+  if begun == 0 or at > stretches[begun - 1].last().station { return false }
+  stretch = stretches[begun - 1]
+  pairs = stretch.pairs
+  is_just_after = begun > 1
+    and (pairs.size == 1 or at < pairs[1].station)
+    and not pins.has(stretch.first())
+    and break_between(stretches[begun - 2], stretch, evidence) is :jump(_)
+  is_just_before = begun < stretches.size
+    and (pairs.size == 1 or at > pairs[pairs.size - 2].station)
+    and not pins.has(stretch.last())
+    and break_between(stretch, stretches[begun], evidence) is :jump(_)
+  is_just_after or is_just_before
 }
 
 fn Correction.moved_to(self, time: Int) -> Correction {

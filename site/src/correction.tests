@@ -1,14 +1,19 @@
 import random
 import ./helpers { evidence_in, evidence_of, hard_winter, pinning }
 import ./matching
-import ./pairing { Rulings }
+import ./pairing { Pairing, Rulings }
 import ./volcano { Recipe, Swarm, Upset }
 
 // Corrects the station's seconds by the given pairs alone. Three pairs verify a stretch.
-fn corrected(station: [Int], neighbor: [Int], pairs: [(Size, Size)]) -> List<Correction> {
+fn corrected(
+  station: [Int],
+  neighbor: [Int],
+  pairs: [(Size, Size)],
+  pins: [(Size, Size)] = [],
+) -> List<Correction> {
   evidence =
     evidence_of(as_list(station), as_list(neighbor), settings: Settings { fewest_pairs: 3 })
-  correct(stretches.fit(pinning(pairs).pins, evidence), evidence)
+  correct(stretches.fit(pinning(pairs).pins, evidence), pinning(pins).pins, evidence)
 }
 
 fn as_list(seconds: [Int]) -> Text { seconds.map(it => "{it}").join("\n") }
@@ -24,6 +29,7 @@ test "only tremors among enough pairs are verified" {
     [60, 150, 250, 270, 350, 1000, 1100, 1200],
     [100, 200, 300, 500, 600],
     [(1, 0), (2, 1), (4, 2), (5, 3), (6, 4)],
+    pins: [(4, 2)],
   )
   expect seconds_of(found) == [10, 100, 200, 220, 300, 500, 600, 700]
   expect standings(found) == [
@@ -33,6 +39,28 @@ test "only tremors among enough pairs are verified" {
 
   // Three pairs give 2 × 500 ms / √3, and the doubt about travel time adds 200 ms.
   expect found[2].uncertainty == 778
+}
+
+test "on each side of a jump, the nearest pair and the lone tremors beside it need a pin" {
+  // The clock jumps twice. Every other tremor in a stretch has no partner.
+  station = [0, 5, 10, 15, 20, 1060, 1065, 1070, 1075, 1080, 2200, 2205, 2210, 2215, 2220]
+  neighbor = [0, 10, 20, 1000, 1010, 1020, 2000, 2010, 2020]
+  pairs: List<(Size, Size)> = [
+    (0, 0), (2, 1), (4, 2), (5, 3), (7, 4), (9, 5), (10, 6), (12, 7), (14, 8),
+  ]
+  marks = [pairs[..0], pairs[1..2], pairs[2..3], pairs[3..4], pairs[5..7]].map(pins => {
+    found = standings(corrected(station, neighbor, pairs, pins: pins))
+    expect found.all(it => it is :verified | :next_to_jump)
+    found.map(it => if it == :verified { "." } else { "j" }).join("")
+  })
+
+  expect marks == [
+    "...jjjj.jjjj...",
+    "...jjjj.jjjj...",
+    ".....jj.jjjj...",
+    "...jj...jjjj...",
+    "...jjjj........",
+  ]
 }
 
 test "a tremor that could be on either side of a jump has an uncertainty that covers both" {
@@ -122,15 +150,16 @@ test "a gap may be half of its stretch, or as long as it takes to drift by a tra
 }
 
 test "over many winters, the true time is nearly always within the uncertainty" {
-  var total = 0, verified = 0, missed = 0, widest = 0
+  var total = 0, verified = 0, by_jumps = 0, missed = 0, widest = 0
   for seed in 0..40 {
     winter = hard_winter(seed)
     evidence = evidence_in(winter)
     fitted = stretches.fit(matching.find_pairs(evidence, Rulings {}), evidence)
-    for at, correction in correct(fitted, evidence) {
+    for at, correction in correct(fitted, Pairing(), evidence) {
       miss = (correction.time - winter.truths[at].arrival).abs()
       total += 1
       if miss > correction.uncertainty { missed += 1 }
+      if correction.standing == :next_to_jump { by_jumps += 1 }
       if correction.standing != :verified { continue }
       verified += 1
       widest = max(widest, correction.uncertainty)
@@ -138,7 +167,10 @@ test "over many winters, the true time is nearly always within the uncertainty" 
     }
   }
 
-  expect missed * 100 <= total and verified * 100 >= total * 98 and widest < 1200
+  expect missed * 100 <= total and (verified + by_jumps) * 100 >= total * 98 and widest < 1200
+
+  // Each winter has two jumps, and about one tremor in five has no partner.
+  expect 40 * 4 <= by_jumps <= 40 * 6
 }
 
 // A quiet volcano with a few swarms, a neighbor that's off for a while, and a jump on any day.
@@ -174,7 +206,7 @@ test "however patchy the pairs are, a verified time is never far from the truth"
     evidence = evidence_in(winter)
     pairing = matching.find_pairs(evidence, Rulings {})
     paired += pairing.pairs.size
-    for at, correction in correct(stretches.fit(pairing, evidence), evidence) {
+    for at, correction in correct(stretches.fit(pairing, evidence), Pairing(), evidence) {
       if correction.standing != :verified { continue }
       verified += 1
       expect (correction.time - winter.truths[at].arrival).abs() < 5000

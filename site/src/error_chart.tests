@@ -1,6 +1,7 @@
 import test_tabs { css }
 import ./page_helpers {
-  doubtful_project, open_lists, open_saved, path_starts, percent_in, set, station_list,
+  chance_pair_project, doubtful_project, open_lists, open_saved, path_starts, percent_in, set,
+  station_list,
 }
 
 with test_tabs
@@ -47,11 +48,25 @@ test "the other lenses take out the jumps, and then the whole fit" {
 test "a stretch with too few pairs is shaded and dashed" {
   tab = open_lists()
   shade = ".error-chart rect.unverified"
-  expect tab.count(css(shade)) == 0 and tab.count(css(".fit.unsure")) == 0
+
+  // At first, only the pairs on either side of the jump are shaded.
+  expect tab.count(css(shade)) == 1 and tab.count(css(".fit.unsure")) == 0
+  expect percent_in(tab, shade, "x").is_near(across(147.0) / 10.0, 0.01)
+  expect percent_in(tab, shade, "width").is_near((across(300.0) - across(147.0)) / 10.0, 0.01)
   set(tab, "Pairs to verify a stretch", "8")
   expect tab.count(css(".fit.unsure")) == 1
   expect percent_in(tab, shade, "x").is_near(across(10.0) / 10.0, 0.01)
-  expect percent_in(tab, shade, "width").is_near((across(251.0) - across(10.0)) / 10.0, 0.01)
+  expect percent_in(tab, shade, "width").is_near((across(300.0) - across(10.0)) / 10.0, 0.01)
+}
+
+test "a chance pair next to a jump is shaded, with the tremor before it and the pair after it" {
+  tab = open_saved(project: chance_pair_project())
+  shade = ".error-chart rect.unverified"
+
+  // The chart is 468.65 minutes wide, and the verified times round the jump are at 222 and 300.
+  expect tab.count(css(shade)) == 1
+  expect percent_in(tab, shade, "x").is_near((222.0 - 10.0 + 6.825) / 4.6865, 0.01)
+  expect percent_in(tab, shade, "width").is_near((300.0 - 222.0) / 4.6865, 0.01)
 }
 
 test "a pair that's late is drawn above the others" {
@@ -70,7 +85,7 @@ test "every unverified tremor is shaded, whatever the reason" {
   expect tab.count(css(shade)) == 3
 
   // The last tremor is at minute 549.5, so here the chart is 555.7 minutes wide.
-  for at, (from, to) in [(10.0, 251.0), (300.0, 319.0), (540.0, 549.5)] {
+  for at, (from, to) in [(10.0, 300.0), (300.0, 319.0), (540.0, 549.5)] {
     one = "{shade}:nth-of-type({at + 1})"
     expect percent_in(tab, one, "x").is_near((from - 10.0 + 8.09) / 5.557, 0.02)
     expect percent_in(tab, one, "width").is_near((to - from) / 5.557, 0.02)

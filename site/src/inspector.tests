@@ -42,8 +42,8 @@ test "a pin that fits nothing is kept, in an unverified stretch, until it's undo
   expect path_starts(tab, ".ribbon .pinned").size == 1
     and path_starts(tab, ".error-chart .pins").size == 1
 
-  // The pin crosses the pair at minute 147, which leaves just the last eight pairs verified.
-  expect figures(tab)[..2] == ["15 of 16", "8 of 16"]
+  // The pin crosses the pair at minute 147, which leaves just the last seven pairs verified.
+  expect figures(tab)[..2] == ["15 of 16", "7 of 16"]
   set(tab, "One tremor may differ by", "0.01")
   tab.reload()
   settle()
@@ -51,10 +51,10 @@ test "a pin that fits nothing is kept, in an unverified stretch, until it's undo
   choose(tab, "station", 6)
   tab.click("Unpin")
   settle()
-  expect figures(tab)[..2] == ["15 of 16", "16 of 16"]
+  expect figures(tab)[..2] == ["15 of 16", "14 of 16"]
   tab.click("Undo")
   settle()
-  expect figures(tab)[1] == "8 of 16"
+  expect figures(tab)[1] == "7 of 16"
 }
 
 test "a pin can't take another pin's tremor, or cross it" {
@@ -119,7 +119,7 @@ test "the keys undo and redo a pin, and Escape lets go of the choice" {
 
 test "a chosen tremor says why it's unverified, whatever the reason" {
   tab = open_saved(project: doubtful_project())
-  said = [8, 9, 10, 12, 19].map(line => {
+  said = [8, 9, 10, 11, 12, 19].map(line => {
     choose(tab, "station", line)
     tab.texts(css(".tremor.station .unsure")).join("")
   })
@@ -127,9 +127,10 @@ test "a chosen tremor says why it's unverified, whatever the reason" {
   expect said == [
     "Unverified: too few pairs",
     "Unverified: between two stretches",
+    "Unverified: next to a jump",
     "",
     "Unverified: out of order",
     "Unverified: no pairs around it",
   ]
-  expect figures(tab)[1] == "8 of 19"
+  expect figures(tab)[1] == "7 of 19"
 }

@@ -53,8 +53,11 @@ test "tremors that are decades apart can be chosen from the tables, in either or
 test "the table calls a time unverified, whatever the reason" {
   tab = open_saved(project: doubtful_project())
   status = css(".ledger tbody td:last-child")
-  expect tab.texts(status)[7..]
-    == ["Unverified: too few pairs", "Unverified: between two stretches", "Verified"]
+  expect tab.texts(status)[7..] == [
+    "Unverified: too few pairs",
+    "Unverified: between two stretches",
+    "Unverified: next to a jump",
+  ]
   tab.click("Next page")
   expect tab.texts(status)[..3] == ["Verified", "Unverified: out of order", "Verified"]
   expect tab.texts(status)[8] == "Unverified: no pairs around it"

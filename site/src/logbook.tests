@@ -48,5 +48,5 @@ test "a pin whose line is deleted is reported, and holds again when the line is 
   settle()
   expect tab.texts(css(".rulings .when"))
     == ["2025-11-03 09:10:30.000 with 2025-11-03 09:00:00.000"]
-  expect figures(tab)[1] == "16 of 16"
+  expect figures(tab)[1] == "14 of 16"
 }

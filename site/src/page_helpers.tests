@@ -45,8 +45,8 @@ pub fn usual_project() -> Project {
 }
 
 // The usual lists, with a tremor for each reason to be unverified, since it takes eight pairs here.
-// Lines 1 to 8 have too few, line 9 is beside the jump, line 12 is mistyped, and 19 is past the
-// end.
+// Lines 1 to 8 have too few, line 9 is between the stretches, line 10 is the first pair after the
+// jump, line 12 is mistyped, and 19 is past the end.
 pub fn doubtful_project() -> Project {
   var lines = station_list().lines().map(line => "{line}")
   lines.insert(8, "{monday + 235 * 60} 1.5")
@@ -65,18 +65,14 @@ fn on_monday(times: Str) -> Text { times.words().list().map(it => "2025-11-03 {i
 // chance with the tremor at 04:05, which only the neighbor hears.
 pub fn chance_pair_project() -> Project {
   Project {
-    station_text: on_monday(
-      """
+    station_text: on_monday("""
       00:10:30 00:23:30 01:01:30 01:08:30 01:40:30 02:27:30 03:42:30 04:02:30
       04:05:30 04:21:30 05:10:30 05:29:30 06:26:30 07:00:30 07:42:30 07:55:30
-      """
-    ),
-    neighbor_text: on_monday(
-      """
+      """),
+    neighbor_text: on_monday("""
       00:10:00 00:23:00 01:01:00 01:08:00 01:40:00 02:27:00 03:42:00 04:05:00
       04:11:00 05:00:00 05:19:00 06:16:00 06:50:00 07:32:00 07:45:00
-      """
-    ),
+      """),
   }
 }
 

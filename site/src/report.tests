@@ -7,6 +7,7 @@ import ./page_helpers {
 import ./pairing { Pair }
 import ./project { Mark, Project }
 import ./settings { Settings }
+import ./story
 import ./verdict
 import ./volcano { Recipe, Upset }
 
@@ -15,7 +16,7 @@ test "the export has every tremor, with its time, uncertainty and standing" with
   pin(tab, 10, 10)
   set(tab, "Pairs to verify a stretch", "8")
   tab.click("Export CSV")
-  expect tab.is_visible("Exported 17 times. 9 are marked unverified. 1 line was left out.")
+  expect tab.is_visible("Exported 17 times. 10 are marked unverified. 1 line was left out.")
   expect tab.downloads().map(file => file.name) == ["corrected-times.csv"]
   lines = tab.downloads()[0].text().trim().split_text("\r\n").list().map(line => "{line}")
   expect lines.size == 18
@@ -68,12 +69,12 @@ test "no change to the settings, the neighbor or the pins can be missed by an ex
 test "the export calls a time unverified, whatever the reason" with test_tabs {
   tab = open_saved(project: doubtful_project())
   tab.click("Export CSV")
-  expect tab.is_visible("Exported 19 times. 11 are marked unverified.")
+  expect tab.is_visible("Exported 19 times. 12 are marked unverified.")
   said = csv.rows(tab.downloads()[0].text(), ',')[1..].map(row => "{row[6]}: {row[7]}")
   expect said[..8].all(it => it == "unverified: too few pairs")
   expect said[8..13] == [
     "unverified: between two stretches",
-    "verified: ",
+    "unverified: next to a jump",
     "verified: ",
     "unverified: out of order",
     "verified: ",
@@ -140,6 +141,7 @@ data Exported {
   error: Int,
   partner: Int?,
   is_verified: Bool,
+  note: Text,
   is_pinned: Bool,
 }
 
@@ -152,8 +154,30 @@ fn read_back(file: Str) -> List<Exported> {
     error: row[4].replace(".", "").to_int() else panic("no clock error"),
     partner: time.parse(row[8])?.ms(),
     is_verified: row[6] == "verified",
+    note: row[7],
     is_pinned: row[9] == "yes",
   })
+}
+
+// Walks away from each jump that the page reports, on both sides, and returns the lines it passes.
+fn lines_next_to_jumps(file: [Exported], study: Study) -> Set<Int> {
+  var lines = Set<Int>()
+  told = story.chapters(study)
+  for at, chapter in told {
+    if chapter.jump() is none { continue }
+    for side in [-1, 1] {
+      stretch = told[at + side]
+      rows = file.filter(row => stretch.from <= row.corrected <= stretch.to)
+      outward = if side < 0 { rows.reversed() } else { rows }
+      if outward[0].is_pinned { continue }
+      for step, row in outward {
+        if step > 0 and row.partner is not none { break }
+        lines.add(row.line)
+      }
+    }
+  }
+
+  lines
 }
 
 // The rules of SPEC.md, as the technician could check them from the file. The pins are mostly
@@ -208,7 +232,14 @@ test "the export keeps the rules, whatever the clock did and whatever is pinned"
     for at in stretch.first().station..=stretch.last().station { in_large_stretches.add(at + 1) }
   }
 
+  by_jumps = lines_next_to_jumps(file, study)
   for at, row in file {
+    if by_jumps.has(row.line) {
+      expect not row.is_verified
+    } else {
+      expect row.note != "next to a jump"
+    }
+
     found = study.corrections[at]
     expect row.corrected == found.time and row.uncertainty == found.uncertainty
     expect row.recorded == evidence.station[at].stamp and row.error == row.recorded - row.corrected

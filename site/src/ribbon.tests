@@ -114,7 +114,7 @@ test "the close-up marks what's unverified and what's chosen, and the chart abov
   tab = open_lists()
   set(tab, "Pairs to verify a stretch", "8")
   expect percent_in(tab, ".ribbon rect.unverified", "x").is_near(across(10.0) / 10.0, 0.01)
-  expect percent_in(tab, ".ribbon rect.unverified", "width").is_near(241.0 / 5.724, 0.01)
+  expect percent_in(tab, ".ribbon rect.unverified", "width").is_near(290.0 / 5.724, 0.01)
   choose(tab, "station", 10)
   expect is_at(tab, ".halo.station", [310.5]) and is_at(tab, ".halo.neighbor", [300.0])
 

@@ -1,4 +1,5 @@
 // What the clock did, in words.
+import ./correction
 import ./matching
 import ./stamps { day }
 import ./stretches { Break, Stretch }
@@ -11,6 +12,13 @@ pub data Chapter { from: Int, to: Int, event: Event }
 pub type Event = steady(Stretch) | broke(Break)
 
 pub fn chapters(study: Study) -> List<Chapter> {
+  // The jumps that the page reports are just the ones that leave the times next to them unverified.
+  claim result.size == max(0, 2 * study.stretches.size - 1)
+  claim every at, chapter in result {
+    (chapter.event is :broke(:jump(_))) == (at % 2 == 1
+      and correction.is_jump_between(study.stretches[at / 2], study.stretches[at / 2 + 1], study.evidence))
+  }
+
   var told = List<Chapter>()
   for at, stretch in study.stretches {
     from = study.time_of(stretch.first().station)

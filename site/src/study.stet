@@ -60,7 +60,8 @@ pub type Study {
   // Within a stretch, each time comes from its line, and is verified unless there's a reason.
   claim every stretch in @stretches {
     every at, it in @corrections {
-      if stretch.spans(at) { correction.follows(stretch, at, it, @evidence) }
+      is_by_jump = correction.is_next_to_jump(at, @stretches, @rulings.pins, @evidence)
+      if stretch.spans(at) { correction.follows(stretch, at, it, is_by_jump, @evidence) }
     }
   }
   // Between two stretches, an uncertainty allows for either line.
@@ -105,7 +106,7 @@ pub fn Study.new(project: Project) -> Study {
   rulings = project.rulings(evidence)
   pairing = matching.find_pairs(evidence, rulings)
   fitted = stretches.fit(pairing, evidence)
-  corrections = correction.correct(fitted, evidence)
+  corrections = correction.correct(fitted, rulings.pins, evidence)
   Study { project, station, neighbor, evidence, rulings, pairing, stretches: fitted, corrections }
 }
 

@@ -2,6 +2,7 @@ import json
 import test_tabs { BrowserTab, css, open_blank_tab, open_tab, wait }
 import ./project { Project }
 import ./settings { Settings }
+import ./stamps
 
 // 2025-11-03 00:00 UTC, in seconds.
 const monday = 1_762_128_000
@@ -73,6 +74,27 @@ pub fn chance_pair_project() -> Project {
       00:10:00 00:23:00 01:01:00 01:08:00 01:40:00 02:27:00 03:42:00 04:05:00
       04:11:00 05:00:00 05:19:00 06:16:00 06:50:00 07:32:00 07:45:00
       """),
+  }
+}
+
+// Lists tremors that are this many milliseconds after midnight.
+fn listed(times: [Int]) -> Text { times.map(ms => stamps.plain(monday * 1000 + ms)).join("\n") }
+
+// The clock gains a second an hour, which is 24 s a day.
+pub fn fast_drift_project() -> Project {
+  minutes = [10, 23, 61, 68, 100, 147, 222, 245, 251, 300, 319, 376, 410, 452, 465]
+  Project {
+    station_text: listed(minutes.map(it => it * 60_000 + it * 1000 / 60)),
+    neighbor_text: listed(minutes.map(it => it * 60_000)),
+  }
+}
+
+// The station hears the tremors 0.8 s late and 0.8 s early by turns.
+pub fn scattered_project() -> Project {
+  times = List.filled_by(24, at => (at + 1) * (at + 1) * 60_000)
+  Project {
+    station_text: listed(List.filled_by(24, at => times[at] + if at % 2 == 0 { 800 } else { -800 })),
+    neighbor_text: listed(times),
   }
 }
 

@@ -1,8 +1,8 @@
 import test_tabs { BrowserTab, css, open_tab }
 import time
 import ./page_helpers {
-  chance_pair_project, choose, doubtful_project, figures, headline, neighbor_list, open_lists,
-  open_saved, pin, set, settle, station_list,
+  chance_pair_project, choose, doubtful_project, fast_drift_project, scattered_project, figures,
+  headline, neighbor_list, open_lists, open_saved, pin, set, settle, station_list,
 }
 import ./pairing { Pair }
 import ./project { Mark, Project }
@@ -130,6 +130,25 @@ test "a pair next to a jump counts in its stretch, and keeps any other reason" w
   expect unverified_lines(tab)
     == ["8: next to a jump", "9: next to a jump"]
       + List.filled_by(7, at => "{10 + at}: too few pairs")
+}
+
+// Returns each row's status, and its last cell.
+fn statuses_and_warnings(tab: BrowserTab) -> List<Text> {
+  export_rows(tab).map(row => "{row[6]}: {row[row.size - 1]}")
+}
+
+test "every row carries the warning about drift, and is still verified" with test_tabs {
+  tab = open_saved(project: fast_drift_project())
+  expect statuses_and_warnings(tab) == ["verified: drift is faster than allowed"; 15]
+  set(tab, "Most drift in a day", "30")
+  expect statuses_and_warnings(tab) == ["verified: "; 15]
+}
+
+test "every row carries the warning about travel time, and is still verified" with test_tabs {
+  tab = open_saved(project: scattered_project())
+  expect statuses_and_warnings(tab) == ["verified: travel times vary more than allowed"; 24]
+  set(tab, "One tremor may differ by", "2")
+  expect statuses_and_warnings(tab) == ["verified: "; 24]
 }
 
 // What a reader of the file finds in a row, with its times in milliseconds.

@@ -2,6 +2,7 @@
 import csv
 import ./correction { Correction }
 import ./stamps
+import ./story
 import ./study { Study }
 
 const headings: List<Text> = [
@@ -44,6 +45,7 @@ spec fn tells_of(row: [Text], at: Int, study: Study) -> Bool {
     and cell(row, "status") == (if found.standing == :verified { "verified" } else { "unverified" })
     and cell(row, "note") == found.standing.reason
     and cell(row, "pinned") == (if is_pinned { "yes" } else { "no" })
+    and cell(row, "warning") == story.warnings(study).map(it => "{it.note}").join("; ")
     and (if is_alone { cell(row, "partner_time") == "" })
     and every pair in study.pairing.pairs {
       if pair.station == at {

@@ -7,7 +7,6 @@ import ./page_helpers {
 import ./pairing { Pair }
 import ./project { Mark, Project }
 import ./settings { Settings }
-import ./story
 import ./verdict
 import ./volcano { Recipe, Upset }
 
@@ -149,6 +148,41 @@ test "every row carries the warning about travel time, and is still verified" wi
   expect statuses_and_warnings(tab) == ["verified: travel times vary more than allowed"; 24]
   set(tab, "One tremor may differ by", "2")
   expect statuses_and_warnings(tab) == ["verified: "; 24]
+}
+
+test "the export and its message have just the warnings that the page shows" with test_tabs {
+  (is_fast, is_wide) = (each(false, true), each(false, true))
+  winter = volcano.simulate_winter(Recipe {
+    seed: 1,
+    days: 20.0,
+    tremors_a_day: 4.0,
+    lag_seconds: 0.0,
+    spread_seconds: if is_wide { 1.5 } else { 0.5 },
+    upsets: [Upset { on_day: 0.0, seconds_a_day: if is_fast { 21.0 } else { 2.0 } }],
+  })
+
+  tab = open_saved(project: Project {
+    station_text: winter.station,
+    neighbor_text: winter.neighbor,
+  })
+
+  alerts = tab.texts(css(".alert")).join(" ")
+  expect alerts.contains("Try raising “Most drift in a day”.") == is_fast
+  expect alerts.contains("Try raising “One tremor may differ by”.") == is_wide
+
+  warning = match (is_fast, is_wide) {
+    (true, true) => "drift is faster than allowed; travel times vary more than allowed"
+    (true, false) => "drift is faster than allowed"
+    (false, true) => "travel times vary more than allowed"
+    (false, false) => ""
+  }
+
+  expect export_rows(tab).map(row => row[row.size - 1])
+    == List.filled(winter.truths.size, "{warning}")
+  expect tab.has_text(css(".toast"), "warning") == (is_fast or is_wide)
+  if warning != "" {
+    expect tab.has_text(css(".toast"), "The file carries a warning: {warning}.")
+  }
 }
 
 // What a reader of the file finds in a row, with its times in milliseconds.

@@ -110,7 +110,21 @@ pub fn worst_error(study: Study) -> Int? {
   worst
 }
 
-pub fn is_spread_too_tight(study: Study) -> Bool {
+// A setting that seems too tight for the lists. It changes no time's standing, since it also comes
+// up where the times are good. The export has its note, and the summary its advice.
+pub table Warning | note: Str | advice: Str {
+  fast_drift | "drift is faster than allowed" | "The clock seems to drift faster than it's allowed to, so some jumps may be false. Try raising “Most drift in a day”."
+  wide_spread | "travel times vary more than allowed" | "The pairs scatter more than travel time is allowed to, so some breaks may be false. Try raising “One tremor may differ by”."
+}
+
+pub fn warnings(study: Study) -> List<Warning> {
+  Warning.all.filter(warning => match warning {
+    :fast_drift => is_drift_limit_reached(study)
+    :wide_spread => is_spread_too_tight(study)
+  })
+}
+
+fn is_spread_too_tight(study: Study) -> Bool {
   do_pairs_scatter(study) or has_many_near_misses(study)
 }
 
@@ -152,7 +166,7 @@ fn has_many_near_misses(study: Study) -> Bool {
 }
 
 // Whether a line is as steep as the limit on drift allows, and so may need to be steeper.
-pub fn is_drift_limit_reached(study: Study) -> Bool {
+fn is_drift_limit_reached(study: Study) -> Bool {
   steepest = study.evidence.settings.steepest_slope()
   study.stretches.any(stretch => stretch.pairs.size >= 3 and stretch.line.slope.abs() >= steepest)
 }

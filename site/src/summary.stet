@@ -30,16 +30,7 @@ pub view Summary(study: Study) {
         "{@stranded.with_noun("pin is", "pins are")} stranded: the lists have changed, and a pinned tremor is missing or out of order. Put the line back, or forget the pin under “Your rulings”."
       </p>
     }
-    if story.is_drift_limit_reached(study) {
-      <p class="alert warning">
-        "The clock seems to drift faster than it's allowed to, so some jumps may be false. Try raising “Most drift in a day”."
-      </p>
-    }
-    if story.is_spread_too_tight(study) {
-      <p class="alert warning">
-        "The pairs scatter more than travel time is allowed to, so some breaks may be false. Try raising “One tremor may differ by”."
-      </p>
-    }
+    for warning in story.warnings(study) { <p class="alert warning">{warning.advice}</p> }
   </section>
 }
 

@@ -7,7 +7,7 @@ import ./study { Study }
 
 const headings: List<Text> = [
   "line", "recorded_time", "corrected_time", "uncertainty_s", "clock_error_s", "strength",
-  "status", "note", "partner_time", "pinned",
+  "status", "note", "partner_time", "pinned", "warning",
 ]
 
 // Every cell is a number, a time or one of the page's own words, so none can be run as a formula.
@@ -27,8 +27,12 @@ fn rows(study: Study) -> List<List<Text>> {
   claim result.size == study.corrections.size
   claim every at, row in result { tells_of(row, at, study) }
 
-  List.filled_by(study.corrections.size, at => cells(at, study.corrections[at], study))
+  warning = warning_of(study)
+  List.filled_by(study.corrections.size, at => cells(at, study.corrections[at], warning, study))
 }
+
+// The file is all that its reader gets, so every row repeats what the page warns of.
+fn warning_of(study: Study) -> Text { story.warnings(study).map(it => "{it.note}").join("; ") }
 
 // Whether each cell that a rule is about says what the study found, under the right heading.
 spec fn tells_of(row: [Text], at: Int, study: Study) -> Bool {
@@ -56,7 +60,7 @@ spec fn tells_of(row: [Text], at: Int, study: Study) -> Bool {
 
 spec fn cell(row: [Text], heading: Str) -> Text? { row.get(try headings.find(heading)) }
 
-fn cells(at: Size, correction: Correction, study: Study) -> List<Text> {
+fn cells(at: Size, correction: Correction, warning: Str, study: Study) -> List<Text> {
   tremor = study.evidence.station[at]
   partner = study.partner_of(:station, at)
   [
@@ -70,6 +74,7 @@ fn cells(at: Size, correction: Correction, study: Study) -> List<Text> {
     correction.standing.reason,
     partner.map(neighbor => stamps.iso(study.evidence.neighbor[neighbor].stamp)) else "",
     if study.is_pinned(:station, at) { "yes" } else { "no" },
+    warning,
   ]
 }
 
@@ -88,5 +93,7 @@ pub fn receipt(study: Study) -> Text {
     text.add(" {left_out.with_noun("line was", "lines were")} left out.")
   }
 
+  warning = warning_of(study)
+  if warning != "" { text.add(" The file carries a warning: {warning}.") }
   text
 }

@@ -20,18 +20,18 @@ test "the export has every tremor, with its time, uncertainty and standing" with
   lines = tab.downloads()[0].text().trim().split_text("\r\n").list().map(line => "{line}")
   expect lines.size == 18
   expect lines[0]
-    == "line,recorded_time,corrected_time,uncertainty_s,clock_error_s,strength,status,note,partner_time,pinned"
+    == "line,recorded_time,corrected_time,uncertainty_s,clock_error_s,strength,status,note,partner_time,pinned,warning"
 
   // Each uncertainty is 0.2 s + 1 s × √(1/n + d² / leverage), at d minutes from a stretch's middle.
   // It is rounded up.
   expect lines[6]
-    == "6,2025-11-03T02:00:30.000Z,2025-11-03T02:00:00.000Z,0.608,30.000,1.5,unverified,too few pairs,,no"
+    == "6,2025-11-03T02:00:30.000Z,2025-11-03T02:00:00.000Z,0.608,30.000,1.5,unverified,too few pairs,,no,"
   expect lines[10]
-    == "10,2025-11-03T05:10:30.000Z,2025-11-03T05:00:00.000Z,0.689,630.000,1.5,verified,,2025-11-03T05:00:00.000Z,yes"
+    == "10,2025-11-03T05:10:30.000Z,2025-11-03T05:00:00.000Z,0.689,630.000,1.5,verified,,2025-11-03T05:00:00.000Z,yes,"
   expect lines[11]
-    == "11,2025-11-03T05:29:30.000Z,2025-11-03T05:19:00.000Z,0.642,630.000,1.5,verified,,2025-11-03T05:19:00.000Z,no"
+    == "11,2025-11-03T05:29:30.000Z,2025-11-03T05:19:00.000Z,0.642,630.000,1.5,verified,,2025-11-03T05:19:00.000Z,no,"
   expect lines[17]
-    == "17,2025-11-03T09:20:30.000Z,2025-11-03T09:10:00.000Z,0.903,630.000,,unverified,no pairs around it,,no"
+    == "17,2025-11-03T09:20:30.000Z,2025-11-03T09:10:00.000Z,0.903,630.000,,unverified,no pairs around it,,no,"
 }
 
 test "nothing can be exported without a fit, or while the fit is out of date" with test_tabs {
@@ -99,6 +99,7 @@ test "a chance pair next to a jump isn't verified, and nor is the tremor before 
   expect figures(tab)[..2] == ["15 of 16", "13 of 16"]
   ninth = export_rows(tab)[8]
   expect ninth[2] == "2025-11-03T04:05:00.000Z" and ninth[8] == ninth[2] and ninth[3] == "0.860"
+  expect export_rows(tab).all(row => row[10] == "")
 }
 
 test "a pin next to a jump verifies its own side of it" with test_tabs {
@@ -131,9 +132,9 @@ test "a pair next to a jump counts in its stretch, and keeps any other reason" w
       + List.filled_by(7, at => "{10 + at}: too few pairs")
 }
 
-// Returns each row's status, and its last cell.
+// Returns each row's status and warning.
 fn statuses_and_warnings(tab: BrowserTab) -> List<Text> {
-  export_rows(tab).map(row => "{row[6]}: {row[row.size - 1]}")
+  export_rows(tab).map(row => "{row[6]}: {row[10]}")
 }
 
 test "every row carries the warning about drift, and is still verified" with test_tabs {
@@ -177,8 +178,7 @@ test "the export and its message have just the warnings that the page shows" wit
     (false, false) => ""
   }
 
-  expect export_rows(tab).map(row => row[row.size - 1])
-    == List.filled(winter.truths.size, "{warning}")
+  expect export_rows(tab).map(row => row[10]) == List.filled(winter.truths.size, "{warning}")
   expect tab.has_text(css(".toast"), "warning") == (is_fast or is_wide)
   if warning != "" {
     expect tab.has_text(css(".toast"), "The file carries a warning: {warning}.")

@@ -1,5 +1,5 @@
 import test_tabs { BrowserTab, css }
-import ./page_helpers { doubtful_project, open_lists, open_saved, pin, set }
+import ./page_helpers { doubtful_project, open_example, open_lists, open_saved, pin, set }
 
 with test_tabs
 
@@ -61,4 +61,30 @@ test "the table calls a time unverified, whatever the reason" {
   tab.click("Next page")
   expect tab.texts(status)[..3] == ["Verified", "Unverified: out of order", "Verified"]
   expect tab.texts(status)[8] == "Unverified: no pairs around it"
+}
+
+// Whether all of the table is in the window, with nothing in it cut off or left to scroll to.
+fn is_all_in_sight(tab: BrowserTab) -> Bool {
+  panel = tab.bounding_box(css(".ledger"))
+  cells = css(".ledger th, .ledger td")
+  tab.bounding_boxes(cells).all(it => panel.x < it.x and it.x + it.width < panel.x + panel.width)
+    and not tab.overflows_horizontally(cells)
+    and not tab.overflows_horizontally(css("html, .ledger div:has(table)"))
+}
+
+fn show_unverified(tab: BrowserTab) {
+  tab.click("Filter by Status")
+  tab.click(css("[popover] label", showing: "Unverified"))
+  tab.press("escape")
+}
+
+test "at 1280 pixels, the example's unverified times show every column and their whole reason" {
+  tab = open_example()
+  tab.resize(1280, 800)
+  show_unverified(tab)
+  expect tab.count(css(".ledger th")) == 8 and tab.is_visible("1–10 of 13")
+  expect tab.texts(css(".ledger tbody td:last-child")).all(it => it.starts_with("Unverified: "))
+  expect is_all_in_sight(tab)
+  tab.click("Next page")
+  expect is_all_in_sight(tab)
 }

@@ -1,4 +1,5 @@
 import test_tabs { BrowserTab, css }
+import ./correction { Standing }
 import ./page_helpers { doubtful_project, open_example, open_lists, open_saved, pin, set }
 
 with test_tabs
@@ -86,5 +87,32 @@ test "at 1280 pixels, the example's unverified times show every column and their
   expect tab.texts(css(".ledger tbody td:last-child")).all(it => it.starts_with("Unverified: "))
   expect is_all_in_sight(tab)
   tab.click("Next page")
+  expect is_all_in_sight(tab)
+}
+
+test "from 1280 pixels up, both tables fit, with every reason and the longest of each figure" {
+  set_time_limit(120s)
+  var project = doubtful_project()
+  strength = " -0.0000012345678901234567"
+  project.station_text = "\n".repeat(10_000) + project.station_text.replace(" 1.5", strength)
+  project.neighbor_text = project.neighbor_text.replace(" 2.5", strength)
+  tab = open_saved(project: project)
+  tab.type("Rows per page", "25")
+  statuses = tab.texts(css(".ledger tbody td:last-child"))
+  expect Standing.all.all(it => it == :verified or statuses.has("Unverified: {it.reason}"))
+
+  // A scroll bar can take 17 of the window's pixels.
+  for width in [1280 - 17, 1280, 1366, 1440, 1600, 2560] {
+    tab.resize(width, 800)
+    expect is_all_in_sight(tab)
+  }
+
+  tab.resize(1280 - 17, 800)
+  for heading in tab.texts(css(".ledger th")) {
+    tab.click(css(".ledger th button", showing: heading))
+    expect is_all_in_sight(tab)
+  }
+
+  tab.click("The neighbor's times")
   expect is_all_in_sight(tab)
 }

@@ -9,19 +9,19 @@ import ./words
 
 fn columns_for(side: Side) -> List<Column> {
   line = data_table.column("line", "Line")
-  recorded = data_table.column("recorded", "Recorded")
-  strength = data_table.column("strength", "Strength")
+  recorded = data_table.column("recorded", "Recorded", cell_class: "folds")
+  strength = data_table.column("strength", "Strength", cell_class: "breaks")
   pairing = data_table.column("pairing", "Partner", filter: true)
   if side == :neighbor { return [line, recorded, strength, pairing] }
   [
     line,
     recorded,
-    data_table.column("corrected", "Corrected"),
+    data_table.column("corrected", "Corrected", cell_class: "folds"),
     data_table.column("uncertainty", "Uncertainty", searchable: false),
     data_table.column("error", "Clock error", searchable: false),
     strength,
     pairing,
-    data_table.column("status", "Status", filter: true, also_shows: ["note"]),
+    data_table.column("status", "Status", filter: true, cell_class: "folds", also_shows: ["note"]),
   ]
 }
 
@@ -54,10 +54,11 @@ view Entries(study: Study, side: Side) {
     view cell(row, field) {
       match field {
         "recorded" => <Chooser side={side} row={row}/>
+        "corrected" => <DateAndTime text={row.corrected}/>
         "uncertainty" => if row.uncertainty is some(ms) { {words.give_or_take(ms)} }
         "error" => if row.error is some(ms) { {words.signed(F64(ms))} }
         "status" => <span class.unsure={row.status != "Verified"}>
-          {row.status} if row.note != "" { ": {row.note}" }
+          {row.status} if row.note != "" { ": " <span class="reason">{row.note}</span> }
         </span>
         else => "{@table.cell_text(row, field)}"
       }
@@ -74,6 +75,13 @@ view Chooser(side: Side, row: Entry) {
       Window.scroll_into_view("close-up")
     }
   >
-    {row.recorded}
+    <DateAndTime text={row.recorded}/>
   </button>
+}
+
+// Where the table is tight, the time goes below its date. A browser would break at a hyphen too.
+view DateAndTime(text: Str) {
+  (date, time) = text.cut(' ')
+
+  <span class="date">{date}</span> if time is some(of_day) { " {of_day}" }
 }

@@ -70,13 +70,13 @@ fn is_all_in_sight(tab: BrowserTab) -> Bool {
   cells = css(".ledger th, .ledger td")
   tab.bounding_boxes(cells).all(it => panel.x < it.x and it.x + it.width < panel.x + panel.width)
     and not tab.overflows_horizontally(cells)
-    and not tab.overflows_horizontally(css("html, .ledger div:has(table)"))
+    and not tab.overflows_horizontally(css("html, .ledger, .ledger div:has(> table)"))
 }
 
 fn show_unverified(tab: BrowserTab) {
   tab.click("Filter by Status")
   tab.click(css("[popover] label", showing: "Unverified"))
-  tab.press("escape")
+  tab.click(css(".summary h2"))
 }
 
 test "at 1280 pixels, the example's unverified times show every column and their whole reason" {

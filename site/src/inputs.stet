@@ -5,6 +5,7 @@ import widgets/toasts
 import ./catalog { Catalog }
 import ./desk
 import ./project { Side }
+import ./settings
 import ./words
 
 // A list of the most tremors that can be matched is far smaller than this.
@@ -101,50 +102,100 @@ view SortChoice() {
 }
 
 view SettingsFields() {
-  live settings = desk.project.settings
+  live chosen = desk.project.settings
+
+  // Each is none while its field's text isn't a number in its range.
+  var lag: settings.Lag? = @chosen.lag
+  var lag_doubt: settings.Doubt? = @chosen.lag_doubt
+  var spread: settings.Spread? = @chosen.spread
+  var most_drift_a_day: settings.Drift? = @chosen.most_drift_a_day
+  var fewest_pairs: settings.PairCount? = @chosen.fewest_pairs
 
   <section class="settings">
     <h2>"Travel time"</h2>
-    <Setting caption="Tremors reach the station later by" unit="s">
-      <input value={@settings.lag} on.change={desk.adjust(it => it.lag = value)}/>
+    <Setting
+      caption="Tremors reach the station later by"
+      unit="s"
+      range={settings.lag_range}
+      current={@chosen.lag}
+      typed={edit @lag}
+      on.accept={desk.adjust(it => it.lag = value)}
+    >
+      <input value={edit @lag}/>
     </Setting>
-    <Setting caption="That average is known to" unit="s">
-      <input
-        inputmode="decimal"
-        value={@settings.lag_doubt}
-        on.change={desk.adjust(it => it.lag_doubt = value)}
-      />
+    <Setting
+      caption="That average is known to"
+      unit="s"
+      range={settings.doubt_range}
+      current={@chosen.lag_doubt}
+      typed={edit @lag_doubt}
+      on.accept={desk.adjust(it => it.lag_doubt = value)}
+    >
+      <input inputmode="decimal" value={edit @lag_doubt}/>
     </Setting>
-    <Setting caption="One tremor may differ by" unit="s">
-      <input
-        inputmode="decimal"
-        value={@settings.spread}
-        on.change={desk.adjust(it => it.spread = value)}
-      />
+    <Setting
+      caption="One tremor may differ by"
+      unit="s"
+      range={settings.spread_range}
+      current={@chosen.spread}
+      typed={edit @spread}
+      on.accept={desk.adjust(it => it.spread = value)}
+    >
+      <input inputmode="decimal" value={edit @spread}/>
     </Setting>
     <p>
       "A longer path looks just like a clock that's ahead, so only you can supply this. It's negative if the station hears tremors first."
     </p>
     <h2>"Limits"</h2>
-    <Setting caption="Most drift in a day" unit="s">
-      <input
-        inputmode="decimal"
-        value={@settings.most_drift_a_day}
-        on.change={desk.adjust(it => it.most_drift_a_day = value)}
-      />
+    <Setting
+      caption="Most drift in a day"
+      unit="s"
+      range={settings.drift_range}
+      current={@chosen.most_drift_a_day}
+      typed={edit @most_drift_a_day}
+      on.accept={desk.adjust(it => it.most_drift_a_day = value)}
+    >
+      <input inputmode="decimal" value={edit @most_drift_a_day}/>
     </Setting>
-    <Setting caption="Pairs to verify a stretch" unit="">
-      <input
-        inputmode="numeric"
-        value={@settings.fewest_pairs}
-        on.change={desk.adjust(it => it.fewest_pairs = value)}
-      />
+    <Setting
+      caption="Pairs to verify a stretch"
+      unit=""
+      range={settings.pair_count_range}
+      current={@chosen.fewest_pairs}
+      typed={edit @fewest_pairs}
+      on.accept={desk.adjust(it => it.fewest_pairs = value)}
+    >
+      <input inputmode="numeric" value={edit @fewest_pairs}/>
     </Setting>
   </section>
 }
 
-view Setting(caption: Str, unit: Str, children: view()) {
-  <label class="setting">
+// The caller ties the field to `typed`, since a field can't be tied to a generic type.
+view Setting<T: Copy + Owned + Equal>(
+  caption: Str,
+  unit: Str,
+  range: Str,
+  current: T,
+  edit typed: T?,
+  children: view(),
+  on.accept: T,
+) {
+  task follow_current {
+    restart on current
+
+    @typed = current
+  }
+
+  fn accept_or_refuse() {
+    if @typed is some(number) {
+      on.accept(number)
+    } else {
+      toasts.show("“{caption}” takes from {range}.", kind: :error)
+      @typed = current
+    }
+  }
+
+  <label class="setting" on.change={accept_or_refuse()}>
     <span>{caption}</span>children()<span class="unit" aria-hidden="true">{unit}</span>
   </label>
 }

@@ -3,13 +3,20 @@ import ./page_helpers { figures, open_saved, set, settle }
 
 with test_tabs
 
-// Types in a setting and leaves it. Returns all that the page says about that, and clears it away.
+// Returns the page's own toasts, and any notices from Stet.
+fn messages(tab: BrowserTab) -> List<Text> {
+  tab.texts(css(".toast, #notices"))
+    .map(it => "{it.replace("×", "").trim()}")
+    .filter(it => it != "")
+}
+
+// Types in a setting and leaves it. Returns what the page says about that, once it has gone again.
 fn messages_after(tab: BrowserTab, setting: Str, text: Str) -> List<Text> {
   set(tab, setting, text)
   tab.focus("Search")
-  said = tab.texts(css(".toast, #notices")).map(it => "{it.replace("Dismiss", "").trim()}")
+  said = messages(tab)
   test_tabs.wait(10s)
-  said.filter(it => it != "")
+  said
 }
 
 test "a refused setting is named with its range, and the fit keeps the last good value" {
@@ -23,6 +30,20 @@ test "a refused setting is named with its range, and the fit keeps the last good
 
   expect messages_after(tab, "Pairs to verify a stretch", "2")
     == ["“Pairs to verify a stretch” takes from 3 to 1000 pairs."]
+}
+
+test "a refusal is said once, however the technician leaves the field" {
+  tab = open_saved()
+  expect messages_after(tab, "Most drift in a day", "30") == []
+  tab.type("Most drift in a day", each("3000", "fast"))
+  if each(false, true) { tab.press("tab") } else { tab.click("Without jumps") }
+  settle()
+  expect messages(tab) == ["“Most drift in a day” takes from 0.1 to 1000 seconds a day."]
+  expect tab.value("Most drift in a day") == "30"
+
+  // It isn't a step for Undo.
+  tab.click("Undo")
+  expect tab.value("Most drift in a day") == "20"
 }
 
 table Limit | caption: Str                         | least: F64 | most: F64 | unit: Str {
@@ -55,7 +76,7 @@ test "every setting takes just the range that its message gives, and says so of 
 
 test "a setting may have the decimal mark of the technician's language" {
   tab = test_tabs.open_blank_tab()
-  tab.set_language("is")
+  tab.set_language("de")
   tab.visit("/")
   settle()
   expect messages_after(tab, "One tremor may differ by", "0,5") == []

@@ -62,6 +62,15 @@ test "a list that seems to be in no order is sorted only while the technician sa
   expect headline(tab) == "No shared rhythm was found."
 }
 
+test "a list that runs from the newest is turned round, and the page says so" {
+  tab = open_lists(station: station_list().lines().reversed().join("\n"))
+  expect tab.has_text(
+    css(".station .report"),
+    "It ran from the newest, so it's read from the bottom.",
+  )
+  expect figures(tab)[..2] == ["15 of 16", "14 of 16"]
+}
+
 test "each setting changes the result, and one that's out of range is refused" {
   tab = open_lists()
   set(tab, "Tremors reach the station later by", "-4")

@@ -171,6 +171,11 @@ test "the station's order survives a jump back, but the neighbor's list is sorte
   expect read_neighbor("5\n2").arrangement == :sorted
 }
 
+test "a number after a lone comma is a strength, as in a CSV" {
+  expect read_station("2025-11-03 04:05:06,25").tremors
+    == [Tremor { stamp: 1_762_142_706_000, strength: 25.0, line: 1 }]
+}
+
 test "a list that runs from the newest is turned round, and one in no order may be sorted" {
   newest_first = read_station("9\n8\n7\n10\n6\n5")
   expect newest_first.arrangement == :reversed

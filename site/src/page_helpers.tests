@@ -93,7 +93,9 @@ pub fn fast_drift_project() -> Project {
 pub fn scattered_project() -> Project {
   times = List.filled_by(24, at => (at + 1) * (at + 1) * 60_000)
   Project {
-    station_text: listed(List.filled_by(24, at => times[at] + if at % 2 == 0 { 800 } else { -800 })),
+    station_text: listed(
+      List.filled_by(24, at => times[at] + if at % 2 == 0 { 800 } else { -800 })
+    ),
     neighbor_text: listed(times),
   }
 }

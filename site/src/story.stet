@@ -15,8 +15,13 @@ pub fn chapters(study: Study) -> List<Chapter> {
   // The jumps that the page reports are just the ones that leave the times next to them unverified.
   claim result.size == max(0, 2 * study.stretches.size - 1)
   claim every at, chapter in result {
-    (chapter.event is :broke(:jump(_))) == (at % 2 == 1
-      and correction.is_jump_between(study.stretches[at / 2], study.stretches[at / 2 + 1], study.evidence))
+    (chapter.event is :broke(:jump(_)))
+      == (at % 2 == 1
+        and correction.is_jump_between(
+          study.stretches[at / 2],
+          study.stretches[at / 2 + 1],
+          study.evidence,
+        ))
   }
 
   var told = List<Chapter>()
@@ -112,9 +117,9 @@ pub fn worst_error(study: Study) -> Int? {
 
 // A setting that seems too tight for the lists. It changes no time's standing, since it also comes
 // up where the times are good. The export has its note, and the summary its advice.
-pub table Warning | note: Str | advice: Str {
-  fast_drift | "drift is faster than allowed" | "The clock seems to drift faster than it's allowed to, so some jumps may be false. Try raising “Most drift in a day”."
-  wide_spread | "travel times vary more than allowed" | "The pairs scatter more than travel time is allowed to, so some breaks may be false. Try raising “One tremor may differ by”."
+pub table Warning | note: Str                             | advice: Str {
+  fast_drift      | "drift is faster than allowed"        | "The clock seems to drift faster than it's allowed to, so some jumps may be false. Try raising “Most drift in a day”."
+  wide_spread     | "travel times vary more than allowed" | "The pairs scatter more than travel time is allowed to, so some breaks may be false. Try raising “One tremor may differ by”."
 }
 
 pub fn warnings(study: Study) -> List<Warning> {

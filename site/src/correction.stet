@@ -3,9 +3,10 @@ import ./line { Line }
 import ./order { Proposal }
 import ./pairing { Pair, Pairing }
 import ./settings { Settings }
+import ./sieve { Sieve }
 import ./stretches { Evidence, Stretch, are_in_order, break_between }
 
-// A longer run of tremors without partners could hide a jump that was later undone.
+// A longer run of clear tremors without partners could hide a jump that was later undone.
 pub const longest_unpaired_run = 20
 
 pub table Standing | reason: Str {
@@ -36,23 +37,25 @@ pub spec fn follows(
   at: Int,
   given: Correction,
   is_by_jump: Bool,
+  is_faint: [Bool],
   evidence: Evidence,
 ) -> Bool {
   on_line = by_line(at, stretch.line, :verified, evidence)
   moved = (given.time - on_line.time).abs()
-  is_sound = is_vouched_for(at, stretch, evidence) and moved <= on_line.uncertainty
+  is_sound = is_vouched_for(at, stretch, is_faint, evidence) and moved <= on_line.uncertainty
   given.uncertainty == on_line.uncertainty + moved
     and (given.standing == :verified) == (is_sound and not is_by_jump)
     and (given.standing == :next_to_jump) == (is_sound and is_by_jump)
 }
 
 // The stretch has enough pairs, and the tremor either has a partner, or has a stamp that's in order
-// and is in a run of at most 20 that have none, in a gap that can't hide a jump.
-spec fn is_vouched_for(at: Int, stretch: Stretch, evidence: Evidence) -> Bool {
+// and is in a gap between pairs that has at most 20 clear tremors and can't hide a jump.
+spec fn is_vouched_for(at: Int, stretch: Stretch, is_faint: [Bool], evidence: Evidence) -> Bool {
   (pairs, tremors) = (stretch.pairs, evidence.station)
   is_paired = any pair in pairs { pair.station == at }
   is_in_short_run = any next in 1..pairs.size {
-    pairs[next - 1].station < at < pairs[next].station <= pairs[next - 1].station + 21
+    pairs[next - 1].station < at < pairs[next].station <= is_faint.size
+      and is_faint[pairs[next - 1].station + 1..pairs[next].station].count(it => not it) <= 20
       and is_bridged(pairs[next - 1], pairs[next], stretch, evidence)
   }
 
@@ -108,8 +111,14 @@ spec fn rests_on(outermost: Pair, at: Int, stretch: Stretch, pins: Pairing) -> B
     and every pair in stretch.pairs { pair == outermost or not (from <= pair.station <= to) }
 }
 
-// With no stretches there's nothing to correct by, so the result is empty.
-pub fn correct(stretches: [Stretch], pins: Pairing, evidence: Evidence) -> List<Correction> {
+// With no stretches there's nothing to correct by, so the result is empty. `sieve` is the
+// station's.
+pub fn correct(
+  stretches: [Stretch],
+  pins: Pairing,
+  sieve: Sieve,
+  evidence: Evidence,
+) -> List<Correction> {
   proved require are_in_order(stretches)
 
   claim result.size == if stretches.is_empty() { 0 } else { evidence.station.size }
@@ -126,7 +135,9 @@ pub fn correct(stretches: [Stretch], pins: Pairing, evidence: Evidence) -> List<
   claim every stretch in stretches {
     every at, correction in result {
       is_by_jump = is_next_to_jump(at, stretches, pins, evidence)
-      if stretch.spans(at) { follows(stretch, at, correction, is_by_jump, evidence) }
+      if stretch.spans(at) {
+        follows(stretch, at, correction, is_by_jump, sieve.is_faint, evidence)
+      }
     }
   }
 
@@ -143,7 +154,8 @@ pub fn correct(stretches: [Stretch], pins: Pairing, evidence: Evidence) -> List<
     stretches.size - 1,
     at => likeliest_split(stretches[at], stretches[at + 1], evidence),
   )
-  estimates = List.filled_by(evidence.station.size, at => estimate(at, stretches, splits, evidence))
+  estimates =
+    List.filled_by(evidence.station.size, at => estimate(at, stretches, splits, sieve, evidence))
   times = order.keep(estimates.map(it => Proposal {
     time: it.correction.time,
     is_anchored: it.is_paired,
@@ -190,11 +202,17 @@ fn Correction.moved_to(self, time: Int) -> Correction {
 
 data Estimate { correction: Correction, is_paired: Bool = false }
 
-fn estimate(at: Size, stretches: [Stretch], splits: [Int], evidence: Evidence) -> Estimate {
+fn estimate(
+  at: Size,
+  stretches: [Stretch],
+  splits: [Int],
+  sieve: Sieve,
+  evidence: Evidence,
+) -> Estimate {
   proved require are_in_order(stretches)
 
   claim every stretch in stretches {
-    if stretch.spans(at) { result == within(at, stretch, evidence) }
+    if stretch.spans(at) { result == within(at, stretch, sieve, evidence) }
   }
 
   claim every next in 1..stretches.size {
@@ -210,7 +228,7 @@ fn estimate(at: Size, stretches: [Stretch], splits: [Int], evidence: Evidence) -
   begun = stretches.partition_point(stretch => stretch.first().station <= at)
   nearest = stretches[max(0, begun - 1)]
   if nearest.first().station <= at <= nearest.last().station {
-    return within(at, nearest, evidence)
+    return within(at, nearest, sieve, evidence)
   }
 
   if 0 < begun < stretches.size {
@@ -222,9 +240,10 @@ fn estimate(at: Size, stretches: [Stretch], splits: [Int], evidence: Evidence) -
   Estimate { correction: by_line(at, nearest.line, :far_from_pairs, evidence) }
 }
 
-fn within(at: Size, stretch: Stretch, evidence: Evidence) -> Estimate {
+fn within(at: Size, stretch: Stretch, sieve: Sieve, evidence: Evidence) -> Estimate {
   claim if are_in_order([stretch]) and stretch.spans(at) {
-    (result.correction.standing == :verified) == is_vouched_for(at, stretch, evidence)
+    (result.correction.standing == :verified)
+      == is_vouched_for(at, stretch, sieve.is_faint, evidence)
   }
 
   next = stretch.pairs.partition_point(pair => pair.station < at)
@@ -233,7 +252,8 @@ fn within(at: Size, stretch: Stretch, evidence: Evidence) -> Estimate {
     :few_pairs
   } else if is_paired {
     :verified
-  } else if stretch.pairs[next].station - stretch.pairs[next - 1].station - 1 > longest_unpaired_run
+  } else if sieve.clear_in(stretch.pairs[next - 1].station + 1, stretch.pairs[next].station)
+        > longest_unpaired_run
       or could_hide_jump(stretch, next, evidence) {
     :far_from_pairs
   } else if steps_back(at, evidence) or steps_back(at + 1, evidence) {

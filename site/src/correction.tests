@@ -1,5 +1,5 @@
 import random
-import ./helpers { evidence_in, evidence_of, hard_winter, pinning }
+import ./helpers { all_clear, evidence_in, evidence_of, hard_winter, pinning }
 import ./matching
 import ./pairing { Pairing, Rulings }
 import ./volcano { Recipe, Swarm, Upset }
@@ -13,7 +13,12 @@ fn corrected(
 ) -> List<Correction> {
   evidence =
     evidence_of(as_list(station), as_list(neighbor), settings: Settings { fewest_pairs: 3 })
-  correct(stretches.fit(pinning(pairs).pins, evidence), pinning(pins).pins, evidence)
+  correct(
+    stretches.fit(pinning(pairs).pins, evidence),
+    pinning(pins).pins,
+    all_clear(evidence),
+    evidence,
+  )
 }
 
 fn as_list(seconds: [Int]) -> Text { seconds.map(it => "{it}").join("\n") }
@@ -155,7 +160,7 @@ test "over many winters, the true time is nearly always within the uncertainty" 
     winter = hard_winter(seed)
     evidence = evidence_in(winter)
     fitted = stretches.fit(matching.find_pairs(evidence, Rulings {}), evidence)
-    for at, correction in correct(fitted, Pairing(), evidence) {
+    for at, correction in correct(fitted, Pairing(), all_clear(evidence), evidence) {
       miss = (correction.time - winter.truths[at].arrival).abs()
       total += 1
       if miss > correction.uncertainty { missed += 1 }
@@ -206,7 +211,12 @@ test "however patchy the pairs are, a verified time is never far from the truth"
     evidence = evidence_in(winter)
     pairing = matching.find_pairs(evidence, Rulings {})
     paired += pairing.pairs.size
-    for at, correction in correct(stretches.fit(pairing, evidence), Pairing(), evidence) {
+    for at, correction in correct(
+      stretches.fit(pairing, evidence),
+      Pairing(),
+      all_clear(evidence),
+      evidence,
+    ) {
       if correction.standing != :verified { continue }
       verified += 1
       expect (correction.time - winter.truths[at].arrival).abs() < 5000

@@ -1,6 +1,7 @@
 // Everything that the technician has entered. It's what is saved, and what Undo brings back.
 import json { Json }
 import ./catalog { Tremor }
+import ./floors { Floor }
 import ./pairing { Pair, Pairing, Rulings }
 import ./settings { Settings }
 import ./stretches { Evidence }
@@ -65,12 +66,21 @@ pub data Project is Json {
   settings: Settings = Settings {},
   pins: List<Mark> = [],
   bars: List<Mark> = [],
+  station_floor: Floor = :automatic,
+  neighbor_floor: Floor = :automatic,
 }
 
 pub fn Project.text(self, side: Side) -> edit Text {
   match side {
     :station => @station_text
     :neighbor => @neighbor_text
+  }
+}
+
+pub fn Project.floor(self, side: Side) -> edit Floor {
+  match side {
+    :station => @station_floor
+    :neighbor => @neighbor_floor
   }
 }
 

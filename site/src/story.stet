@@ -148,12 +148,15 @@ fn do_pairs_scatter(study: Study) -> Bool {
 
 // An allowance that's far too small lets in only the pairs that happen to agree. It shows in those
 // that it leaves out: lone tremors at both stations, nearly together more often than chance allows.
+// Only tremors that were matched can have been left out by it.
 fn has_many_near_misses(study: Study) -> Bool {
-  (neighbor, settings) = (study.evidence.neighbor, study.evidence.settings)
+  if study.corrections.is_empty() { return false }
+  neighbor = study.neighbor_sieve.matched_of(study.evidence.neighbor)
+  settings = study.evidence.settings
   reach = 20.0 * settings.spread_ms()
   var misses = 0.0, by_chance = 0.0
-  for at, correction in study.corrections {
-    expected = F64(correction.time) - settings.lag_ms()
+  for at in study.station_sieve.matched {
+    expected = F64(study.corrections[at].time) - settings.lag_ms()
     next = neighbor.partition_point(tremor => F64(tremor.stamp) < expected - reach)
     chance = 2.0 * reach / matching.spacing_near(next, neighbor)
 
@@ -162,7 +165,7 @@ fn has_many_near_misses(study: Study) -> Bool {
     by_chance += chance
     if neighbor.get(next) is some(tremor)
         and F64(tremor.stamp) <= expected + reach
-        and study.partner_of(:neighbor, next) is none {
+        and study.partner_of(:neighbor, study.neighbor_sieve.matched[next]) is none {
       misses += 1.0
     }
   }

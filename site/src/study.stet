@@ -2,9 +2,9 @@
 // are claimed here once more, of the whole.
 import ./catalog { Catalog, Tremor }
 import ./correction { Correction }
-import ./matching
 import ./pairing { Pairing, Rulings }
 import ./project { Project, Side }
+import ./sieve { Sieve }
 import ./stretches { Evidence, Stretch }
 
 pub type Study {
@@ -13,6 +13,8 @@ pub type Study {
   pub readonly neighbor: Catalog,
   pub readonly evidence: Evidence,
   pub readonly rulings: Rulings,
+  pub readonly station_sieve: Sieve,
+  pub readonly neighbor_sieve: Sieve,
   // Its type says that each tremor has at most one partner.
   pub readonly pairing: Pairing,
   pub readonly stretches: List<Stretch>,
@@ -61,7 +63,9 @@ pub type Study {
   claim every stretch in @stretches {
     every at, it in @corrections {
       is_by_jump = correction.is_next_to_jump(at, @stretches, @rulings.pins, @evidence)
-      if stretch.spans(at) { correction.follows(stretch, at, it, is_by_jump, @evidence) }
+      if stretch.spans(at) {
+        correction.follows(stretch, at, it, is_by_jump, @station_sieve.is_faint, @evidence)
+      }
     }
   }
   // Between two stretches, an uncertainty allows for either line.
@@ -104,10 +108,25 @@ pub fn Study.new(project: Project) -> Study {
   }
 
   rulings = project.rulings(evidence)
-  pairing = matching.find_pairs(evidence, rulings)
+  pins = rulings.pins.pairs
+  station_sieve = Sieve(evidence.station, project.station_floor.typed(), pins.map(it => it.station))
+  neighbor_sieve =
+    Sieve(evidence.neighbor, project.neighbor_floor.typed(), pins.map(it => it.neighbor))
+  pairing = sieve.find_pairs(evidence, rulings, station_sieve, neighbor_sieve)
   fitted = stretches.fit(pairing, evidence)
-  corrections = correction.correct(fitted, rulings.pins, evidence)
-  Study { project, station, neighbor, evidence, rulings, pairing, stretches: fitted, corrections }
+  corrections = correction.correct(fitted, rulings.pins, station_sieve, evidence)
+  Study {
+    project,
+    station,
+    neighbor,
+    evidence,
+    rulings,
+    station_sieve,
+    neighbor_sieve,
+    pairing,
+    stretches: fitted,
+    corrections,
+  }
 }
 
 pub fn Study.tremors(self, side: Side) -> [Tremor] {
@@ -116,6 +135,15 @@ pub fn Study.tremors(self, side: Side) -> [Tremor] {
     :neighbor => @evidence.neighbor
   }
 }
+
+pub fn Study.sieve(self, side: Side) -> read Sieve {
+  match side {
+    :station => @station_sieve
+    :neighbor => @neighbor_sieve
+  }
+}
+
+pub fn Study.is_faint(self, side: Side, at: Size) -> Bool { @sieve(side).is_faint[at] }
 
 // Returns the position of a tremor's partner in the other list.
 pub fn Study.partner_of(self, side: Side, at: Size) -> Size? {

@@ -1,0 +1,10 @@
+// The strength below which a list's tremors are faint, as the technician has set it.
+import json { Json }
+
+pub type Floor = automatic | off | at(F64)
+
+pub Floor is Json
+
+pub fn Floor.typed(self) -> F64? {
+  if self is :at(strength) { strength } else { none }
+}

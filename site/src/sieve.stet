@@ -1,0 +1,88 @@
+// Sorts a list's tremors into the faint and the clear, and pairs the clear ones.
+import ./catalog { Tremor }
+import ./matching
+import ./pairing { Pair, Pairing, Rulings }
+import ./stretches { Evidence }
+
+// What a floor makes of one list.
+pub type Sieve {
+  pub readonly floor: F64?,
+  pub readonly is_faint: List<Bool>,
+  // The positions of the tremors that are matched, in order.
+  pub readonly matched: List<Size>,
+  // How many clear tremors come before each position, and before the end.
+  clear_before: List<Size>,
+}
+
+// `pinned` has the positions of the list's tremors that are in a pin.
+pub fn Sieve.new(tremors: [Tremor], floor: F64?, pinned: [Size]) -> Sieve {
+  var is_faint = List<Bool>(), matched = List<Size>(), clear_before: List<Size> = [0]
+  for at, tremor in tremors {
+    is_clear = not is_below(tremor, floor) or pinned.has(at)
+    if is_clear { matched.push(at) }
+    is_faint.push(not is_clear)
+    clear_before.push(clear_before[at] + if is_clear { 1 } else { 0 })
+  }
+
+  Sieve { floor, is_faint, matched, clear_before }
+}
+
+fn is_below(tremor: Tremor, floor: F64?) -> Bool {
+  tremor.strength is some(strength) and floor is some(least) and strength < least
+}
+
+// Counts the clear tremors from one position up to another, which is left out.
+pub fn Sieve.clear_in(self, from: Int, to: Int) -> Int { @clear_before[to] - @clear_before[from] }
+
+pub fn Sieve.clear_count(self) -> Int { @clear_in(0, @is_faint.size) }
+
+pub fn Sieve.faint_count(self) -> Int { @is_faint.size - @clear_count() }
+
+pub fn Sieve.matched_of(self, tremors: [Tremor]) -> List<Tremor> { @matched.map(at => tremors[at]) }
+
+// Returns a tremor's position among those that are matched.
+fn Sieve.place_of(self, at: Size) -> Size? {
+  place = @matched.partition_point(other => other < at)
+  if @matched.get(place) == at { place } else { none }
+}
+
+// The matching is given the matched tremors as lists of their own, so no other can sway it.
+pub fn find_pairs(
+  evidence: Evidence,
+  rulings: Rulings,
+  station: Sieve,
+  neighbor: Sieve,
+) -> Pairing {
+  shortlists = Evidence {
+    station: station.matched_of(evidence.station),
+    neighbor: neighbor.matched_of(evidence.neighbor),
+    settings: evidence.settings,
+  }
+
+  found = matching.find_pairs(shortlists, narrowed(rulings, station, neighbor))
+  rulings.settle(found.pairs.map(pair => Pair {
+    station: station.matched[pair.station],
+    neighbor: neighbor.matched[pair.neighbor],
+  }))
+}
+
+// Returns the rulings on matched tremors, by their positions among those.
+fn narrowed(rulings: Rulings, station: Sieve, neighbor: Sieve) -> Rulings {
+  var kept = Rulings {}
+  for pin in rulings.pins.pairs {
+    kept.pins.add(placed(pin, station, neighbor) else panic("a pinned tremor isn't matched"))
+  }
+
+  for bar in rulings.bars {
+    if placed(bar, station, neighbor) is some(pair) { kept.bars.add(pair) }
+  }
+
+  kept
+}
+
+fn placed(pair: Pair, station: Sieve, neighbor: Sieve) -> Pair? {
+  Pair {
+    station: try station.place_of(pair.station),
+    neighbor: try neighbor.place_of(pair.neighbor),
+  }
+}

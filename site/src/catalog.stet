@@ -1,8 +1,7 @@
 // Reads a station's list of tremors from the text that someone pasted.
 import ./stamps { Stamp }
 
-// Matching compares every interval in one list with those in the other, so it needs a limit.
-pub const most_tremors = 5000
+pub const most_tremors = 20_000
 
 // `line` counts from 1. A strength may be on any scale, since only its rank in the list is used.
 pub data Tremor { stamp: Stamp, strength: F64?, line: Int }
@@ -12,7 +11,7 @@ pub table Fault   | advice: Str {
   no_strength     | "has a strength that isn't a number"
   unclear_offset  | "may have an offset or a strength, so write it like +10:00 or 1000.0"
   too_many_fields | "has more than a time and a strength"
-  too_many_lines  | "is past the limit of 5,000 tremors"
+  too_many_lines  | "is past the limit of 20,000 tremors"
 }
 
 // A line that was left out.

@@ -202,8 +202,8 @@ test "a clock may be reset five times, or at a fifth of its tremors, before it s
 
 test "lines past the limit are reported" {
   catalog = read_station("1\n".repeat(most_tremors + 1))
-  expect catalog.tremors.size == 5000
-  expect catalog.problems == [Problem { line: 5001, fault: :too_many_lines }]
+  expect catalog.tremors.size == 20_000
+  expect catalog.problems == [Problem { line: 20_001, fault: :too_many_lines }]
 }
 
 test "a stamp reads back as it's written" (stamp: Stamp) {

@@ -64,7 +64,9 @@ textarea {
   font-weight: 400;
 }
 
-.problems {
+.problems,
+.unmatched {
+  margin: 0;
   padding: 0.5rem 0.7rem;
   border-radius: var(--radius);
   font-size: 0.8rem;

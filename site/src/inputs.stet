@@ -2,14 +2,15 @@
 import icons { Icon }
 import uploads
 import widgets/toasts
-import ./catalog { Catalog }
+import ./catalog { Catalog, most_tremors }
 import ./desk
 import ./project { Side }
 import ./settings
+import ./sieve { Sieve, most_matched }
 import ./words
 
-// A list of the most tremors that can be matched is far smaller than this.
-const largest_file = 2_000_000
+// That's far more than a line needs, for each tremor that a list may hold.
+const largest_file = 400 * most_tremors
 const problems_shown = 3
 
 pub view Inputs() {
@@ -63,6 +64,7 @@ view ListField(side: Side, catalog: Catalog) {
     ></textarea>
     <Report catalog={catalog}/>
     if side == :station and catalog.arrangement is :jumbled | :sorted { <SortChoice/> }
+    <Sifting sieve={desk.study.sieve(side)}/>
   </uploads.DropZone>
 }
 
@@ -87,6 +89,17 @@ view Report(catalog: Catalog) {
         <p>"Line {problem.line} {problem.fault.advice}."</p>
       }
     </div>
+  }
+}
+
+view Sifting(sieve: Sieve) {
+  live unmatched = sieve.unmatched_count()
+
+  if @unmatched > 0 {
+    <p class="unmatched" role="status">
+      <strong>"{@unmatched.with_noun("wasn't", "weren't")} matched."</strong>
+      " Apart from pins, only the first {most_matched.with_commas()} clear tremors are."
+    </p>
   }
 }
 

@@ -1,4 +1,5 @@
 import test_tabs { BrowserTab, css }
+import ./helpers { long_list, unequal_project }
 import ./page_helpers { figures, open_saved, set, settle }
 
 with test_tabs
@@ -82,4 +83,20 @@ test "a setting may have the decimal mark of the technician's language" {
   expect messages_after(tab, "One tremor may differ by", "0,5") == []
   tab.reload()
   expect tab.value("One tremor may differ by") == "0.5"
+}
+
+test "a list holds 20,000 tremors, and the page says how many of its clear ones aren't matched" {
+  set_time_limit(120s)
+  station = long_list(weak: 19_989, from: "00:00:00.5", interval: 1000)
+  is_off = each(false, true)
+  tab = open_saved(
+    project: unequal_project(floor: if is_off { :off } else { :at(2.0) }, station: station)
+  )
+  expect tab.texts(css(".problems > *"))
+    == ["1 line is left out.", "Line 20001 is past the limit of 20,000 tremors."]
+  if is_off {
+    expect tab.texts(css(".station .unmatched strong")) == ["15,000 weren't matched."]
+  } else {
+    expect tab.count(css(".unmatched")) == 0 and figures(tab)[1] == "18,553 of 20,000"
+  }
 }

@@ -310,7 +310,7 @@ test "the largest lists go through the page, and come out near their true times"
   winter = volcano.simulate_winter(Recipe {
     seed: 1,
     days: 180.0,
-    tremors_a_day: 36.0,
+    tremors_a_day: 144.0,
     lag_seconds: 0.0,
     upsets: [
       Upset { on_day: 0.0, seconds_a_day: 3.0 },
@@ -325,8 +325,8 @@ test "the largest lists go through the page, and come out near their true times"
 
   tab.click("Export CSV")
   file = read_back(tab.downloads()[0].text())
-  expect file.size == 5000 and file.count(row => row.is_verified) >= 4950
-  expect tab.has_text(css(".toast"), "{winter.truths.size - 5000} lines were left out.")
+  expect file.size == 20_000 and file.count(row => row.is_verified) >= 4950
+  expect tab.has_text(css(".toast"), "{winter.truths.size - 20_000} lines were left out.")
   for at, row in file {
     if row.is_verified {
       expect (row.corrected - winter.truths[at].arrival).abs() < 200

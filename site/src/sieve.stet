@@ -4,11 +4,14 @@ import ./matching
 import ./pairing { Pair, Pairing, Rulings }
 import ./stretches { Evidence }
 
+// Matching compares every interval in one list with those in the other, so it needs a limit.
+pub const most_matched = 5000
+
 // What a floor makes of one list.
 pub type Sieve {
   pub readonly floor: F64?,
   pub readonly is_faint: List<Bool>,
-  // The positions of the tremors that are matched, in order.
+  // The positions of the tremors that are matched, in order: the first clear ones, and any pinned.
   pub readonly matched: List<Size>,
   // How many clear tremors come before each position, and before the end.
   clear_before: List<Size>,
@@ -19,7 +22,7 @@ pub fn Sieve.new(tremors: [Tremor], floor: F64?, pinned: [Size]) -> Sieve {
   var is_faint = List<Bool>(), matched = List<Size>(), clear_before: List<Size> = [0]
   for at, tremor in tremors {
     is_clear = not is_below(tremor, floor) or pinned.has(at)
-    if is_clear { matched.push(at) }
+    if (is_clear and clear_before[at] < most_matched) or pinned.has(at) { matched.push(at) }
     is_faint.push(not is_clear)
     clear_before.push(clear_before[at] + if is_clear { 1 } else { 0 })
   }
@@ -37,6 +40,9 @@ pub fn Sieve.clear_in(self, from: Int, to: Int) -> Int { @clear_before[to] - @cl
 pub fn Sieve.clear_count(self) -> Int { @clear_in(0, @is_faint.size) }
 
 pub fn Sieve.faint_count(self) -> Int { @is_faint.size - @clear_count() }
+
+// Counts the clear tremors that are past the limit.
+pub fn Sieve.unmatched_count(self) -> Int { @clear_count() - @matched.size }
 
 pub fn Sieve.matched_of(self, tremors: [Tremor]) -> List<Tremor> { @matched.map(at => tremors[at]) }
 

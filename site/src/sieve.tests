@@ -131,3 +131,47 @@ test "the pairs, stretches and warnings are those that deleting the faint lines 
   // With nothing faint, the sieve changes nothing that the matching finds.
   expect by_hand.pairing == matching.find_pairs(by_hand.evidence, by_hand.rulings)
 }
+
+// Only the station hears the first 5,000, which have no strength.
+fn crowded_project() -> Project {
+  start = stamp_at("00:00:00") - 5000 * minute
+  crowd = List.filled_by(5000, at => Line { stamp: start + at * minute, strength: "" })
+  unequal_project(floor: :at(2.0), station: crowd + long_list())
+}
+
+test "past the first 5,000 clear tremors, only pinned ones are matched" {
+  var project = crowded_project()
+  unpinned = Study(project)
+  expect unpinned.station_sieve.unmatched_count() == 12 and unpinned.pairing.pairs == []
+
+  pin = Pair { station: 5011, neighbor: 0 }
+  project.pin(Mark.of(pin, unpinned.evidence))
+  study = Study(project)
+  expect study.station_sieve.unmatched_count() == 11 and study.pairing.pairs == [pin]
+  expect study.corrections.size == 5402 and story.warnings(study) == []
+}
+
+test "faint tremors use up none of the 5,000, and the 5,000th clear one is matched" {
+  var project = crowded_project()
+  project.station_text = project.station_text.lines()[11..].join("\n")
+  study = Study(project)
+  expect study.station_sieve.unmatched_count() == 1
+  expect study.pairing.pairs.map(it => it.neighbor) == List.filled_by(11, at => at)
+}
+
+test "shared tremors that are past the limit bring on no warning" {
+  set_time_limit(120s)
+  winter = volcano.simulate_winter(Recipe { seed: 1, days: 200.0, tremors_a_day: 40.0 })
+  side = Side.all[each(0..2)]
+  var project = Project {
+    station_text: winter.station,
+    neighbor_text: winter.neighbor,
+    station_floor: :at(0.6),
+    neighbor_floor: :at(0.4),
+  }
+
+  project.floor(side) = :off
+  study = Study(project)
+  expect study.sieve(side).unmatched_count() > 1000 and study.pairing.pairs.size > 1000
+  expect story.warnings(study) == []
+}

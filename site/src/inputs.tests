@@ -97,6 +97,7 @@ test "a list holds 20,000 tremors, and the page says how many of its clear ones 
   if is_off {
     expect tab.texts(css(".station .unmatched strong")) == ["15,000 weren't matched."]
   } else {
-    expect tab.count(css(".unmatched")) == 0 and figures(tab)[1] == "18,553 of 20,000"
+    expect tab.count(css(".unmatched")) == 0
+      and figures(tab)[..2] == ["11 of 11", "18,553 of 20,000"]
   }
 }

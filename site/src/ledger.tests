@@ -1,5 +1,6 @@
 import test_tabs { BrowserTab, css }
 import ./correction { Standing }
+import ./helpers { long_list, unequal_project }
 import ./page_helpers { doubtful_project, open_example, open_lists, open_saved, pin, set }
 
 with test_tabs
@@ -115,4 +116,18 @@ test "from 1280 pixels up, both tables fit, with every reason and the longest of
 
   tab.click("The neighbor's times")
   expect is_all_in_sight(tab)
+}
+
+test "both tables call a tremor faint, and can be filtered by that" {
+  var project = unequal_project(floor: :at(2.0), neighbor: long_list(weak: 30, from: "07:00:00"))
+  project.neighbor_floor = :at(1.0)
+  tab = open_saved(project: project)
+  for (title, count) in [("Corrected times", 390), ("The neighbor's times", 30)] {
+    tab.click(title)
+    tab.click("Filter by Partner")
+    tab.click(css("[popover] label", showing: "Faint"))
+    tab.click(css(".summary h2"))
+    expect tab.is_visible("1–10 of {count}")
+    expect tab.texts(css(".ledger tbody td")).count(it => it == "Faint") == 10
+  }
 }

@@ -27,6 +27,7 @@ pub fn entries(study: Study, side: Side) -> List<Entry> {
     row.at == at and row.status == if is_verified { "Verified" } else { "Unverified" }
   }
 
+  claim every at, row in result { (row.pairing == "Faint") == study.is_faint(side, at) }
   claim every at, it in study.corrections {
     if side == :station {
       result[at].corrected == stamps.plain(it.time) and result[at].uncertainty == it.uncertainty
@@ -40,6 +41,8 @@ fn entry(study: Study, side: Side, at: Size) -> Entry {
   tremor = study.tremors(side)[at]
   pairing = if study.is_pinned(side, at) {
     "Pinned"
+  } else if study.is_faint(side, at) {
+    "Faint"
   } else if study.partner_of(side, at) is none {
     "Alone"
   } else {

@@ -7,7 +7,7 @@ import ./study { Study }
 
 const headings: List<Text> = [
   "line", "recorded_time", "corrected_time", "uncertainty_s", "clock_error_s", "strength",
-  "status", "note", "partner_time", "pinned", "warning",
+  "status", "note", "partner_time", "pinned", "warning", "faint",
 ]
 
 // Every cell is a number, a time or one of the page's own words, so none can be run as a formula.
@@ -50,6 +50,7 @@ spec fn tells_of(row: [Text], at: Int, study: Study) -> Bool {
     and cell(row, "note") == found.standing.reason
     and cell(row, "pinned") == (if is_pinned { "yes" } else { "no" })
     and cell(row, "warning") == story.warnings(study).map(it => "{it.note}").join("; ")
+    and cell(row, "faint") == (if study.station_sieve.is_faint[at] { "yes" } else { "no" })
     and (if is_alone { cell(row, "partner_time") == "" })
     and every pair in study.pairing.pairs {
       if pair.station == at {
@@ -75,6 +76,7 @@ fn cells(at: Size, correction: Correction, warning: Str, study: Study) -> List<T
     partner.map(neighbor => stamps.iso(study.evidence.neighbor[neighbor].stamp)) else "",
     if study.is_pinned(:station, at) { "yes" } else { "no" },
     warning,
+    if study.is_faint(:station, at) { "yes" } else { "no" },
   ]
 }
 

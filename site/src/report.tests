@@ -1,5 +1,6 @@
 import test_tabs { BrowserTab, css, open_tab }
 import time
+import ./helpers { long_list, short_list, unequal_project }
 import ./page_helpers {
   chance_pair_project, choose, doubtful_project, fast_drift_project, scattered_project, figures,
   headline, neighbor_list, open_lists, open_saved, pin, set, settle, station_list,
@@ -20,18 +21,18 @@ test "the export has every tremor, with its time, uncertainty and standing" with
   lines = tab.downloads()[0].text().trim().split_text("\r\n").list().map(line => "{line}")
   expect lines.size == 18
   expect lines[0]
-    == "line,recorded_time,corrected_time,uncertainty_s,clock_error_s,strength,status,note,partner_time,pinned,warning"
+    == "line,recorded_time,corrected_time,uncertainty_s,clock_error_s,strength,status,note,partner_time,pinned,warning,faint"
 
   // Each uncertainty is 0.2 s + 1 s × √(1/n + d² / leverage), at d minutes from a stretch's middle.
   // It is rounded up.
   expect lines[6]
-    == "6,2025-11-03T02:00:30.000Z,2025-11-03T02:00:00.000Z,0.608,30.000,1.5,unverified,too few pairs,,no,"
+    == "6,2025-11-03T02:00:30.000Z,2025-11-03T02:00:00.000Z,0.608,30.000,1.5,unverified,too few pairs,,no,,no"
   expect lines[10]
-    == "10,2025-11-03T05:10:30.000Z,2025-11-03T05:00:00.000Z,0.689,630.000,1.5,verified,,2025-11-03T05:00:00.000Z,yes,"
+    == "10,2025-11-03T05:10:30.000Z,2025-11-03T05:00:00.000Z,0.689,630.000,1.5,verified,,2025-11-03T05:00:00.000Z,yes,,no"
   expect lines[11]
-    == "11,2025-11-03T05:29:30.000Z,2025-11-03T05:19:00.000Z,0.642,630.000,1.5,verified,,2025-11-03T05:19:00.000Z,no,"
+    == "11,2025-11-03T05:29:30.000Z,2025-11-03T05:19:00.000Z,0.642,630.000,1.5,verified,,2025-11-03T05:19:00.000Z,no,,no"
   expect lines[17]
-    == "17,2025-11-03T09:20:30.000Z,2025-11-03T09:10:00.000Z,0.903,630.000,,unverified,no pairs around it,,no,"
+    == "17,2025-11-03T09:20:30.000Z,2025-11-03T09:10:00.000Z,0.903,630.000,,unverified,no pairs around it,,no,,no"
 }
 
 test "nothing can be exported without a fit, or while the fit is out of date" with test_tabs {
@@ -130,6 +131,24 @@ test "a pair next to a jump counts in its stretch, and keeps any other reason" w
   expect unverified_lines(tab)
     == ["8: next to a jump", "9: next to a jump"]
       + List.filled_by(7, at => "{10 + at}: too few pairs")
+}
+
+test "the export corrects faint tremors, and says which they are" with test_tabs {
+  tab = open_saved(project: unequal_project(floor: :at(2.0)))
+  expect figures(tab)[..2] == ["12 of 12", "379 of 402"]
+  file = export_rows(tab)
+  expect file.map(row => row[2]) == long_list().map(it => stamps.iso(it.stamp - 30_000))
+  expect file.map(row => row[11] == "yes") == long_list().map(it => it.strength == "0.5")
+  expect file.all(row => row[10] == "")
+  expect file[186].join(",")
+    == "187,2025-11-03T03:00:00.000Z,2025-11-03T02:59:30.000Z,0.489,30.000,0.5,verified,,,no,,yes"
+}
+
+test "the neighbor's faint tremors make none of the station's faint" with test_tabs {
+  swapped = unequal_project(station: short_list(), neighbor: long_list())
+  tab = open_saved(project: Project { ..swapped, neighbor_floor: :at(2.0) })
+  expect figures(tab)[..2] == ["12 of 12", "12 of 12"]
+  expect export_rows(tab).map(row => "{row[4]} {row[6]} {row[11]}") == ["-30.000 verified no"; 12]
 }
 
 // Returns each row's status and warning.

@@ -57,9 +57,10 @@ view Welcome(has_station: Bool, has_neighbor: Bool) {
 
 view Figures(study: Study) {
   live tremors = study.evidence.station.size
+  live clear = study.station_sieve.clear_count()
 
   <dl class="figures">
-    <Figure name="Paired" amount={study.pairing.pairs.size.with_commas()} out_of={@tremors}/>
+    <Figure name="Paired" amount={study.pairing.pairs.size.with_commas()} out_of={@clear}/>
     <Figure name="Verified times" amount={study.verified_count().with_commas()} out_of={@tremors}/>
     if story.worst_error(study) is some(error) {
       <Figure name="Largest error" amount={words.signed(F64(error))}/>

@@ -4,7 +4,3 @@ import json { Json }
 pub type Floor = automatic | off | at(F64)
 
 pub Floor is Json
-
-pub fn Floor.typed(self) -> F64? {
-  if self is :at(strength) { strength } else { none }
-}

@@ -344,7 +344,7 @@ test "the largest lists go through the page, and come out near their true times"
 
   tab.click("Export CSV")
   file = read_back(tab.downloads()[0].text())
-  expect file.size == 20_000 and file.count(row => row.is_verified) >= 4950
+  expect file.size == 20_000 and file.count(row => row.is_verified) >= 19_800
   expect tab.has_text(css(".toast"), "{winter.truths.size - 20_000} lines were left out.")
   for at, row in file {
     if row.is_verified {

@@ -5,6 +5,7 @@ import ./correction { Correction }
 import ./pairing { Pairing, Rulings }
 import ./project { Project, Side }
 import ./sieve { Sieve }
+import ./sifting { Sifting }
 import ./stretches { Evidence, Stretch }
 
 pub type Study {
@@ -108,11 +109,8 @@ pub fn Study.new(project: Project) -> Study {
   }
 
   rulings = project.rulings(evidence)
-  pins = rulings.pins.pairs
-  station_sieve = Sieve(evidence.station, project.station_floor.typed(), pins.map(it => it.station))
-  neighbor_sieve =
-    Sieve(evidence.neighbor, project.neighbor_floor.typed(), pins.map(it => it.neighbor))
-  pairing = sieve.find_pairs(evidence, rulings, station_sieve, neighbor_sieve)
+  Sifting { station: station_sieve, neighbor: neighbor_sieve, pairing } =
+    sifting.sift(evidence, rulings, project.station_floor, project.neighbor_floor)
   fitted = stretches.fit(pairing, evidence)
   corrections = correction.correct(fitted, rulings.pins, station_sieve, evidence)
   Study {

@@ -20,6 +20,9 @@ pub data Recipe {
   // The chance that a station hears a tremor, and the days between which the neighbor hears none.
   hearing: F64 = 0.8,
   neighbor_outage: (F64, F64) = (0.0, 0.0),
+  // The share of the tremors, from the strongest down, that are within each station's reach.
+  station_reach: F64 = 1.0,
+  neighbor_reach: F64 = 1.0,
   // A tremor reaches the station this long after the neighbor, depending on where it starts.
   lag_seconds: F64 = 0.8,
   spread_seconds: F64 = 0.7,
@@ -33,16 +36,20 @@ pub data Winter { station: Text = "", neighbor: Text = "", truths: List<Truth> =
 pub fn simulate_winter(recipe: Recipe) -> Winter {
   var rng = random.new(recipe.seed), winter = Winter {}, neighbor_count: Size = 0
   for origin in origins(recipe, edit rng) {
-    magnitude = 0.2 + 0.5 * waiting_time(edit rng)
+    rarity = waiting_time(edit rng)
+    magnitude = 0.2 + 0.5 * rarity
+    share_stronger = (-rarity).exp()
     travel = recipe.lag_seconds + recipe.spread_seconds * (2.0 * rng.float() - 1.0)
     var partner: Size? = none
-    if rng.chance(recipe.hearing) and not is_in_outage(recipe, origin) {
+    if rng.chance(recipe.hearing)
+        and share_stronger <= recipe.neighbor_reach
+        and not is_in_outage(recipe, origin) {
       winter.neighbor.add(list_line(origin, magnitude - 0.2 + 0.1 * rng.normal()))
       partner = neighbor_count
       neighbor_count += 1
     }
 
-    if rng.chance(recipe.hearing) {
+    if rng.chance(recipe.hearing) and share_stronger <= recipe.station_reach {
       arrival = origin + in_ms(travel, second)
       stamp = arrival + clock_error(recipe.upsets, arrival)
       winter.station.add(list_line(stamp, magnitude + 0.1 * rng.normal()))

@@ -230,7 +230,7 @@ fn could_be_offset(field: Str) -> Bool {
   }
 }
 
-fn read_number(field: Str) -> F64? {
+pub fn read_number(field: Str) -> F64? {
   number = try field.to_float()
   if number.is_finite() { number } else { none }
 }

@@ -3,6 +3,7 @@ import storage
 import worker
 import extra/undo
 import ./examples { Example }
+import ./floors { Floor }
 import ./project { Mark, Project, Side }
 import ./settings { Settings }
 import ./study { Study }
@@ -62,6 +63,8 @@ pub fn open_over_anything(other: Project) { change(it => it = other) }
 pub fn replace_list(side: Side, text: Str) { change(it => it.text(side) = text) }
 
 pub fn adjust(make_change: fn(edit Settings)) { change(it => make_change(edit it.settings)) }
+
+pub fn set_floor(side: Side, floor: Floor) { change(it => it.floor(side) = floor) }
 
 pub fn pin(mark: Mark) { change(it => it.pin(mark)) }
 

@@ -53,10 +53,36 @@ textarea {
 }
 
 .report,
+.floor-report,
 .settings p {
   margin: 0;
   font-size: 0.8rem;
   color: var(--muted-foreground);
+}
+
+.floor {
+  display: grid;
+  grid-template-columns: auto 1fr 6.5rem;
+  align-items: center;
+  gap: 0.4rem;
+}
+
+.floor label {
+  font-size: 0.85rem;
+  font-weight: 400;
+}
+
+.floor small {
+  font-size: 0.8rem;
+  color: var(--muted-foreground);
+}
+
+.floor :global(input) {
+  width: 100%;
+  min-height: 2rem;
+  font-size: 0.85rem;
+  text-align: end;
+  background: var(--panel);
 }
 
 .sort-choice {

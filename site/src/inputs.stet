@@ -1,9 +1,11 @@
 // The two lists and the settings.
 import icons { Icon }
 import uploads
+import widgets/combobox
 import widgets/toasts
 import ./catalog { Catalog, most_tremors }
 import ./desk
+import ./floors { Floor }
 import ./project { Side }
 import ./settings
 import ./sieve { Sieve, most_matched }
@@ -64,7 +66,11 @@ view ListField(side: Side, catalog: Catalog) {
     ></textarea>
     <Report catalog={catalog}/>
     if side == :station and catalog.arrangement is :jumbled | :sorted { <SortChoice/> }
-    <Sifting sieve={desk.study.sieve(side)}/>
+    <FloorField side={side}/>
+    <FloorReport
+      sieve={desk.study.sieve(side)}
+      is_automatic={desk.study.project.floor(side) == :automatic}
+    />
   </uploads.DropZone>
 }
 
@@ -92,9 +98,56 @@ view Report(catalog: Catalog) {
   }
 }
 
-view Sifting(sieve: Sieve) {
+view FloorField(side: Side) {
+  live current = desk.project.floor(side)
+  var typed = @current.label()
+
+  task follow_current {
+    restart on @current
+
+    @typed = @current.label()
+  }
+
+  fn accept(floor: Floor) {
+    desk.set_floor(side, floor)
+    @typed = floor.label()
+  }
+
+  fn accept_or_refuse() {
+    if floors.parse(@typed) is some(floor) {
+      accept(floor)
+    } else {
+      toasts.show("A floor is Automatic, None or a number such as 1.5 or 1500.", kind: :error)
+      @typed = @current.label()
+    }
+  }
+
+  <div class="floor">
+    <label for="floor-{side.name}">
+      "Floor"<span class="sr-only">" for the {side.name}"</span>
+    </label>
+    <small>"Choose, or type a strength"</small>
+    <combobox.Combobox
+      id="floor-{side.name}"
+      text={@typed}
+      options={[Floor.automatic, :off]}
+      on.input={@typed = value}
+      on.pick={accept(value)}
+      on.change={accept_or_refuse()}
+    >
+      view row(floor) { {floor.label()} }
+    </combobox.Combobox>
+  </div>
+}
+
+view FloorReport(sieve: Sieve, is_automatic: Bool) {
   live unmatched = sieve.unmatched_count()
 
+  <p class="floor-report">
+    if sieve.floor is some(floor) { "Floor {floor}" } else { "No floor" }
+    if is_automatic { " (automatic). " } else { " (your choice). " }
+    "{sieve.faint_count().with_noun("tremor is", "tremors are")} faint."
+  </p>
   if @unmatched > 0 {
     <p class="unmatched" role="status">
       <strong>"{@unmatched.with_noun("wasn't", "weren't")} matched."</strong>

@@ -7,6 +7,7 @@ pub table Example | title: Str {
   long_winter     | "A long winter"
   flat_battery    | "Reset to 1970"
   silent_neighbor | "The neighbor falls silent"
+  keen_station    | "The station hears ten times as many"
 }
 
 pub fn Example.project(self) -> Project {
@@ -52,6 +53,16 @@ fn Example.recipe(self) -> Recipe {
       upsets: [
         Upset { on_day: 0.0, seconds_a_day: 0.9 },
         Upset { on_day: 60.0, jump_seconds: 37.0, seconds_a_day: -0.4 },
+      ],
+    }
+    :keen_station => Recipe {
+      seed: 0,
+      days: 140.0,
+      tremors_a_day: 18.0,
+      neighbor_reach: 0.1,
+      upsets: [
+        Upset { on_day: 0.0, seconds_a_day: 1.6 },
+        Upset { on_day: 85.0, jump_seconds: -180.0, seconds_a_day: 3.5 },
       ],
     }
   }

@@ -5,7 +5,7 @@
   min-width: 0;
 }
 
-@media (width >= 60rem) and (height >= 52rem) {
+@media (width >= 60rem) and (height >= 58rem) {
   .inputs {
     position: sticky;
     top: 1rem;
@@ -63,8 +63,8 @@ textarea {
 .floor {
   display: grid;
   grid-template-columns: auto 1fr 6.5rem;
-  align-items: center;
-  gap: 0.4rem;
+  align-items: baseline;
+  column-gap: 0.4rem;
 }
 
 .floor label {
@@ -73,6 +73,7 @@ textarea {
 }
 
 .floor small {
+  margin: 0;
   font-size: 0.8rem;
   color: var(--muted-foreground);
 }

@@ -4,7 +4,7 @@ import browser
 import ./desk
 import ./lookout
 import ./project { Side }
-import ./ribbon_plot { Blip }
+import ./ribbon_plot
 
 const playing_seconds = 8.0
 
@@ -35,7 +35,7 @@ task play {
     now = await Window.next_frame()
     reached = @position + min(now - last_frame, 100.0) / 1000.0 / playing_seconds
     for side in Side.all {
-      for blip in audible(side) {
+      for blip in ribbon_plot.loudest(lookout.blips(side), most_beats) {
         if @position <= blip.x < reached {
           thump(side, blip.size, (blip.x - @position) * playing_seconds)
         }
@@ -46,13 +46,6 @@ task play {
   }
 
   @is_playing = false
-}
-
-fn audible(side: Side) -> List<Blip> {
-  var blips = copy lookout.blips(side)
-  blips.sort_with((a, b) => a.size > b.size)
-  blips.truncate(most_beats)
-  blips
 }
 
 fn thump(side: Side, size: F64, delay: F64) {

@@ -28,8 +28,8 @@ pub live framing = Framing {
   blend: @progress * @progress * (3.0 - 2.0 * @progress),
 }
 
-live station_sizes = ribbon_plot.sizes_of(desk.study.evidence.station)
-live neighbor_sizes = ribbon_plot.sizes_of(desk.study.evidence.neighbor)
+live station_sizes = ribbon_plot.sizes_of(desk.study, :station)
+live neighbor_sizes = ribbon_plot.sizes_of(desk.study, :neighbor)
 live station_blips = ribbon_plot.blips(desk.study, :station, @station_sizes, @framing)
 live neighbor_blips = ribbon_plot.blips(desk.study, :neighbor, @neighbor_sizes, @framing)
 

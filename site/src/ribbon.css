@@ -85,6 +85,10 @@ path {
   stroke: #8b8f9c;
 }
 
+.faint {
+  stroke-opacity: 0.4;
+}
+
 .halo {
   stroke: var(--side);
   stroke-width: 34;

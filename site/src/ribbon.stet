@@ -16,6 +16,7 @@ import ./study { Study }
 const station_level = 0.2
 const neighbor_level = 0.8
 const tallest = 0.18
+const faint_height = 0.03
 
 // How many pixels from a tremor a click may be.
 const tap_reach = 28.0
@@ -64,7 +65,11 @@ pub view Ribbon(study: Study) {
     </div>
     <footer>
       <p>
-        "Threads join partners, and only one station heard the gray tremors. Drag to move along."
+        "Threads join partners, and only one station heard the gray tremors. "
+        if Side.all.any(side => study.sieve(side).faint_count() > 0) {
+          "The small ticks are faint ones. "
+        }
+        "Drag to move along."
       </p>
       <buttons.Buttons
         can_zoom_in={lookout.window.length > ribbon_plot.shortest_window}
@@ -157,13 +162,14 @@ view Chosen(study: Study) {
 view Track(side: Side) {
   live blips = lookout.blips(side)
 
-  // The more tremors there are in view, the less room each one's ringing gets.
-  live width = min(0.02, 0.6 / F64(@blips.size + 1))
+  // The more clear tremors there are in view, the less room each one's ringing gets.
+  live width = min(0.02, 0.6 / F64(@blips.count(it => it.kind != :faint) + 1))
 
   <g class="track {side.name}">
+    <path class="faint" d={ticks(@blips.filter(it => it.kind == :faint), side)}/>
     <path class="ground" d="M0 {units(level_of(side))}h{drawing.side}"/>
-    <path class="lone" d={traces(@blips.filter(it => not it.is_paired), side, @width)}/>
-    <path class="paired" d={traces(@blips.filter(it => it.is_paired), side, @width)}/>
+    <path class="lone" d={traces(@blips.filter(it => it.kind == :lone), side, @width)}/>
+    <path class="paired" d={traces(@blips.filter(it => it.kind == :paired), side, @width)}/>
   </g>
 }
 
@@ -184,6 +190,12 @@ fn traces(blips: [Blip], side: Side, width: F64) -> Text {
   }
 
   path
+}
+
+// A tick is shorter than any clear tremor's first swing, which goes the other way.
+fn ticks(blips: [Blip], side: Side) -> Text {
+  rest = " {units(level_of(side))}v{units(faint_height)}"
+  blips.map(blip => "M{units(blip.x)}{rest}").join("")
 }
 
 fn curves(threads: [Thread]) -> Text {

@@ -1,4 +1,5 @@
 import test_tabs { BrowserTab, css, wait }
+import ./helpers { unequal_project }
 import ./page_helpers {
   choose, neighbor_list, open_example, open_lists, path_starts, percent_in, set, settle,
   station_list,
@@ -141,4 +142,19 @@ test "the keyboard can find out which station is in which ear" {
   tab.press_in("As recorded", "shift+tab")
   page_helpers.settle()
   expect tab.is_visible("The station is in your left ear, and its neighbor in your right")
+}
+
+test "faint tremors are ticks behind the clear ones, until one is pinned" {
+  tab = page_helpers.open_saved(project: unequal_project())
+  while tab.is_enabled("Zoom out") { tab.click("Zoom out") }
+  drawn = [".faint", ".lone", ".paired"].map(it => path_starts(tab, ".station {it}").size)
+  expect drawn == [390, 0, 12] and path_starts(tab, ".neighbor .faint") == []
+  expect tab.count(css(".station .faint ~ .lone ~ .paired")) == 1
+  expect tab.has_text(css(".ribbon footer"), "The small ticks are faint ones.")
+
+  tab.click(css(".ledger button", text: "2025-11-03 00:00:00.000"))
+  tab.click("Later at the neighbor")
+  tab.click("Pin")
+  settle()
+  expect path_starts(tab, ".station .faint").size == 389
 }

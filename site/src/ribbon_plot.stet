@@ -1,6 +1,5 @@
 // Works out the close-up of the two lists, with threads between partners. An `x` runs from 0 to 1
 // across the window.
-import ./catalog { Tremor }
 import ./pairing { Pair }
 import ./project { Side }
 import ./rhythm
@@ -14,7 +13,9 @@ pub const shortest_window = F64(10 * second)
 const legible_count = 24
 
 // One tremor. `at` is its position in its list, and `size` runs from 0 to 1.
-pub data Blip { at: Size, x: F64, size: F64, is_paired: Bool }
+pub data Blip { at: Size, x: F64, size: F64, kind: Kind }
+
+pub type Kind = paired | lone | faint
 
 pub data Thread { top: F64, bottom: F64, is_pinned: Bool }
 
@@ -30,9 +31,17 @@ pub fn Framing.x_of(self, study: Study, side: Side, at: Size) -> F64 {
   })
 }
 
-// Sizes go by rank, as the matching does, so that lists on different scales look alike.
-pub fn sizes_of(tremors: [Tremor]) -> List<F64> {
-  rhythm.strength_ranks(tremors).map(rank => 0.2 + 0.8 * (rank else 0.6).powi(2))
+// Sizes go by rank among the clear tremors, as the matching does, so that lists of different scale
+// or reach look alike. A faint tremor has no size.
+pub fn sizes_of(study: Study, side: Side) -> List<F64> {
+  tremors = study.tremors(side)
+  clear = List.filled_by(tremors.size, at => at).filter(at => not study.is_faint(side, at))
+  var sizes = List.filled(tremors.size, 0.0)
+  for place, rank in rhythm.strength_ranks(clear.map(at => tremors[at])) {
+    sizes[clear[place]] = 0.2 + 0.8 * (rank else 0.6).powi(2)
+  }
+
+  sizes
 }
 
 pub fn blips(study: Study, side: Side, sizes: [F64], framing: Framing) -> List<Blip> {
@@ -40,18 +49,33 @@ pub fn blips(study: Study, side: Side, sizes: [F64], framing: Framing) -> List<B
   for at, size in sizes {
     x = framing.x_of(study, side, at)
     if 0.0 <= x <= 1.0 {
-      found.push(Blip { at, x, size, is_paired: study.partner_of(side, at) is not none })
+      found.push(Blip { at, x, size, kind: kind_of(study, side, at) })
     }
   }
 
   found
 }
 
-// Returns the tremor that a click at `x` is meant for. A tremor's ringing trails to its right.
+fn kind_of(study: Study, side: Side, at: Size) -> Kind {
+  if study.is_faint(side, at) { return :faint }
+  if study.partner_of(side, at) is none { :lone } else { :paired }
+}
+
+// Returns the strongest of the clear tremors, up to this many.
+pub fn loudest(shown: [Blip], most: Size) -> List<Blip> {
+  var clear = shown.filter(blip => blip.kind != :faint)
+  clear.sort_with((a, b) => a.size > b.size)
+  clear.truncate(most)
+  clear
+}
+
+// Returns the tremor that a click at `x` is meant for. A tremor's ringing trails to its right. A
+// faint one has to be plainly nearer, or a crowd of them would take every click.
 pub fn nearest_blip(blips: [Blip], x: F64, reach: F64) -> Size? {
   var nearest: Size? = none, least = reach
   for blip in blips {
-    distance = if x < blip.x { 2.0 * (blip.x - x) } else { x - blip.x }
+    handicap = if blip.kind == :faint { reach / 4.0 } else { 0.0 }
+    distance = handicap + if x < blip.x { 2.0 * (blip.x - x) } else { x - blip.x }
     if distance < least { (nearest, least) = (blip.at, distance) }
   }
 
@@ -79,10 +103,14 @@ pub fn bounds(study: Study) -> Span {
   Span.around(station + study.evidence.neighbor.map(it => F64(it.stamp)), F64(minute), 0.04)
 }
 
-// Returns a window round a time that shows a legible number of tremors, in a swarm or a lull.
+// Returns a window round a time that shows a legible number of tremors, in a swarm or a lull. Faint
+// ones count only if there are too few that are clear.
 pub fn window_at(study: Study, time: Int) -> Span {
-  distances = List.filled_by(study.evidence.station.size, at => (study.time_of(at) - time).abs())
-  reach = distances.sorted()[..min(legible_count, distances.size)].last() else 0
+  distances = List.filled_by(
+    study.evidence.station.size,
+    at => (study.is_faint(:station, at), (study.time_of(at) - time).abs()),
+  )
+  reach = distances.sorted()[..min(legible_count, distances.size)].map(it => it.1).max() else 0
   Span.centered(F64(time), F64(max(reach, minute)) * 2.15)
 }
 

@@ -3,7 +3,6 @@ import random
 import sha256
 import ./examples { Example }
 import ./helpers { Line, count_shared, count_true, list_of, long_list, short_list, unequal_project }
-import ./pairing { Pair }
 import ./project { Project }
 import ./report
 import ./stamps { second }

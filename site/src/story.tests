@@ -106,3 +106,12 @@ test "swarms, bends and jumps don't bring on the warning about travel time" {
     neighbor_text: winter.neighbor,
   }))
 }
+
+test "in the example of a station that hears ten times as many, Automatic finds the story" {
+  study = Study(Example.keen_station.project())
+  expect study.evidence.station.size / study.evidence.neighbor.size == 10
+  expect study.station_sieve.faint_count() > 1000 and warnings(study) == []
+
+  // The recipe has 3 min, but the pace changes too, somewhere between two pairs.
+  expect titles(study) == ["Gained 1.60 s a day", "Jumped back 2 min 58 s", "Gained 3.50 s a day"]
+}

@@ -26,12 +26,52 @@ pub fn Sifting.sieve(self, side: Side) -> edit Sieve {
   }
 }
 
+// Whether each sieve is right for its list, and the pairs are the ones that the two give.
+spec fn Sifting.is_of(self, evidence: Evidence, rulings: Rulings) -> Bool {
+  @station.sorts(evidence.station, pinned_at(:station, rulings))
+    and @neighbor.sorts(evidence.neighbor, pinned_at(:neighbor, rulings))
+    and identical(@pairing, sieve.find_pairs(evidence, rulings, @station, @neighbor))
+    and sieve.keeps_to(@pairing, rulings, @station, @neighbor)
+}
+
+// Whether the floor in force is the one that was set, unless that was left to the page.
+pub spec fn obeys(sifted: Sieve, floor: Floor) -> Bool {
+  match floor {
+    :automatic => true
+    :off => sifted.floor is none
+    :at(strength) => identical(sifted.floor, some(strength))
+  }
+}
+
 pub fn sift(
   evidence: Evidence,
   rulings: Rulings,
   station_floor: Floor,
   neighbor_floor: Floor,
 ) -> Sifting {
+  claim result.is_of(evidence, rulings)
+  claim obeys(result.station, station_floor) and obeys(result.neighbor, neighbor_floor)
+
+  // Automatic gives a list of up to 5,000 a floor only if it has over twice as many tremors as the
+  // other has clear ones, and the floor gives more pairs than none.
+  claim if station_floor == :automatic
+      and evidence.station.size <= 5000
+      and result.station.floor is not none {
+    whole = Sieve(evidence.station, none, pinned_at(:station, rulings))
+    evidence.station.size > 2 * result.neighbor.is_faint.count(it => not it)
+      and result.pairing.pairs.size
+        > sieve.find_pairs(evidence, rulings, whole, result.neighbor).pairs.size
+  }
+
+  claim if neighbor_floor == :automatic
+      and evidence.neighbor.size <= 5000
+      and result.neighbor.floor is not none {
+    whole = Sieve(evidence.neighbor, none, pinned_at(:neighbor, rulings))
+    evidence.neighbor.size > 2 * result.station.is_faint.count(it => not it)
+      and result.pairing.pairs.size
+        > sieve.find_pairs(evidence, rulings, result.station, whole).pairs.size
+  }
+
   station = first_sieve(evidence.station, station_floor, pinned_at(:station, rulings))
   neighbor = first_sieve(evidence.neighbor, neighbor_floor, pinned_at(:neighbor, rulings))
   first = Sifting {
@@ -70,10 +110,19 @@ fn outnumbers(one: Sieve, other: Sieve) -> Bool { one.clear_count() > 2 * other.
 // pairs can tell which. So this tries ever higher floors. Of those that give more pairs than
 // `first`, it keeps the lowest with the most merit, since a high floor can hide a jump.
 fn best_floor_for(side: Side, first: Sifting, evidence: Evidence, rulings: Rulings) -> Sifting {
+  proved require first.is_of(evidence, rulings)
+
+  claim result.is_raised_from(first, side, evidence, rulings)
+  claim identical(result, first) or result.pairing.pairs.size > first.pairing.pairs.size
+
   tremors = if side == :station { evidence.station[..] } else { evidence.neighbor[..] }
   pinned = pinned_at(side, rulings)
   var tried = copy first, best = copy first, best_merit = Int.min_value()
   loop {
+    invariant tried.is_raised_from(first, side, evidence, rulings)
+    invariant best.is_raised_from(first, side, evidence, rulings)
+    invariant identical(best, first) or best.pairing.pairs.size > first.pairing.pairs.size
+
     clear = tried.sieve(side).clear_count()
     raised = Sieve(tremors, floor_leaving(clear * tenths_kept / 10, tremors, pinned), pinned)
 
@@ -87,6 +136,22 @@ fn best_floor_for(side: Side, first: Sifting, evidence: Evidence, rulings: Rulin
     is_gain = tried.pairing.pairs.size > first.pairing.pairs.size and tried.is_convincing()
     if is_gain and tried.merit() > best_merit { (best, best_merit) = (copy tried, tried.merit()) }
   }
+}
+
+// Whether this is right for the lists, and has the other side's sieve as `first` has it.
+spec fn Sifting.is_raised_from(
+  self,
+  first: Sifting,
+  side: Side,
+  evidence: Evidence,
+  rulings: Rulings,
+) -> Bool {
+  @is_of(evidence, rulings)
+    and if side == :station {
+      identical(@neighbor, first.neighbor)
+    } else {
+      identical(@station, first.station)
+    }
 }
 
 // A few pairs will do if they're most of the shorter list.

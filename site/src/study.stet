@@ -29,6 +29,18 @@ pub type Study {
   claim every pair in @pairing.pairs {
     @rulings.pins.pairs.has(pair) or not @rulings.bars.has(pair)
   }
+  // A tremor is faint exactly if it's below the floor in force and isn't pinned, and that floor is
+  // the one that was set.
+  claim @station_sieve.sorts(@evidence.station, @rulings.pins.pairs.map(pin => pin.station))
+  claim @neighbor_sieve.sorts(@evidence.neighbor, @rulings.pins.pairs.map(pin => pin.neighbor))
+  claim sifting.obeys(@station_sieve, @project.station_floor)
+  claim sifting.obeys(@neighbor_sieve, @project.neighbor_floor)
+  // The pairs come from the matched tremors alone, so no faint one has a partner.
+  claim identical(@pairing, sieve.find_pairs(@evidence, @rulings, @station_sieve, @neighbor_sieve))
+  claim every pair in @pairing.pairs {
+    @station_sieve.is_faint.get(pair.station) == false
+      and @neighbor_sieve.is_faint.get(pair.neighbor) == false
+  }
   // Once there's a fit, every tremor has a corrected time, and those are in the recorded order.
   claim @corrections.size == if @stretches.is_empty() { 0 } else { @evidence.station.size }
   claim every later in 0..@corrections.size {

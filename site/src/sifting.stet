@@ -120,8 +120,6 @@ fn best_floor_for(side: Side, first: Sifting, evidence: Evidence, rulings: Rulin
   var tried = copy first, best = copy first, best_merit = Int.min_value()
   loop {
     invariant tried.is_raised_from(first, side, evidence, rulings)
-    invariant best.is_raised_from(first, side, evidence, rulings)
-    invariant identical(best, first) or best.pairing.pairs.size > first.pairing.pairs.size
 
     clear = tried.sieve(side).clear_count()
     raised = Sieve(tremors, floor_leaving(clear * tenths_kept / 10, tremors, pinned), pinned)

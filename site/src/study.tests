@@ -1,8 +1,10 @@
+import ./floors { Floor }
 import ./pairing { Pair }
 import ./project { Mark, Tag }
 import ./settings { Settings }
 import ./stamps { Stamp }
 import ./volcano { Recipe, Swarm, Upset }
+import ./report
 
 fn mark(station_seconds: Int, neighbor_seconds: Int, repeat: Int = 0) -> Mark {
   Mark {
@@ -121,17 +123,27 @@ test "when a jump is found in a thick swarm, a chance pair leaves no verified ti
   expect with_chance_pair >= 4
 }
 
+fn listed(tremors: [(Stamp, i8?)]) -> Text {
+  tremors
+    .map(((stamp, strength)) => "{stamps.iso(stamp)} {strength.map(it => "{it}") else ""}")
+    .join("\n")
+}
+
 // The claims say nothing about a call that panics, so this looks for one.
-test "any lists, pins and settings can be studied" (
-  station: List<Stamp>,
-  neighbor: List<Stamp>,
+test "any lists, pins, floors and settings can be studied" (
+  station: List<(Stamp, i8?)>,
+  neighbor: List<(Stamp, i8?)>,
+  station_floor: Floor,
+  neighbor_floor: Floor,
   pins: List<(u8, u8)>,
   settings: Settings,
 ) {
   var project = Project {
-    station_text: station.map(stamp => stamps.iso(stamp)).join("\n"),
-    neighbor_text: neighbor.map(stamp => stamps.iso(stamp)).join("\n"),
+    station_text: listed(station),
+    neighbor_text: listed(neighbor),
     settings,
+    station_floor,
+    neighbor_floor,
   }
 
   evidence = Study(project).evidence
@@ -148,4 +160,5 @@ test "any lists, pins and settings can be studied" (
   study = Study(project)
   expect pins.is_empty() or study.corrections.size == station.size
   for it in study.corrections { expect it.uncertainty > 0 and stamps.iso(it.time).size == 24 }
+  expect report.as_csv(study).lines().size == study.corrections.size + 1
 }

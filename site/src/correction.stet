@@ -188,7 +188,7 @@ fn borders_jump(at: Size, stretches: [Stretch], pins: Pairing, evidence: Evidenc
   is_just_after or is_just_before
 }
 
-fn Correction.moved_to(self, time: Int) -> Correction {
+pub fn Correction.moved_to(self, time: Int) -> Correction {
   // Keeping the order never makes a time look surer than it was.
   claim result.time == time
   claim time - result.uncertainty <= @time - @uncertainty

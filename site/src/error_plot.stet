@@ -73,7 +73,7 @@ fn Plot.place(self, point: Point) -> Point {
 
 // Returns the true times that the station's list covers.
 pub fn winter_of(study: Study) -> Span {
-  Span.around(study.corrections.map(it => F64(it.time)), F64(minute), 0.015)
+  Span.around(study.unrounded.map(it => F64(it.time)), F64(minute), 0.015)
 }
 
 fn height(stretch: Stretch, stamp: F64, lens: Lens, jumped: F64) -> F64 {
@@ -122,10 +122,18 @@ fn flags(study: Study, times: Span) -> List<Flag> {
 }
 
 pub fn unverified_spans(study: Study) -> List<Span> {
-  claim result.size == unverified_periods(study.corrections).size
+  claim result.size == unverified_periods(as_drawn(study)).size
 
-  unverified_periods(study.corrections)
+  unverified_periods(as_drawn(study))
     .map(it => Span { start: F64(it.from), length: F64(it.to - it.from) })
+}
+
+// A tremor is drawn at its unrounded time, but it's shaded by the standing that it's given.
+fn as_drawn(study: Study) -> List<Correction> {
+  List.filled_by(study.unrounded.size, at => Correction {
+    ..study.unrounded[at],
+    standing: study.corrections[at].standing,
+  })
 }
 
 data Period { from: Int, to: Int }

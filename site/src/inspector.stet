@@ -6,6 +6,7 @@ import ./pairing { Pair }
 import ./project { Mark, Side }
 import ./selection
 import ./stamps
+import ./steps { Step }
 import ./study { Study }
 import ./verdict
 import ./words
@@ -42,7 +43,7 @@ view Card(study: Study, side: Side) {
         </small>
         <strong>{stamps.plain(tremor.stamp)}</strong>
         if side == :station and study.corrections.get(at) is some(correction) {
-          <Corrected correction={correction}/>
+          <Corrected correction={correction} step={study.project.step}/>
         }
       } else {
         <small>"No tremor chosen at the {side.name}"</small>
@@ -58,8 +59,8 @@ view Card(study: Study, side: Side) {
   </div>
 }
 
-view Corrected(correction: Correction) {
-  <span>"→ {stamps.plain(correction.time)} {words.give_or_take(correction.uncertainty)}"</span>
+view Corrected(correction: Correction, step: Step) {
+  <span>"→ {step.plain(correction.time)} {words.give_or_take(correction.uncertainty)}"</span>
   if correction.standing != :verified {
     <small class="unsure">"Unverified: {correction.standing.reason}"</small>
   }

@@ -1,7 +1,9 @@
 import test_tabs { BrowserTab, css }
 import ./correction { Standing }
 import ./helpers { long_list, unequal_project }
-import ./page_helpers { doubtful_project, open_example, open_lists, open_saved, pin, set }
+import ./page_helpers {
+  doubtful_project, figures, fractional_project, open_example, open_lists, open_saved, pin, set,
+}
 
 with test_tabs
 
@@ -38,6 +40,18 @@ test "the table shows each tremor's correction and standing" {
   ]
   tab.click("The neighbor's times")
   expect row(tab, "03:42:00") == ["8", "2025-11-03 03:42:00.000", "2.5", "Paired"]
+}
+
+test "the table, the card and the summary go by the times in steps" {
+  tab = open_saved(project: fractional_project(step: :second))
+
+  // Line 4 is rounded back by 0.499 s, and the upper median of the uncertainties is line 7's.
+  expect figures(tab) == ["12 of 12", "12 of 12", "+30.5 s", "±0.77 s"]
+  expect row(tab, "01:40:33")[..5]
+    == ["5", "2025-11-03 01:40:33.500", "2025-11-03 01:40:04", "±1.04 s", "+29.5 s"]
+  tab.click(css(".ledger button", text: "2025-11-03 01:40:33.500"))
+  expect tab.texts(css(".tremor.station .facts > *"))
+    == ["Line 5", "2025-11-03 01:40:33.500", "→ 2025-11-03 01:40:04 ±1.04 s"]
 }
 
 test "tremors that are decades apart can be chosen from the tables, in either order" {

@@ -30,7 +30,7 @@ pub fn entries(study: Study, side: Side) -> List<Entry> {
   claim every at, row in result { (row.pairing == "Faint") == study.is_faint(side, at) }
   claim every at, it in study.corrections {
     if side == :station {
-      result[at].corrected == stamps.plain(it.time) and result[at].uncertainty == it.uncertainty
+      result[at].corrected == study.project.step.plain(it.time) and result[at].uncertainty == it.uncertainty
     }
   }
 
@@ -61,7 +61,7 @@ fn entry(study: Study, side: Side, at: Size) -> Entry {
   correction = study.corrections.get(at) else return listed
   Entry {
     ..listed,
-    corrected: stamps.plain(correction.time),
+    corrected: study.project.step.plain(correction.time),
     uncertainty: correction.uncertainty,
     error: tremor.stamp - correction.time,
     status: if correction.standing == :verified { "Verified" } else { "Unverified" },

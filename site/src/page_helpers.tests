@@ -1,8 +1,10 @@
 import json
 import test_tabs { BrowserTab, css, open_blank_tab, open_tab, wait }
+import ./helpers { Line, list_of, stamp_at }
 import ./project { Project }
 import ./settings { Settings }
 import ./stamps
+import ./steps { Step }
 
 // 2025-11-03 00:00 UTC, in seconds.
 const monday = 1_762_128_000
@@ -97,6 +99,22 @@ pub fn scattered_project() -> Project {
       List.filled_by(24, at => times[at] + if at % 2 == 0 { 800 } else { -800 })
     ),
     neighbor_text: listed(times),
+  }
+}
+
+// The station has twelve of the neighbor's tremors exactly 30 s later, and any `extra` of its own.
+// Their times are at or near the halves of steps.
+pub fn fractional_project(step: Step = :thousandth, extra: [Line] = []) -> Project {
+  times = """
+    00:10:07.000 00:23:41.249 01:01:19.250 01:08:52.499 01:40:03.500 02:27:36.744
+    03:42:14.745 04:05:48.995 04:11:25.004 05:00:57.050 05:19:09.949 05:59:59.600
+    """
+  neighbor = times.words().list().map(time => Line { stamp: stamp_at(time), strength: "" })
+  station = neighbor.map(it => Line { ..it, stamp: it.stamp + 30_000 }) + extra
+  Project {
+    station_text: list_of(station.sorted_by(it => it.stamp)),
+    neighbor_text: list_of(neighbor),
+    step,
   }
 }
 

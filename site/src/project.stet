@@ -4,6 +4,7 @@ import ./catalog { Tremor }
 import ./floors { Floor }
 import ./pairing { Pair, Pairing, Rulings }
 import ./settings { Settings }
+import ./steps { Step }
 import ./stretches { Evidence }
 
 pub table Side | title: Str {
@@ -68,6 +69,8 @@ pub data Project is Json {
   bars: List<Mark> = [],
   station_floor: Floor = :automatic,
   neighbor_floor: Floor = :automatic,
+  // It isn't among the settings, so that the matching and the fit never see it.
+  step: Step = :thousandth,
 }
 
 pub fn Project.text(self, side: Side) -> edit Text {

@@ -43,7 +43,7 @@ spec fn tells_of(row: [Text], at: Int, study: Study) -> Bool {
   row.size == headings.size
     and cell(row, "line") == "{tremor.line}"
     and cell(row, "recorded_time") == stamps.iso(tremor.stamp)
-    and cell(row, "corrected_time") == stamps.iso(found.time)
+    and cell(row, "corrected_time") == study.project.step.iso(found.time)
     and cell(row, "uncertainty_s") == seconds(found.uncertainty)
     and cell(row, "clock_error_s") == seconds(tremor.stamp - found.time)
     and cell(row, "status") == (if found.standing == :verified { "verified" } else { "unverified" })
@@ -67,7 +67,7 @@ fn cells(at: Size, correction: Correction, warning: Str, study: Study) -> List<T
   [
     "{tremor.line}",
     stamps.iso(tremor.stamp),
-    stamps.iso(correction.time),
+    study.project.step.iso(correction.time),
     seconds(correction.uncertainty),
     seconds(tremor.stamp - correction.time),
     tremor.strength.map(strength => "{strength}") else "",
@@ -86,7 +86,9 @@ fn seconds(ms: Int) -> Text { (F64(ms) / 1000.0).to_fixed(3) }
 pub fn receipt(study: Study) -> Text {
   unverified = study.corrections.size - study.verified_count()
   left_out = study.station.problems.size
-  var text = "Exported {study.corrections.size.with_noun("time", "times")}."
+  step = study.project.step
+  in_steps = if step == :thousandth { "" } else { " in steps of {step.label}" }
+  var text = "Exported {study.corrections.size.with_noun("time", "times")}{in_steps}."
   if unverified > 0 {
     text.add(" {unverified.with_noun("is", "are")} marked unverified.")
   }

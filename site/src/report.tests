@@ -1,9 +1,10 @@
 import test_tabs { BrowserTab, css, open_tab }
 import time
-import ./helpers { long_list, short_list, unequal_project }
+import ./helpers { Line, long_list, short_list, stamp_at, unequal_project }
 import ./page_helpers {
   chance_pair_project, choose, doubtful_project, fast_drift_project, scattered_project, figures,
-  headline, neighbor_list, open_lists, open_saved, pin, set, settle, station_list,
+  fractional_project, headline, neighbor_list, open_lists, open_saved, pin, set, settle,
+  station_list,
 }
 import ./pairing { Pair }
 import ./project { Mark, Project }
@@ -202,6 +203,78 @@ test "the export and its message have just the warnings that the page shows" wit
   if warning != "" {
     expect tab.has_text(css(".toast"), "The file carries a warning: {warning}.")
   }
+}
+
+test "at 1 s, every time is a whole second, and the message names the step" with test_tabs {
+  tab = open_saved(project: fractional_project(step: :second))
+  file = export_rows(tab)
+  expect tab.is_visible("Exported 12 times in steps of 1 s.")
+  times = """
+    00:10:07 00:23:41 01:01:19 01:08:52 01:40:04 02:27:37
+    03:42:15 04:05:49 04:11:25 05:00:57 05:19:10 06:00:00
+    """
+  expect file.map(row => row[2]) == times.words().list().map(it => "2025-11-03T{it}Z")
+  expect file.all(row => row[6] == "verified") and file[11][3] == "1.132"
+  expect file[4].join(",")
+    == "5,2025-11-03T01:40:33.500Z,2025-11-03T01:40:04Z,1.043,29.500,,verified,,2025-11-03T01:40:03.500Z,no,,no"
+}
+
+test "at 0.1 s, every time has one decimal" with test_tabs {
+  tab = open_saved(project: fractional_project(step: :tenth))
+  file = export_rows(tab)
+  expect tab.is_visible("Exported 12 times in steps of 0.1 s.")
+  expect [1, 2, 8, 10].map(line => "{file[line - 1][2][11..]}")
+    == ["00:10:07.0Z", "00:23:41.2Z", "04:05:49.0Z", "05:00:57.1Z"]
+  expect file[2][2..5] == ["2025-11-03T01:01:19.3Z", "0.651", "29.950"]
+}
+
+test "at 0.01 s, every time has two decimals" with test_tabs {
+  tab = open_saved(project: fractional_project(step: :hundredth))
+  file = export_rows(tab)
+  expect tab.is_visible("Exported 12 times in steps of 0.01 s.")
+  expect [1, 6, 8].map(line => "{file[line - 1][2][11..]}")
+    == ["00:10:07.00Z", "02:27:36.74Z", "04:05:49.00Z"]
+  expect file[6][2..5] == ["2025-11-03T03:42:14.75Z", "0.515", "29.995"]
+}
+
+test "a time that's rounded by more than its uncertainty is still verified" with test_tabs {
+  is_coarse = each(false, true)
+  tab = open_saved(project: fractional_project(step: if is_coarse { :second } else { :thousandth }))
+  set(tab, "That average is known to", "0")
+  file = export_rows(tab)
+  expect file[4][3] == if is_coarse { "0.843" } else { "0.343" }
+  expect file.map(row => row[6]) == ["verified"; 12]
+}
+
+test "an unverified time is rounded into the next day, and keeps its note" with test_tabs {
+  late = Line { stamp: stamp_at("00:00:29.700") + stamps.day, strength: "" }
+  tab = open_saved(project: fractional_project(step: :second, extra: [late]))
+  expect export_rows(tab)[12][2..8]
+    == ["2025-11-04T00:00:00Z", "3.582", "29.700", "", "unverified", "no pairs around it"]
+}
+
+test "a faint tremor is rounded like any other" with test_tabs {
+  weak = Line { stamp: stamp_at("03:00:30.678"), strength: "0.5" }
+  project = fractional_project(step: :tenth, extra: [weak])
+  tab = open_saved(project: Project { ..project, station_floor: :at(2.0) })
+  expect export_rows(tab)[6].join(",")
+    == "7,2025-11-03T03:00:30.678Z,2025-11-03T03:00:00.7Z,0.511,29.978,0.5,verified,,,no,,yes"
+}
+
+test "tremors in one step are exported in order, and the paired one keeps its place"
+    with test_tabs {
+  close = ["01:40:33.600", "02:28:06.600"].map(it => Line { stamp: stamp_at(it), strength: "0.5" })
+  project = fractional_project(step: :second, extra: close)
+  tab = open_saved(project: Project { ..project, station_floor: :at(2.0) })
+  expect export_rows(tab)[4..8].map(row => "{row[2][11..]} {row[3]} {row[6]}: {row[7]}") == [
+    "01:40:04Z 1.043 verified: ",
+    "01:40:05Z 1.943 unverified: out of order",
+    "02:27:36Z 1.097 unverified: out of order",
+    "02:27:37Z 0.753 verified: ",
+  ]
+  expect tab.is_visible("Exported 14 times in steps of 1 s. 2 are marked unverified.")
+  expect figures(tab)[..2] == ["12 of 12", "12 of 14"]
+  expect tab.count(css(".error-chart rect.unverified")) == 1
 }
 
 // What a reader of the file finds in a row, with its times in milliseconds.

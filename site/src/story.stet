@@ -150,13 +150,13 @@ fn do_pairs_scatter(study: Study) -> Bool {
 // that it leaves out: lone tremors at both stations, nearly together more often than chance allows.
 // Only tremors that were matched can have been left out by it.
 fn has_many_near_misses(study: Study) -> Bool {
-  if study.corrections.is_empty() { return false }
+  if study.unrounded.is_empty() { return false }
   neighbor = study.neighbor_sieve.matched_of(study.evidence.neighbor)
   settings = study.evidence.settings
   reach = 20.0 * settings.spread_ms()
   var misses = 0.0, by_chance = 0.0
   for at in study.station_sieve.matched {
-    expected = F64(study.corrections[at].time) - settings.lag_ms()
+    expected = F64(study.unrounded[at].time) - settings.lag_ms()
     next = neighbor.partition_point(tremor => F64(tremor.stamp) < expected - reach)
     chance = 2.0 * reach / matching.spacing_near(next, neighbor)
 

@@ -4,6 +4,7 @@ import ./catalog { Catalog, Tremor }
 import ./correction { Correction }
 import ./pairing { Pairing, Rulings }
 import ./project { Project, Side }
+import ./rounding
 import ./sieve { Sieve }
 import ./sifting { Sifting }
 import ./stretches { Evidence, Stretch }
@@ -19,6 +20,9 @@ pub type Study {
   // Its type says that each tremor has at most one partner.
   pub readonly pairing: Pairing,
   pub readonly stretches: List<Stretch>,
+  // The times to the millisecond. The charts and the warnings go by these, whatever the step.
+  pub readonly unrounded: List<Correction>,
+  // The times as they're given, in whole steps.
   pub readonly corrections: List<Correction>,
 }
   // Every pin is a pair, and every pair is in the fit.
@@ -74,7 +78,7 @@ pub type Study {
   }
   // Within a stretch, each time comes from its line, and is verified unless there's a reason.
   claim every stretch in @stretches {
-    every at, it in @corrections {
+    every at, it in @unrounded {
       is_by_jump = correction.is_next_to_jump(at, @stretches, @rulings.pins, @evidence)
       if stretch.spans(at) {
         correction.follows(stretch, at, it, is_by_jump, @station_sieve.is_faint, @evidence)
@@ -124,7 +128,8 @@ pub fn Study.new(project: Project) -> Study {
   Sifting { station: station_sieve, neighbor: neighbor_sieve, pairing } =
     sifting.sift(evidence, rulings, project.station_floor, project.neighbor_floor)
   fitted = stretches.fit(pairing, evidence)
-  corrections = correction.correct(fitted, rulings.pins, station_sieve, evidence)
+  unrounded = correction.correct(fitted, rulings.pins, station_sieve, evidence)
+  corrections = rounding.to_steps(unrounded, project.step, pairing)
   Study {
     project,
     station,
@@ -135,6 +140,7 @@ pub fn Study.new(project: Project) -> Study {
     neighbor_sieve,
     pairing,
     stretches: fitted,
+    unrounded,
     corrections,
   }
 }
@@ -207,9 +213,9 @@ pub fn Study.typical_uncertainty(self) -> Int? {
 
 // Returns the best time that there is for one of the station's tremors.
 pub fn Study.time_of(self, station: Size) -> Int {
-  if @corrections.is_empty() {
+  if @unrounded.is_empty() {
     @evidence.station[station].stamp
   } else {
-    @corrections[station].time
+    @unrounded[station].time
   }
 }

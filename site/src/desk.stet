@@ -6,6 +6,7 @@ import ./examples { Example }
 import ./floors { Floor }
 import ./project { Mark, Project, Side }
 import ./settings { Settings }
+import ./steps { Step }
 import ./study { Study }
 
 var history = undo.History<Project>.new(max_steps: 50)
@@ -65,6 +66,8 @@ pub fn replace_list(side: Side, text: Str) { change(it => it.text(side) = text) 
 pub fn adjust(make_change: fn(edit Settings)) { change(it => make_change(edit it.settings)) }
 
 pub fn set_floor(side: Side, floor: Floor) { change(it => it.floor(side) = floor) }
+
+pub fn set_step(step: Step) { change(it => it.step = step) }
 
 pub fn pin(mark: Mark) { change(it => it.pin(mark)) }
 

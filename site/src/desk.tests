@@ -24,6 +24,7 @@ test "a dozen pins outlast every change that isn't meant to remove one" {
   set(tab, "Pairs to verify a stretch", "100")
   set(tab, "Floor for the station", "9")
   set(tab, "Floor for the neighbor", "9")
+  tab.type("Give times to", "1 s")
   tab.type("Station to correct", "1762128000\n{station_list()}")
   tab.add_file("hut.txt", "text/plain", "1762127000\n{neighbor_list()}".bytes)
   tab.type("Open a file for the neighbor", "hut.txt")
@@ -55,7 +56,7 @@ fn pin_elsewhere(tab: BrowserTab) {
 }
 
 test "a tab that has missed another tab's pin doesn't erase it" {
-  deed = each("pin", "set", "floor", "type and undo", "undo", "redo")
+  deed = each("pin", "set", "floor", "step", "type and undo", "undo", "redo")
   tab = open_saved()
   page_helpers.pin(tab, 3, 3)
   if deed == "redo" { tab.click("Undo") }
@@ -64,6 +65,7 @@ test "a tab that has missed another tab's pin doesn't erase it" {
     "pin" => page_helpers.pin(tab, 4, 4)
     "set" => set(tab, "Pairs to verify a stretch", "8")
     "floor" => set(tab, "Floor for the station", "9")
+    "step" => tab.type("Give times to", "1 s")
     "type and undo" => {
       tab.type("Station to correct", "{station_list()}\n1762161630")
       tab.click("Undo")

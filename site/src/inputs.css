@@ -5,7 +5,7 @@
   min-width: 0;
 }
 
-@media (width >= 60rem) and (height >= 58rem) {
+@media (width >= 60rem) and (height >= 61rem) {
   .inputs {
     position: sticky;
     top: 1rem;
@@ -138,4 +138,23 @@ textarea {
 .unit {
   grid-column: 3;
   color: var(--muted-foreground);
+}
+
+.step {
+  display: grid;
+  grid-template-columns: 1fr 6.5rem;
+  align-items: center;
+  gap: 0.4rem;
+  margin-top: 0.75rem;
+}
+
+.step label {
+  font: 650 0.9rem var(--font-sans);
+}
+
+.step select {
+  width: 100%;
+  min-height: 2rem;
+  font-size: 0.85rem;
+  background-color: var(--panel);
 }

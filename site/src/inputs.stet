@@ -9,6 +9,7 @@ import ./floors { Floor }
 import ./project { Side }
 import ./settings
 import ./sieve { Sieve, most_matched }
+import ./steps { Step }
 import ./words
 
 // That's far more than a line needs, for each tremor that a list may hold.
@@ -233,7 +234,17 @@ view SettingsFields() {
     >
       <input inputmode="numeric" value={edit @fewest_pairs}/>
     </Setting>
+    <StepChoice/>
   </section>
+}
+
+view StepChoice() {
+  <div class="step">
+    <label for="step">"Give times to"</label>
+    <select id="step" value={desk.project.step} on.change={desk.set_step(value)}>
+      for step in Step.all { <option value={step.name}>{step.label}</option> }
+    </select>
+  </div>
 }
 
 // The caller ties the field to `typed`, since a field can't be tied to a generic type.

@@ -1,7 +1,7 @@
 import csv
 import test_tabs { BrowserTab, css, role }
 import ./helpers { Line, long_list, short_list, stamp_at, unequal_project }
-import ./page_helpers { figures, headline, open_saved, set, settle }
+import ./page_helpers { figures, fractional_project, headline, open_saved, set, settle }
 
 with test_tabs
 
@@ -159,7 +159,7 @@ test "a floor is refused or saved, Undo takes it back, and new lists start on Au
   expect tab.value(station_floor) == "Automatic" and tab.value(neighbor_floor) == "Automatic"
 }
 
-test "work that was saved before there were floors opens whole, on Automatic" {
+test "work that was saved before floors and steps opens whole, on Automatic and at 0.001 s" {
   tab = test_tabs.open_blank_tab()
   tab.store(
     :local,
@@ -178,15 +178,17 @@ test "work that was saved before there were floors opens whole, on Automatic" {
     and tab.value("Trusted neighbor") == "7\n20"
   expect tab.value("Tremors reach the station later by") == "3"
   expect tab.texts(css(".rulings .deed")) == ["Pinned", "Not a pair"]
+  expect tab.value(step_choice) == "thousandth"
   expect tab.value(station_floor) == "Automatic" and tab.value(neighbor_floor) == "Automatic"
 }
 
-// Exports, and returns what the column `faint` has for line 187.
-fn is_187_faint(tab: BrowserTab) -> Text {
+fn exported(tab: BrowserTab) -> Text {
   tab.click("Export CSV")
-  file = tab.downloads().last() else panic("nothing was exported")
-  csv.rows(file.text(), ',')[187][11]
+  tab.downloads().last()?.text() else panic("nothing was exported")
 }
+
+// Exports, and returns what the column `faint` has for line 187.
+fn is_187_faint(tab: BrowserTab) -> Text { csv.rows(exported(tab), ',')[187][11] }
 
 test "a faint tremor is paired only by a pin, which outlasts any floor" {
   neighbor = short_list() + [Line { stamp: stamp_at("02:59:30"), strength: "2" }]
@@ -210,4 +212,58 @@ test "a faint tremor is paired only by a pin, which outlasts any floor" {
   tab.click("Unpin")
   settle()
   expect figures(tab)[0] == "12 of 12" and is_187_faint(tab) == "yes"
+}
+
+const step_choice = "Give times to"
+
+fn choose_step(tab: BrowserTab, label: Str) {
+  tab.type(step_choice, label)
+  settle()
+}
+
+fn first_corrected(tab: BrowserTab) -> Text { tab.texts(css(".ledger tbody td:nth-child(3)"))[0] }
+
+test "the step is saved, Undo takes it back, and new lists start at 0.001 s" {
+  tab = open_saved(project: fractional_project())
+  expect tab.texts(css("#step option")) == ["0.001 s", "0.01 s", "0.1 s", "1 s"]
+  choose_step(tab, "1 s")
+  tab.reload()
+  settle()
+  expect tab.value(step_choice) == "second" and first_corrected(tab) == "2025-11-03 00:10:07"
+
+  choose_step(tab, "0.1 s")
+  expect first_corrected(tab) == "2025-11-03 00:10:07.0"
+  if each(false, true) { tab.click("Undo") } else { tab.press_in(step_choice, "ctrl+z") }
+  settle()
+  expect tab.value(step_choice) == "second" and first_corrected(tab) == "2025-11-03 00:10:07"
+
+  for target in each(["New lists"].list(), ["Examples", "Reset to 1970"].list()) {
+    tab.click(target)
+  }
+
+  tab.click("Replace")
+  expect tab.value(step_choice) == "thousandth"
+}
+
+test "back at 0.001 s, the export is what it was before there were steps" {
+  tab = open_saved(project: fractional_project(step: :second))
+  choose_step(tab, "0.001 s")
+  expect exported(tab)
+    == """
+      line,recorded_time,corrected_time,uncertainty_s,clock_error_s,strength,status,note,partner_time,pinned,warning,faint
+      1,2025-11-03T00:10:37.000Z,2025-11-03T00:10:07.000Z,0.696,30.000,,verified,,2025-11-03T00:10:07.000Z,no,,no
+      2,2025-11-03T00:24:11.249Z,2025-11-03T00:23:41.249Z,0.669,30.000,,verified,,2025-11-03T00:23:41.249Z,no,,no
+      3,2025-11-03T01:01:49.250Z,2025-11-03T01:01:19.250Z,0.601,30.000,,verified,,2025-11-03T01:01:19.250Z,no,,no
+      4,2025-11-03T01:09:22.499Z,2025-11-03T01:08:52.499Z,0.589,30.000,,verified,,2025-11-03T01:08:52.499Z,no,,no
+      5,2025-11-03T01:40:33.500Z,2025-11-03T01:40:03.500Z,0.543,30.000,,verified,,2025-11-03T01:40:03.500Z,no,,no
+      6,2025-11-03T02:28:06.744Z,2025-11-03T02:27:36.744Z,0.497,30.000,,verified,,2025-11-03T02:27:36.744Z,no,,no
+      7,2025-11-03T03:42:44.745Z,2025-11-03T03:42:14.745Z,0.510,30.000,,verified,,2025-11-03T03:42:14.745Z,no,,no
+      8,2025-11-03T04:06:18.995Z,2025-11-03T04:05:48.995Z,0.535,30.000,,verified,,2025-11-03T04:05:48.995Z,no,,no
+      9,2025-11-03T04:11:55.004Z,2025-11-03T04:11:25.004Z,0.542,30.000,,verified,,2025-11-03T04:11:25.004Z,no,,no
+      10,2025-11-03T05:01:27.050Z,2025-11-03T05:00:57.050Z,0.619,30.000,,verified,,2025-11-03T05:00:57.050Z,no,,no
+      11,2025-11-03T05:19:39.949Z,2025-11-03T05:19:09.949Z,0.652,30.000,,verified,,2025-11-03T05:19:09.949Z,no,,no
+      12,2025-11-03T06:00:29.600Z,2025-11-03T05:59:59.600Z,0.732,30.000,,verified,,2025-11-03T05:59:59.600Z,no,,no
+
+      """.replace("\n", "\r\n")
+  expect messages(tab) == ["Exported 12 times."]
 }

@@ -48,7 +48,7 @@ test "nothing can be exported without a fit, or while the fit is out of date" wi
 
 test "no change to the settings, the neighbor or the pins can be missed by an export"
     with test_tabs {
-  deed = each("set", "paste", "pin")
+  deed = each("set", "step", "paste", "pin")
   tab = open_saved()
   choose(tab, "station", 3)
   choose(tab, "neighbor", 3)
@@ -58,6 +58,7 @@ test "no change to the settings, the neighbor or the pins can be missed by an ex
       tab.type("Pairs to verify a stretch", "8")
       tab.press("enter")
     }
+    "step" => tab.type("Give times to", "1 s")
     "paste" => tab.type("Trusted neighbor", "5\n{neighbor_list()}")
     else => tab.click("Pin")
   }

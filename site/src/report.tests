@@ -9,6 +9,7 @@ import ./page_helpers {
 import ./pairing { Pair }
 import ./project { Mark, Project }
 import ./settings { Settings }
+import ./steps { Step }
 import ./verdict
 import ./volcano { Recipe, Upset }
 
@@ -398,6 +399,58 @@ test "the export keeps the rules, whatever the clock did and whatever is pinned"
   }
 }
 
+// Finds the nearest step by trying those on either side.
+fn nearest_step(ms: Int, step_ms: Int) -> Int {
+  earlier = ms - ms.floor_mod(step_ms)
+  if ms - earlier < earlier + step_ms - ms { earlier } else { earlier + step_ms }
+}
+
+// A made-up winter's tremors are seconds apart, so the station is given echoes that share a step.
+test "a file in steps keeps the order, and all that the file at 0.001 s says" (
+  seed: u16,
+  jump: i16,
+  echoes: [(u8, u8); 12],
+) {
+  (step, step_ms) = each((Step.hundredth, 10), (Step.tenth, 100), (Step.second, 1000))
+  winter = volcano.simulate_winter(Recipe {
+    seed,
+    days: 10.0,
+    tremors_a_day: 4.0,
+    upsets: [Upset { on_day: 6.0, jump_seconds: F64(jump), seconds_a_day: 3.0 }],
+  })
+
+  var station =
+    helpers.evidence_in(winter).station.map(it => Line { stamp: it.stamp, strength: "" })
+  for (place, delay) in echoes {
+    at = Int(place) % station.size
+    station.insert(at + 1, Line { stamp: station[at].stamp + delay * step_ms / 256, strength: "" })
+  }
+
+  project = Project { station_text: helpers.list_of(station), neighbor_text: winter.neighbor }
+  (fine, coarse) = (Study(project), Study(Project { ..project, step }))
+  expect story.warnings(coarse) == story.warnings(fine)
+  expect story.chapters(coarse) == story.chapters(fine)
+
+  (before, after) = (read_back(as_csv(fine)), read_back(as_csv(coarse)))
+  expect after.size == before.size
+  for at, row in after {
+    was = before[at]
+    moved = (row.corrected - was.corrected).abs()
+    expect at == 0 or after[at - 1].corrected < row.corrected
+    expect row.corrected % step_ms == 0 and row.uncertainty == was.uncertainty + moved
+    expect row.error == row.recorded - row.corrected
+    expect (row.line, row.recorded, row.partner) == (was.line, was.recorded, was.partner)
+
+    if row.corrected == nearest_step(was.corrected, step_ms) {
+      expect row.note == was.note
+    } else {
+      // Only a tremor in the very next step can have pushed it.
+      expect after.any(other => (other.corrected - row.corrected).abs() == step_ms)
+      expect row.note == if moved > was.uncertainty { "out of order" } else { was.note }
+    }
+  }
+}
+
 test "the largest lists go through the page, and come out near their true times" with test_tabs {
   set_time_limit(120s)
   winter = volcano.simulate_winter(Recipe {
@@ -424,5 +477,15 @@ test "the largest lists go through the page, and come out near their true times"
     if row.is_verified {
       expect (row.corrected - winter.truths[at].arrival).abs() < 200
     }
+  }
+
+  tab.type("Give times to", "1 s")
+  settle()
+  tab.click("Export CSV")
+  in_seconds = read_back(tab.downloads()[1].text())
+  expect in_seconds.size == 20_000 and in_seconds.count(row => row.is_verified) >= 19_800
+  for at, row in in_seconds {
+    expect row.corrected % 1000 == 0 and (at == 0 or in_seconds[at - 1].corrected < row.corrected)
+    expect (row.corrected - file[at].corrected).abs() + file[at].uncertainty == row.uncertainty
   }
 }

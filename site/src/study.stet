@@ -213,9 +213,5 @@ pub fn Study.typical_uncertainty(self) -> Int? {
 
 // Returns the best time that there is for one of the station's tremors.
 pub fn Study.time_of(self, station: Size) -> Int {
-  if @unrounded.is_empty() {
-    @evidence.station[station].stamp
-  } else {
-    @unrounded[station].time
-  }
+  if @unrounded.is_empty() { @evidence.station[station].stamp } else { @unrounded[station].time }
 }

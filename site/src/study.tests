@@ -3,6 +3,7 @@ import ./pairing { Pair }
 import ./project { Mark, Tag }
 import ./settings { Settings }
 import ./stamps { Stamp }
+import ./steps { Step }
 import ./volcano { Recipe, Swarm, Upset }
 import ./report
 
@@ -130,13 +131,14 @@ fn listed(tremors: [(Stamp, i8?)]) -> Text {
 }
 
 // The claims say nothing about a call that panics, so this looks for one.
-test "any lists, pins, floors and settings can be studied" (
+test "any lists, pins, floors, settings and step can be studied" (
   station: List<(Stamp, i8?)>,
   neighbor: List<(Stamp, i8?)>,
   station_floor: Floor,
   neighbor_floor: Floor,
   pins: List<(u8, u8)>,
   settings: Settings,
+  step: Step,
 ) {
   var project = Project {
     station_text: listed(station),
@@ -144,6 +146,7 @@ test "any lists, pins, floors and settings can be studied" (
     settings,
     station_floor,
     neighbor_floor,
+    step,
   }
 
   evidence = Study(project).evidence

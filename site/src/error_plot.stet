@@ -130,6 +130,9 @@ pub fn unverified_spans(study: Study) -> List<Span> {
 
 // A tremor is drawn at its unrounded time, but it's shaded by the standing that it's given.
 fn as_drawn(study: Study) -> List<Correction> {
+  claim result.map(it => it.time) == study.unrounded.map(it => it.time)
+  claim result.map(it => it.standing) == study.corrections.map(it => it.standing)
+
   List.filled_by(study.unrounded.size, at => Correction {
     ..study.unrounded[at],
     standing: study.corrections[at].standing,

@@ -30,7 +30,8 @@ pub fn entries(study: Study, side: Side) -> List<Entry> {
   claim every at, row in result { (row.pairing == "Faint") == study.is_faint(side, at) }
   claim every at, it in study.corrections {
     if side == :station {
-      result[at].corrected == study.project.step.plain(it.time) and result[at].uncertainty == it.uncertainty
+      result[at].corrected == study.project.step.plain(it.time)
+        and result[at].uncertainty == it.uncertainty
     }
   }
 

@@ -12,7 +12,15 @@ pub table Step | label: Str | ms: Int | decimals: Int {
 pub Step is Json
 
 // Counts the steps from 1970 to the one that's nearest a time. A half goes to the later one.
-pub fn Step.count_to(self, time: Int) -> Int { (time + @ms / 2).floor_div(@ms) }
+pub fn Step.count_to(self, time: Int) -> Int {
+  claim @is_nearest(result * @ms, time)
+
+  (time + @ms / 2).floor_div(@ms)
+}
+
+pub spec fn Step.is_nearest(self, rounded: Int, time: Int) -> Bool {
+  rounded % @ms == 0 and -@ms < 2 * (rounded - time) <= @ms
+}
 
 // Writes a whole number of steps with just their decimals, as in 2026-11-03T04:05:06.3Z.
 pub fn Step.iso(self, time: Int) -> Text { "{@shortened(stamps.iso(time).replace("Z", ""))}Z" }

@@ -129,6 +129,15 @@ pub fn warnings(study: Study) -> List<Warning> {
   })
 }
 
+// The step changes nothing of the fit, so it changes no warning.
+pub proof fn warnings_go_by_the_fit(one: Study, other: Study) {
+  require one.has_same_fit(other)
+
+  claim if warnings(one) returns these {
+    if warnings(other) returns those { these == those }
+  }
+}
+
 fn is_spread_too_tight(study: Study) -> Bool {
   do_pairs_scatter(study) or has_many_near_misses(study)
 }

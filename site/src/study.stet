@@ -7,6 +7,7 @@ import ./project { Project, Side }
 import ./rounding
 import ./sieve { Sieve }
 import ./sifting { Sifting }
+import ./steps { Step }
 import ./stretches { Evidence, Stretch }
 
 pub type Study {
@@ -50,6 +51,27 @@ pub type Study {
   claim every later in 0..@corrections.size {
     every earlier in 0..later { @corrections[earlier].time < @corrections[later].time }
   }
+  claim @unrounded.size == @corrections.size
+  claim every later in 0..@unrounded.size {
+    every earlier in 0..later { @unrounded[earlier].time < @unrounded[later].time }
+  }
+  // Each is in whole steps. It's the nearest, unless the order needs another.
+  claim every at, it in @corrections { rounding.is_given_for(it, @unrounded[at], @project.step) }
+  claim if rounding.are_steps_apart(@unrounded, @project.step) {
+    every at, it in @corrections { @project.step.is_nearest(it.time, @unrounded[at].time) }
+  }
+  claim if rounding.do_pairs_leave_room(@unrounded, @project.step, @pairing) {
+    every at, it in @corrections {
+      if rounding.is_paired(at, @pairing) { @project.step.is_nearest(it.time, @unrounded[at].time) }
+    }
+  }
+  // No step makes a time look surer than it is, and the finest changes nothing.
+  claim every at, it in @corrections {
+    found = @unrounded[at]
+    it.time - it.uncertainty <= found.time - found.uncertainty
+      and found.time + found.uncertainty <= it.time + it.uncertainty
+  }
+  claim if @project.step == :thousandth { @corrections == @unrounded }
   // The recorded order is that of the station's lines, unless the page says that it isn't.
   claim identical(@evidence.station, @station.tremors) and catalog.is_arranged_as_it_says(@station)
   // Whatever its stamps are, the list is never shuffled unless the technician has asked for that.
@@ -143,6 +165,22 @@ pub fn Study.new(project: Project) -> Study {
     unrounded,
     corrections,
   }
+}
+
+// Whatever the step, the pairs, the stretches and the unrounded times are the same.
+pub proof fn step_has_no_say(project: Project, step: Step) {
+  claim if Study(project) returns one {
+    if Study(Project { ..project, step }) returns other { one.has_same_fit(other) }
+  }
+}
+
+pub spec fn Study.has_same_fit(self, other: Study) -> Bool {
+  identical(@evidence, other.evidence)
+    and identical(@station_sieve, other.station_sieve)
+    and identical(@neighbor_sieve, other.neighbor_sieve)
+    and identical(@pairing, other.pairing)
+    and identical(@stretches, other.stretches)
+    and identical(@unrounded, other.unrounded)
 }
 
 pub fn Study.tremors(self, side: Side) -> [Tremor] {

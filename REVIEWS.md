@@ -80,3 +80,74 @@ The first five give a wrong time that's **verified, with no warning**.
 
 A pace that curves smoothly put 18 of 290 verified times outside their uncertainty, and none over
 1.1 s out, which is as README says.
+
+## 2027-01-09, again, at 21ef3a3
+
+This one looked where the review above didn't. The code is the same, so that review's two bugs are
+still open. "The twelve" are as above, and everything here was seen on the built page in Chromium.
+
+**Tried:** real keys and the clipboard, the tones that Listen asks for, the table's sorting and
+search, four languages and a far time zone, 25 ways to write a line, files that are cut short or
+aren't UTF-8, the Back button, and lists of 5,000 with the widest settings (7 s and 800 MB at most).
+Some 500 simulated winters had odd clocks, bursts of noise, outages, wide settings or unrelated
+lists. Nothing panicked. With "Pairs to verify a stretch" at 3, one pair of unrelated lists in 40 got
+verified times, and at 6 none did. A browser that was killed 3 s after a change lost it, but not 8 s
+after, and two tabs that saved in the same millisecond lost one change, both as README says.
+**Not tried:** other browsers, touch, a screen reader, and hearing the sound.
+
+### Bug
+
+**With the cursor in a text field, Ctrl+Z doesn't undo the last change, and can erase or garble a
+list.** For each case, press New lists, and paste the twelve with Ctrl+V, the station's first.
+
+- Right: README says "Ctrl+Z undoes a change, until the page is reloaded", with no exception. It
+  does so while a button or the step has the focus. In each case it should take back the last
+  change, as the Undo button does, and touch nothing else.
+- **It erases the other list.** Pin a pair, click in the station's list, and press Ctrl+Z. The
+  *neighbor's* list is emptied, and the pin stays, stranded. Opening a file for the station in place
+  of pinning empties it too. The Undo button brings the list back, but only until a reload.
+- **It shows a setting that isn't in force.** Type 5 as the travel time, press Enter, and press
+  Ctrl+Z. The field says 0, but the page still says "The clock was 25.0 s ahead", until you leave the
+  field. A second Ctrl+Z empties the neighbor's list, which then takes two presses of Undo to get
+  back. After a reload it's gone.
+- **It doubles a list.** Delete all of the station's list, press the Undo button, click in the list,
+  and press Ctrl+Z. The list is there twice, and its line 12 is
+  `2025-11-03 06:00:29.6002025-11-03 00:10:37.000`. The page has 22 tremors, and 11 are verified.
+- **It doesn't bring back replaced work,** just after the dialog has promised that Undo can. Press
+  New lists and Replace, which puts the cursor in the station's list. Press Ctrl+Z three times, and
+  the lists stay empty. The next two presses of the Undo button then seem to do nothing as well, and
+  only the third brings the work back.
+
+### For the owner to decide
+
+The first three give a wrong time that's **verified, with no warning**.
+
+1. **A swarm from one place passes for a jump of the clock.** Its tremors all have the same travel
+   time, but the uncertainty shrinks as if they averaged out. For k from 1 to 90, give the neighbor a
+   tremor 600k + (37k² mod 499) seconds after midnight. Let a perfect clock hear the first 45 of them
+   0.8 s earlier, and the rest 0.8 s later. That's an average of 0, and within "One tremor may differ
+   by" 1 s. The page says "Jumped forward 1.60 s", and all 88 verified times are 0.8 s out, at about
+   ±0.4 s. Raising that setting to 3 leaves 42 outside their uncertainty. Raising "That average is
+   known to" to 1 covers them all, but the jump stays. Three winters with one such swarm each got a
+   false jump, and had about 40% of their verified times outside. This may be the usual case on a
+   volcano, yet README doesn't name it, and the made-up winters give each tremor a travel time of
+   its own. Should the uncertainty allow for it, or the page warn of a jump that small?
+2. **A clock that drifts while the neighbor is silent, and then gets its signal back.** This is like
+   "A jump that's undone" above, but needs no coincidence. With a tremor a day for 90 days, the
+   neighbor missed days 36 to 55, in which the clock gained 2 s a day before it was set right. The
+   page said "The clock kept time", and verified all 90, with one 40 s out at ±0.33 s. Should a gap
+   between pairs have a limit in days?
+3. **Two slips in what's pasted.** The station's list in both boxes gives "The clock kept time", with
+   all 12 verified. The neighbor's in local time, as `2025-11-03 01:10:07.000 +1`, has its offset
+   read as a strength, so all 12 are verified an hour late. README says that `+05` is named.
+4. **A strength of `1,500` after a tab is read and exported as 1.5,** though a floor that's written so
+   is refused as unclear. Under a floor of 500, those tremors were faint, and ones of 950 were clear.
+5. **In Chromium set to Icelandic, a setting refuses `1,5`,** and says only that it "takes from -600
+   to 600 seconds". The lists and floors take a decimal comma, and in German or Danish so do the
+   settings. This Chromium has no Icelandic number format, so other browsers may differ.
+6. **Some other forms of time are read as Unix seconds, and no line is named:** `20251103 040618.995`,
+   a spreadsheet's `45964.17105318`, and a row number before Unix seconds. The page finds no rhythm,
+   and the only sign of why is "1970" under the list.
+
+For whoever fixes bug 1 of the review above: `2025-11-03,"04:06:18,995",` loses its fraction too,
+though the time doesn't end the line.

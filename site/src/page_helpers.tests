@@ -79,6 +79,25 @@ pub fn chance_pair_project() -> Project {
   }
 }
 
+// The clock goes back an hour just before 04:05, and only the station hears the tremors that it
+// stamps 01:45, 01:55, 04:03 and 04:08.
+pub fn jump_back_project(is_sorted: Bool) -> Project {
+  recorded = """
+    00:10:00 00:23:00 01:01:00 01:08:00 01:40:00 01:45:00 01:55:00 02:27:00 02:52:00 03:21:00
+    03:42:00 03:05:00 03:11:00 03:33:00 04:00:00 04:03:00 04:08:00 04:19:00 05:16:00 05:50:00
+    06:32:00 06:45:00
+    """
+  Project {
+    station_text: on_monday(
+      if is_sorted { recorded.words().list().sorted().join(" ") } else { recorded }
+    ),
+    neighbor_text: on_monday("""
+      00:10:00 00:23:00 01:01:00 01:08:00 01:40:00 02:27:00 02:52:00 03:21:00 03:42:00
+      04:05:00 04:11:00 04:33:00 05:00:00 05:19:00 06:16:00 06:50:00 07:32:00 07:45:00
+      """),
+  }
+}
+
 // Lists tremors that are this many milliseconds after midnight.
 fn listed(times: [Int]) -> Text { times.map(ms => stamps.plain(monday * 1000 + ms)).join("\n") }
 

@@ -111,6 +111,25 @@ spec fn rests_on(outermost: Pair, at: Int, stretch: Stretch, pins: Pairing) -> B
     and every pair in stretch.pairs { pair == outermost or not (from <= pair.station <= to) }
 }
 
+// A list that never steps back may have been sorted, and then a tremor's place in it doesn't say
+// which side of a jump back it's from. This is whether the clock could have shown its stamp on both.
+pub spec fn is_in_overlap(at: Int, before: Stretch, after: Stretch, evidence: Evidence) -> Bool {
+  tremors = evidence.station
+  (every next in 1..tremors.size { tremors[next - 1].stamp <= tremors[next].stamp })
+    and 0 <= at < tremors.size
+    and is_jump_between(before, after, evidence)
+    and break_between(before, after, evidence) is :jump(size)
+    and size < 0.0
+    and tremors[before.last().station].stamp - whole(size.abs().round()) <= tremors[at].stamp
+    and tremors[at].stamp <= tremors[after.first().station].stamp + whole(size.abs().round())
+}
+
+// Whether an uncertainty takes in all that this stretch's line would give the tremor.
+pub spec fn allows_for(stretch: Stretch, at: Int, given: Correction, evidence: Evidence) -> Bool {
+  other = by_line(at, stretch.line, :verified, evidence)
+  (other.time - given.time).abs() + other.uncertainty <= given.uncertainty
+}
+
 // With no stretches there's nothing to correct by, so the result is empty. `sieve` is the
 // station's.
 pub fn correct(

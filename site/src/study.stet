@@ -98,6 +98,19 @@ pub type Study {
       it.standing != :verified
     }
   }
+  // Nor is any with no partner that could be from either side of a jump back, and its uncertainty
+  // allows for both sides.
+  claim every next in 1..@stretches.size {
+    (before, after) = (@stretches[next - 1], @stretches[next])
+    every at, it in @corrections {
+      if correction.is_in_overlap(at, before, after, @evidence)
+          and not rounding.is_paired(at, @pairing) {
+        it.standing != :verified
+          and correction.allows_for(before, at, it, @evidence)
+          and correction.allows_for(after, at, it, @evidence)
+      }
+    }
+  }
   // Within a stretch, each time comes from its line, and is verified unless there's a reason.
   claim every stretch in @stretches {
     every at, it in @unrounded {

@@ -124,6 +124,45 @@ test "when a jump is found in a thick swarm, a chance pair leaves no verified ti
   expect with_chance_pair >= 4
 }
 
+test "if a list is sorted after a jump back, no lone tremor is verified on the wrong side of it" {
+  set_time_limit(120s)
+  (jump_seconds, floor) = (each(-600.0, -3600.0, -86_400.0), each(Floor.off, Floor.at(0.6)))
+  var found = 0, verified = 0, total = 0
+  for seed in 0..25 {
+    winter = volcano.simulate_winter(Recipe {
+      seed,
+      days: 30.0,
+      tremors_a_day: 6.0,
+      lag_seconds: 0.0,
+      swarms: [Swarm { on_day: 15.0, hours: 6.0, tremors: 40 }],
+      upsets: [
+        Upset { on_day: 0.0, seconds_a_day: 3.0 },
+        Upset { on_day: 15.05, jump_seconds, seconds_a_day: 3.0 },
+      ],
+    })
+
+    lines = winter.station.lines()
+    recorded_at = List.filled_by(lines.size, at => at).sorted_by(at => lines[at])
+    study = Study(Project {
+      station_text: recorded_at.map(at => lines[at]).join("\n"),
+      neighbor_text: winter.neighbor,
+      station_floor: floor,
+    })
+
+    for at, it in study.corrections {
+      miss = (it.time - winter.truths[recorded_at[at]].arrival).abs()
+      if it.standing == :verified and study.partner_of(:station, at) is none { expect miss < 2000 }
+      if miss > 2000 and it.uncertainty >= miss { found += 1 }
+    }
+
+    verified += study.verified_count()
+    total += lines.size
+  }
+
+  // The winters do have such tremors, and those far from the jump are still verified.
+  expect found >= 10 and verified * 10 >= total * 6
+}
+
 fn listed(tremors: [(Stamp, i8?)]) -> Text {
   tremors
     .map(((stamp, strength)) => "{stamps.iso(stamp)} {strength.map(it => "{it}") else ""}")

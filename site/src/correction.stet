@@ -16,6 +16,7 @@ pub table Standing | reason: Str {
   far_from_pairs   | "no pairs around it"
   out_of_order     | "out of order"
   next_to_jump     | "next to a jump"
+  shown_twice      | "stamp shown twice"
 }
 
 // The time and its uncertainty either way are in milliseconds.
@@ -30,22 +31,30 @@ pub spec fn is_supported(station: Int, stretches: [Stretch], fewest_pairs: Int) 
 }
 
 // Whether a tremor within a stretch was corrected by that stretch's line. If it then had to be
-// moved to keep the order, its uncertainty has grown by as much. A jump is given as the reason only
+// moved to keep the order, its uncertainty has grown by as much, and it grows further only as far
+// as an overlap needs. A jump, and then a stamp that was shown twice, is given as the reason only
 // for a time that would otherwise be verified.
 pub spec fn follows(
   stretch: Stretch,
   at: Int,
   given: Correction,
-  is_by_jump: Bool,
+  stretches: [Stretch],
+  pins: Pairing,
   is_faint: [Bool],
   evidence: Evidence,
 ) -> Bool {
   on_line = by_line(at, stretch.line, :verified, evidence)
   moved = (given.time - on_line.time).abs()
   is_sound = is_vouched_for(at, stretch, is_faint, evidence) and moved <= on_line.uncertainty
-  given.uncertainty == on_line.uncertainty + moved
-    and (given.standing == :verified) == (is_sound and not is_by_jump)
+  is_by_jump = is_next_to_jump(at, stretches, pins, evidence)
+  is_twice = is_alone(at, stretches) and is_in_any_overlap(at, stretches, evidence)
+  is_widened = is_twice
+    and given.uncertainty > on_line.uncertainty + moved
+    and just_reaches_a_side(at, given, stretches, evidence)
+  (given.uncertainty == on_line.uncertainty + moved or is_widened)
+    and (given.standing == :verified) == (is_sound and not is_by_jump and not is_twice)
     and (given.standing == :next_to_jump) == (is_sound and is_by_jump)
+    and (given.standing == :shown_twice) == (is_sound and not is_by_jump and is_twice)
 }
 
 // The stretch has enough pairs, and the tremor either has a partner, or has a stamp that's in order
@@ -112,8 +121,11 @@ spec fn rests_on(outermost: Pair, at: Int, stretch: Stretch, pins: Pairing) -> B
 }
 
 // A list that never steps back may have been sorted, and then a tremor's place in it doesn't say
-// which side of a jump back it's from. This is whether the clock could have shown its stamp on both.
+// which side of a jump back it's from. This is whether the clock could have shown its stamp on
+// both.
 pub spec fn is_in_overlap(at: Int, before: Stretch, after: Stretch, evidence: Evidence) -> Bool {
+  opaque
+
   tremors = evidence.station
   (every next in 1..tremors.size { tremors[next - 1].stamp <= tremors[next].stamp })
     and 0 <= at < tremors.size
@@ -124,10 +136,40 @@ pub spec fn is_in_overlap(at: Int, before: Stretch, after: Stretch, evidence: Ev
     and tremors[at].stamp <= tremors[after.first().station].stamp + whole(size.abs().round())
 }
 
-// Whether an uncertainty takes in all that this stretch's line would give the tremor.
-pub spec fn allows_for(stretch: Stretch, at: Int, given: Correction, evidence: Evidence) -> Bool {
+pub spec fn is_alone(at: Int, stretches: [Stretch]) -> Bool {
+  every stretch in stretches {
+    every pair in stretch.pairs { pair.station != at }
+  }
+}
+
+spec fn is_in_any_overlap(at: Int, stretches: [Stretch], evidence: Evidence) -> Bool {
+  any next in 1..stretches.size {
+    is_in_overlap(at, stretches[next - 1], stretches[next], evidence)
+  }
+}
+
+// The least uncertainty that takes in all that this stretch's line would give the tremor.
+spec fn reach_to(stretch: Stretch, at: Int, given: Correction, evidence: Evidence) -> Int {
   other = by_line(at, stretch.line, :verified, evidence)
-  (other.time - given.time).abs() + other.uncertainty <= given.uncertainty
+  (other.time - given.time).abs() + other.uncertainty
+}
+
+pub spec fn allows_for(stretch: Stretch, at: Int, given: Correction, evidence: Evidence) -> Bool {
+  reach_to(stretch, at, given, evidence) <= given.uncertainty
+}
+
+spec fn just_reaches_a_side(
+  at: Int,
+  given: Correction,
+  stretches: [Stretch],
+  evidence: Evidence,
+) -> Bool {
+  any next in 1..stretches.size {
+    (before, after) = (stretches[next - 1], stretches[next])
+    is_in_overlap(at, before, after, evidence)
+      and (given.uncertainty == reach_to(before, at, given, evidence)
+        or given.uncertainty == reach_to(after, at, given, evidence))
+  }
 }
 
 // With no stretches there's nothing to correct by, so the result is empty. `sieve` is the
@@ -153,9 +195,8 @@ pub fn correct(
 
   claim every stretch in stretches {
     every at, correction in result {
-      is_by_jump = is_next_to_jump(at, stretches, pins, evidence)
       if stretch.spans(at) {
-        follows(stretch, at, correction, is_by_jump, sieve.is_faint, evidence)
+        follows(stretch, at, correction, stretches, pins, sieve.is_faint, evidence)
       }
     }
   }
@@ -164,6 +205,17 @@ pub fn correct(
     every at, correction in result {
       if stretches[next - 1].last().station < at < stretches[next].first().station {
         allows_for_both(stretches[next - 1], stretches[next], at, correction, evidence)
+      }
+    }
+  }
+
+  claim every next in 1..stretches.size {
+    (before, after) = (stretches[next - 1], stretches[next])
+    every at, correction in result {
+      if is_alone(at, stretches) and is_in_overlap(at, before, after, evidence) {
+        correction.standing != :verified
+          and allows_for(before, at, correction, evidence)
+          and allows_for(after, at, correction, evidence)
       }
     }
   }
@@ -180,11 +232,108 @@ pub fn correct(
     is_anchored: it.is_paired,
   }))
 
+  overlaps = find_overlaps(stretches, evidence)
   List.filled_by(times.size, at => {
-    found = estimates[at].correction.moved_to(times[at])
-    is_doubted = found.standing == :verified and borders_jump(at, stretches, pins, evidence)
-    if is_doubted { Correction { ..found, standing: :next_to_jump } } else { found }
+    var found = estimates[at].correction.moved_to(times[at])
+    if found.standing == :verified and borders_jump(at, stretches, pins, evidence) {
+      found.standing = :next_to_jump
+    }
+
+    if not estimates[at].is_paired { found.allow_for_overlaps(at, overlaps, stretches, evidence) }
+    prove every stretch in stretches {
+      if stretch.spans(at) {
+        follows(stretch, at, found, stretches, pins, sieve.is_faint, evidence)
+      }
+    }
+
+    found
   })
+}
+
+// The stamps, ends included, that the clock may have shown both before and after a jump back.
+data Overlap { from: Int, to: Int }
+
+fn holds(overlap: Overlap?, stamp: Int) -> Bool {
+  overlap is some(it) and it.from <= stamp <= it.to
+}
+
+// Whether the list has, at the place of each stretch, the overlap of the break that it begins with.
+spec fn are_overlaps_of(overlaps: [Overlap?], stretches: [Stretch], evidence: Evidence) -> Bool {
+  overlaps.size == stretches.size and every next in 1..stretches.size {
+    every at, tremor in evidence.station {
+      holds(overlaps[next], tremor.stamp)
+        == is_in_overlap(at, stretches[next - 1], stretches[next], evidence)
+    }
+  }
+}
+
+fn find_overlaps(stretches: [Stretch], evidence: Evidence) -> List<Overlap?> {
+  claim are_overlaps_of(result, stretches, evidence)
+
+  // A list that steps back has kept the order of recording, which tells the two sides apart.
+  for at in 1..evidence.station.size {
+    if steps_back(at, evidence) { return List.filled(stretches.size, none) }
+  }
+
+  List.filled_by(stretches.size, next => if next == 0 {
+    none
+  } else {
+    overlap_between(stretches[next - 1], stretches[next], evidence)
+  })
+}
+
+fn overlap_between(before: Stretch, after: Stretch, evidence: Evidence) -> Overlap? {
+  if break_between(before, after, evidence) is :jump(size) and size < 0.0 {
+    length = whole(size.abs().round())
+    return Overlap {
+      from: evidence.station[before.last().station].stamp - length,
+      to: evidence.station[after.first().station].stamp + length,
+    }
+  }
+
+  none
+}
+
+fn Correction.allow_for_overlaps(
+  edit self,
+  at: Size,
+  overlaps: [Overlap?],
+  stretches: [Stretch],
+  evidence: Evidence,
+) {
+  proved require are_overlaps_of(overlaps, stretches, evidence) and at < evidence.station.size
+
+  spec is_twice = is_in_any_overlap(at, stretches, evidence)
+  claim @time == old @time
+  claim @standing
+    == if is_twice and old @standing == :verified { :shown_twice } else { old @standing }
+  claim @uncertainty == old @uncertainty
+    or (@uncertainty > old @uncertainty and just_reaches_a_side(at, self, stretches, evidence))
+  claim every next in 1..stretches.size {
+    (before, after) = (stretches[next - 1], stretches[next])
+    if is_in_overlap(at, before, after, evidence) {
+      allows_for(before, at, self, evidence) and allows_for(after, at, self, evidence)
+    }
+  }
+
+  for next in 1..stretches.size {
+    invariant @time == old @time
+    invariant every done in 1..next {
+      (before, after) = (stretches[done - 1], stretches[done])
+      if is_in_overlap(at, before, after, evidence) {
+        allows_for(before, at, self, evidence) and allows_for(after, at, self, evidence)
+      }
+    }
+
+    if not holds(overlaps[next], evidence.station[at].stamp) { continue }
+    if @standing == :verified { @standing = :shown_twice }
+    @take_in(by_line(at, stretches[next - 1].line, :verified, evidence))
+    @take_in(by_line(at, stretches[next].line, :verified, evidence))
+  }
+}
+
+fn Correction.take_in(edit self, other: Correction) {
+  @uncertainty = max(@uncertainty, (other.time - @time).abs() + other.uncertainty)
 }
 
 fn borders_jump(at: Size, stretches: [Stretch], pins: Pairing, evidence: Evidence) -> Bool {
@@ -230,6 +379,7 @@ fn estimate(
 ) -> Estimate {
   proved require are_in_order(stretches)
 
+  claim result.is_paired == not is_alone(at, stretches)
   claim every stretch in stretches {
     if stretch.spans(at) { result == within(at, stretch, sieve, evidence) }
   }

@@ -98,6 +98,40 @@ test "a jump back is placed where the stamps go back, and leaves no doubt" {
   expect found.all(it => it.uncertainty < 1000)
 }
 
+// The clock goes back 100 s between the pairs that it stamps 1000 and 1050, so the overlap is from
+// 900 to 1150. The pairs are pinned, so that none is doubted for being next to the jump.
+fn around_jump_back(lone: [Int]) -> List<Correction> {
+  paired = [700, 800, 1000, 1050, 1300, 1400]
+  station = (paired.list() + lone).sorted()
+  pairs = List.filled_by(6, at => (position_of(paired[at], station), Size(at)))
+  found = corrected(station, [700, 800, 1000, 1150, 1400, 1500], pairs, pins: pairs)
+  lone.map(stamp => found[position_of(stamp, station)])
+}
+
+fn position_of(stamp: Int, stamps: [Int]) -> Size { stamps.count(it => it < stamp) }
+
+test "an overlap takes in its ends, and a tremor there keeps its time and any other reason" {
+  found = around_jump_back([899, 900, 1020, 1150, 1151])
+  expect standings(found) == [:verified, :shown_twice, :near_break, :shown_twice, :verified]
+  expect seconds_of(found) == [899, 900, 1020, 1250, 1251]
+  expect found.map(it => it.uncertainty / 1000) == [0, 100, 100, 100, 0]
+}
+
+test "a tremor in the overlaps of two jumps allows for the sides of both" {
+  // The clock goes back 100 s, and then 300 s.
+  pairs: List<(Size, Size)> = [
+    (0, 0), (1, 1), (2, 2), (3, 3), (5, 4), (6, 5), (7, 6), (8, 7), (9, 8),
+  ]
+  found = corrected(
+    [0, 10, 20, 30, 35, 40, 50, 60, 70, 80],
+    [0, 10, 20, 130, 140, 150, 460, 470, 480],
+    pairs,
+    pins: pairs,
+  )
+  expect found[4].time == 135_000 and found[4].uncertainty / 1000 == 300
+  expect found[4].standing == :shown_twice and found.count(it => it.standing == :verified) == 9
+}
+
 test "a mistyped stamp keeps its place, is marked, and moves no paired tremor" {
   found =
     corrected([0, 100, 99_999, 200, 300], [0, 100, 200, 300], [(0, 0), (1, 1), (3, 2), (4, 3)])

@@ -2,7 +2,8 @@ import test_tabs { BrowserTab, css }
 import ./correction { Standing }
 import ./helpers { long_list, unequal_project }
 import ./page_helpers {
-  doubtful_project, figures, fractional_project, open_example, open_lists, open_saved, pin, set,
+  doubtful_project, figures, fractional_project, jump_back_project, open_example, open_lists,
+  open_saved, pin, set,
 }
 
 with test_tabs
@@ -107,14 +108,18 @@ test "at 1280 pixels, the example's unverified times show every column and their
 
 test "from 1280 pixels up, both tables fit, with every reason and the longest of each figure" {
   set_time_limit(120s)
-  var project = doubtful_project()
+
+  // A list with a mistyped stamp steps back, so it takes another to have a stamp shown twice.
+  is_sorted = each(false, true)
+  var project = if is_sorted { jump_back_project(is_sorted: true) } else { doubtful_project() }
   strength = " -0.0000012345678901234567"
   project.station_text = "\n".repeat(10_000) + project.station_text.replace(" 1.5", strength)
   project.neighbor_text = project.neighbor_text.replace(" 2.5", strength)
   tab = open_saved(project: project)
   tab.type("Rows per page", "25")
   statuses = tab.texts(css(".ledger tbody td:last-child"))
-  expect Standing.all.all(it => it == :verified or statuses.has("Unverified: {it.reason}"))
+  expected = Standing.all.filter(it => it != :verified and (it == :shown_twice) == is_sorted)
+  expect expected.all(it => statuses.has("Unverified: {it.reason}"))
 
   // A scroll bar can take 17 of the window's pixels.
   for width in [1280 - 17, 1280, 1366, 1440, 1600, 2560] {

@@ -114,9 +114,9 @@ pub type Study {
   // Within a stretch, each time comes from its line, and is verified unless there's a reason.
   claim every stretch in @stretches {
     every at, it in @unrounded {
-      is_by_jump = correction.is_next_to_jump(at, @stretches, @rulings.pins, @evidence)
+      is_faint = @station_sieve.is_faint
       if stretch.spans(at) {
-        correction.follows(stretch, at, it, is_by_jump, @station_sieve.is_faint, @evidence)
+        correction.follows(stretch, at, it, @stretches, @rulings.pins, is_faint, @evidence)
       }
     }
   }
@@ -163,6 +163,14 @@ pub fn Study.new(project: Project) -> Study {
   Sifting { station: station_sieve, neighbor: neighbor_sieve, pairing } =
     sifting.sift(evidence, rulings, project.station_floor, project.neighbor_floor)
   fitted = stretches.fit(pairing, evidence)
+  prove every stretch in fitted {
+    every pair in stretch.pairs { pairing.pairs.has(pair) }
+  }
+
+  prove every at in 0..evidence.station.size {
+    rounding.is_paired(at, pairing) or correction.is_alone(at, fitted)
+  }
+
   unrounded = correction.correct(fitted, rulings.pins, station_sieve, evidence)
   corrections = rounding.to_steps(unrounded, project.step, pairing)
   Study {

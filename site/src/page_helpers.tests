@@ -121,6 +121,16 @@ pub fn scattered_project() -> Project {
   }
 }
 
+// The clock is perfect. The first `count` of 90 tremors come from one place, and reach the station
+// `first` milliseconds after the neighbor. The rest come from another, and take `rest`.
+pub fn two_places_project(first: Int, rest: Int, count: Int = 45) -> Project {
+  times = List.filled_by(90, at => (600 * (at + 1) + 37 * (at + 1) * (at + 1) % 499) * 1000)
+  Project {
+    station_text: listed(List.filled_by(90, at => times[at] + if at < count { first } else { rest })),
+    neighbor_text: listed(times),
+  }
+}
+
 // The station has twelve of the neighbor's tremors exactly 30 s later, and any `extra` of its own.
 // Their times are at or near the halves of steps.
 pub fn fractional_project(step: Step = :thousandth, extra: [Line] = []) -> Project {

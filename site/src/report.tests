@@ -4,7 +4,7 @@ import ./helpers { Line, long_list, short_list, stamp_at, unequal_project }
 import ./page_helpers {
   chance_pair_project, choose, doubtful_project, fast_drift_project, scattered_project, figures,
   fractional_project, headline, jump_back_project, neighbor_list, open_lists, open_saved, pin, set,
-  settle, station_list,
+  settle, station_list, two_places_project,
 }
 import ./pairing { Pair }
 import ./project { Mark, Project }
@@ -264,6 +264,37 @@ test "the export and its message have just the warnings that the page shows" wit
   if warning != "" {
     expect tab.has_text(css(".toast"), "The file carries a warning: {warning}.")
   }
+}
+
+const small_jump = "a jump may be a change of travel time"
+
+fn warnings_in(file: [List<Text>]) -> List<Text> { file.map(row => row[10]) }
+
+test "a swarm from one place that passes for a jump is warned of, until it's allowed for"
+    with test_tabs {
+  tab = open_saved(project: two_places_project(-800, 800))
+  expect tab.is_visible("Jumped forward 1.60 s") and figures(tab)[1] == "88 of 90"
+  expect tab.texts(css(".alert")) == [
+    "So small a jump may be tremors from another place, and not the clock. Try raising “That average is known to” to match “One tremor may differ by”.",
+  ]
+  expect warnings_in(export_rows(tab)) == [small_jump; 90]
+  expect tab.is_visible(
+    "Exported 90 times. 2 are marked unverified. The file carries a warning: {small_jump}."
+  )
+
+  set(tab, "That average is known to", "0.9")
+  expect warnings_in(export_rows(tab)) == [small_jump; 90]
+  set(tab, "That average is known to", "1")
+  expect warnings_in(export_rows(tab)) == [""; 90] and tab.count(css(".alert")) == 0
+  verified = read_back(tab.downloads()[2].text()).filter(row => row.is_verified)
+  expect verified.size == 88 and verified.all(row => row.error.abs() <= row.uncertainty)
+}
+
+test "a jump is only warned of if travel times could make it" with test_tabs {
+  tab = open_saved(project: two_places_project(-1200, 1200))
+  expect tab.is_visible("Jumped forward 2.40 s") and warnings_in(export_rows(tab)) == [""; 90]
+  set(tab, "One tremor may differ by", "1.5")
+  expect warnings_in(export_rows(tab)) == [small_jump; 90]
 }
 
 test "at 1 s, every time is a whole second, and the message names the step" with test_tabs {

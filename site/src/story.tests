@@ -1,5 +1,6 @@
 import ./examples { Example }
 import ./helpers
+import ./page_helpers { two_places_project }
 import ./project { Project }
 import ./settings { Settings }
 import ./volcano { Recipe }
@@ -96,6 +97,29 @@ test "whatever the travel times, the page warns if they spoil a verified time, a
     expect not is_spread_too_tight(scattered(seed, spread, settings: Settings {
       spread: 1.2 * spread,
     }))
+  }
+}
+
+// Each travel time is within "One tremor may differ by", and the stamps are the true times.
+test "if a perfect clock seems to jump, the page warns or its verified times are right" (
+  first: u8,
+  rest: u8,
+  split: u8,
+) {
+  spread = each(0.3, 1.0, 4.0)
+  most = (spread * 1000.0).to_int_clamped()
+  project = two_places_project(
+    Int(first) * 2 * most / 255 - most,
+    most - Int(rest) * 2 * most / 255,
+    count: 10 + Int(split) % 70,
+  )
+  lag_doubt = spread * each(0.0, 0.2, 1.0)
+  study = Study(Project { ..project, settings: Settings { spread, lag_doubt } })
+  if chapters(study).all(it => it.jump() is none) or warnings(study) != [] { return }
+  for at, it in study.corrections {
+    if it.standing == :verified {
+      expect (it.time - study.evidence.station[at].stamp).abs() <= it.uncertainty
+    }
   }
 }
 

@@ -126,7 +126,9 @@ pub fn scattered_project() -> Project {
 pub fn two_places_project(first: Int, rest: Int, count: Int = 45) -> Project {
   times = List.filled_by(90, at => (600 * (at + 1) + 37 * (at + 1) * (at + 1) % 499) * 1000)
   Project {
-    station_text: listed(List.filled_by(90, at => times[at] + if at < count { first } else { rest })),
+    station_text: listed(
+      List.filled_by(90, at => times[at] + if at < count { first } else { rest })
+    ),
     neighbor_text: listed(times),
   }
 }

@@ -252,9 +252,13 @@ test "the export and its message have just the warnings that the page shows" wit
   expect alerts.contains("Try raising “Most drift in a day”.") == is_fast
   expect alerts.contains("Try raising “One tremor may differ by”.") == is_wide
 
+  // Drift that isn't allowed for is cut into jumps, and in one of these winters a jump is small.
+  has_small_jump = tab.is_visible("Jumped forward 1.98 s")
+  expect alerts.contains("So small a jump") == has_small_jump
+
   warning = match (is_fast, is_wide) {
     (true, true) => "drift is faster than allowed; travel times vary more than allowed"
-    (true, false) => "drift is faster than allowed"
+    (true, false) => "drift is faster than allowed; a jump may be a change of travel time"
     (false, true) => "travel times vary more than allowed"
     (false, false) => ""
   }

@@ -80,7 +80,7 @@ test "if either station hears only the strongest tremors, most are paired and mo
     paired += count_true(study.pairing.pairs, winter)
     times += winter.truths.size
     verified += study.verified_count()
-    if story.warnings(study) != [] { warned += 1 }
+    if story.warnings(study).any(it => it != :small_jump) { warned += 1 }
     for at, it in study.corrections {
       if it.standing == :verified { expect (it.time - winter.truths[at].arrival).abs() < 2000 }
     }

@@ -2,7 +2,7 @@
 import ./correction
 import ./matching
 import ./stamps { day }
-import ./stretches { Break, Stretch }
+import ./stretches { Break, Evidence, Stretch }
 import ./study { Study }
 import ./words
 
@@ -117,15 +117,25 @@ pub fn worst_error(study: Study) -> Int? {
 
 // A setting that seems too tight for the lists. It changes no time's standing, since it also comes
 // up where the times are good. The export has its note, and the summary its advice.
-pub table Warning | note: Str                             | advice: Str {
-  fast_drift      | "drift is faster than allowed"        | "The clock seems to drift faster than it's allowed to, so some jumps may be false. Try raising “Most drift in a day”."
-  wide_spread     | "travel times vary more than allowed" | "The pairs scatter more than travel time is allowed to, so some breaks may be false. Try raising “One tremor may differ by”."
+pub table Warning | note: Str                               | advice: Str {
+  fast_drift      | "drift is faster than allowed"          | "The clock seems to drift faster than it's allowed to, so some jumps may be false. Try raising “Most drift in a day”."
+  wide_spread     | "travel times vary more than allowed"   | "The pairs scatter more than travel time is allowed to, so some breaks may be false. Try raising “One tremor may differ by”."
+  small_jump      | "a jump may be a change of travel time" | "So small a jump may be tremors from another place, and not the clock. Try raising “That average is known to” to match “One tremor may differ by”."
 }
 
 pub fn warnings(study: Study) -> List<Warning> {
+  spec settings = study.evidence.settings
+  claim result.has(:small_jump)
+    == (settings.lag_doubt < settings.spread and any next in 1..study.stretches.size {
+      stretches.break_between(study.stretches[next - 1], study.stretches[next], study.evidence)
+          is :jump(size)
+        and size.abs().round() / 1000.0 <= 2.0 * settings.spread
+    })
+
   Warning.all.filter(warning => match warning {
     :fast_drift => is_drift_limit_reached(study)
     :wide_spread => is_spread_too_tight(study)
+    :small_jump => could_travel_time_jump(study.stretches, study.evidence)
   })
 }
 
@@ -186,4 +196,19 @@ fn has_many_near_misses(study: Study) -> Bool {
 fn is_drift_limit_reached(study: Study) -> Bool {
   steepest = study.evidence.settings.steepest_slope()
   study.stretches.any(stretch => stretch.pairs.size >= 3 and stretch.line.slope.abs() >= steepest)
+}
+
+// The tremors of a swarm share a travel time, so theirs doesn't average out, and a move to another
+// place can pass for a jump. Only the doubt about the average allows for that.
+fn could_travel_time_jump(fitted: [Stretch], evidence: Evidence) -> Bool {
+  settings = evidence.settings
+  for next in 1..fitted.size {
+    // It's taken to the millisecond, so that the fit's rounding can't decide a tie.
+    if stretches.break_between(fitted[next - 1], fitted[next], evidence) is :jump(size)
+        and size.abs().round() / 1000.0 <= 2.0 * settings.spread {
+      return settings.lag_doubt < settings.spread
+    }
+  }
+
+  false
 }

@@ -123,6 +123,14 @@ test "if a perfect clock seems to jump, the page warns or its verified times are
   }
 }
 
+test "a jump either way is warned of up to just twice the spread" {
+  ((spread, ms), sign, excess) = (each((1.0, 1000), (1.005, 1005)), each(1, -1), each(0, 1))
+  project = two_places_project(-sign * ms, sign * (ms + excess))
+  study = Study(Project { ..project, settings: Settings { spread } })
+  expect chapters(study).count(it => it.jump() is not none) == 1
+  expect warnings(study) == if excess == 0 { [Warning.small_jump] } else { [] }
+}
+
 test "swarms, bends and jumps don't bring on the warning about travel time" {
   winter = helpers.hard_winter(each(0..40))
   expect not is_spread_too_tight(Study(Project {

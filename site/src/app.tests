@@ -1,7 +1,12 @@
+import csv
 import test_tabs { css, open_tab }
+import ./catalog
 import ./page_helpers {
-  figures, headline, neighbor_list, open_example, open_lists, open_saved, set, settle, station_list,
+  figures, fractional_project, headline, neighbor_list, open_example, open_lists, open_saved, set,
+  settle, station_list,
 }
+import ./project { Project }
+import ./stamps
 
 with test_tabs
 
@@ -41,6 +46,46 @@ test "lines that can't be read are named" {
     "Line 18 has a strength that isn't a number.",
   ]
   expect figures(tab)[0] == "15 of 16"
+}
+
+// The station's twelve fractional times, each written in a form that has TIME or SECONDS.
+fn twelve_written_as(form: Str) -> Project {
+  project = fractional_project()
+  lines = catalog.read_station(project.station_text).tremors.map(tremor => {
+    time = stamps.plain(tremor.stamp)[11..].replace(".", ",")
+    seconds = (F64(tremor.stamp) / 1000.0).to_fixed(3).replace(".", ",")
+    form.replace("TIME", time).replace("SECONDS", seconds)
+  })
+
+  Project { ..project, station_text: lines.join("\n") }
+}
+
+test "a quoted time keeps the fraction after its comma" {
+  (form, strength) = each(
+    (`"2025-11-03 TIME"`, ""),
+    (`2025-11-03,"TIME"`, ""),
+    (`2025-11-03,"TIME",`, ""),
+    (`"3.11.2025","TIME"`, ""),
+    (`"SECONDS"`, ""),
+    (`2025-11-03,"TIME",1.5`, "1.5"),
+  )
+  tab = open_saved(project: twelve_written_as(form))
+  expect tab.count(css(".problems")) == 0
+  tab.click("Export CSV")
+  eighth = csv.rows(tab.downloads()[0].text(), ',')[8]
+  expect eighth[1..3] == ["2025-11-03T04:06:18.995Z", "2025-11-03T04:05:48.995Z"]
+  expect eighth[5] == strength
+}
+
+test "a date and a time in bare digits are named, and aren't taken for 1970" {
+  has_fraction = each(true, false)
+  lines = twelve_written_as("20251103 TIME").station_text.replace(":", "").lines()
+  tab = open_lists(
+    station: lines.map(it => if has_fraction { it.replace(",", ".") } else { it[..15] }).join("\n")
+  )
+  expect tab.texts(css(".problems > *"))
+    == ["12 lines are left out."]
+      + [1, 2, 3].map(line => "Line {line} needs a time such as 2026-11-03 04:05:06.25.")
 }
 
 test "a list that seems to be in no order is sorted only while the technician says so" {

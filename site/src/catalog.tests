@@ -176,6 +176,12 @@ test "a number after a lone comma is a strength, as in a CSV" {
     == [Tremor { stamp: 1_762_142_706_000, strength: 25.0, line: 1 }]
 }
 
+test "other lines of two numbers are Unix seconds and a strength" {
+  (seconds, strength) = each((1_762_142_778, 140_618.0), (20_251_103, 1.5), (20_251_103, 40_618.0))
+  expect read_station("{seconds} {strength}")
+    == Catalog { tremors: [Tremor { stamp: seconds * 1000, strength, line: 1 }] }
+}
+
 test "a list that runs from the newest is turned round, and one in no order may be sorted" {
   newest_first = read_station("9\n8\n7\n10\n6\n5")
   expect newest_first.arrangement == :reversed

@@ -137,6 +137,70 @@ test "a row is read as it was written, whichever cells are empty" (stamp: Stamp?
   }
 }
 
+// How a time may be spread over a row's first cells.
+type Layout = plain | iso | two_cells | icelandic | seconds
+
+fn Layout.cells(self, stamp: Stamp) -> List<Text> {
+  written = stamps.plain(stamp).replace(".", ",")
+  (date, time) = (written[..10], written[11..])
+  match self {
+    :plain => ["{written}"]
+    :iso => ["{date}T{time}Z"]
+    :two_cells => ["{date}", "{time}"]
+    :icelandic => [date.split('-').list().reversed().join("."), "{time}"]
+    :seconds => [(F64(stamp) / 1000.0).to_fixed(3).replace(".", ",")]
+  }
+}
+
+test "a quoted time is read as it was written, whichever cell it's in and whatever follows" (
+  stamp: Stamp,
+  layout: Layout,
+  tenths: i16?,
+  has_offset: Bool,
+  has_decimal_comma: Bool,
+  is_all_quoted: Bool,
+  empty_cells: u8,
+) {
+  separator = each(",", ", ", ";", "\t", " ")
+  strength = tenths.map(it => F64(it) / 10.0)
+  can_have_offset = layout is not :iso | :seconds
+  var cells = if has_offset and can_have_offset {
+    layout.cells(Stamp.of(stamp + stamps.hour) else return) + ["+0100"]
+  } else {
+    layout.cells(stamp)
+  }
+
+  if strength is some(number) {
+    cells.push("{number}".replace(".", if has_decimal_comma { "," } else { "." }))
+  }
+
+  cells.grow_by(empty_cells % 3, "")
+  row = cells.map(it => if is_all_quoted or it.has(',') { "\"{it}\"" } else { copy it })
+
+  // A strength such as -1200 could be an offset.
+  catalog = read_station(row.join(separator))
+  if catalog.problems == [Problem { line: 1, fault: :unclear_offset }] {
+    expect 1000.0 <= (strength else 0.0).abs() < 1500.0
+  } else {
+    expect catalog == Catalog { tremors: [Tremor { stamp, strength, line: 1 }] }
+  }
+}
+
+test "a time in bare digits is named, however its row is written" (stamp: Stamp, tenths: i16?) {
+  dialect = each(Dialect.all)
+  digits = stamps.plain(stamp).replace("-", "").replace(":", "")
+  time = digits[..each(15, 17, 19)]
+  var cells: List<Text> = if each(false, true) {
+    ["{time}"]
+  } else {
+    ["{time[..8]}", "{time[9..]}"]
+  }
+
+  if tenths is some(it) { cells.push((F64(it) / 10.0).to_fixed(1)) }
+  expect read_station(cells.map(it => dialect.cell(it)).join(dialect.separator))
+    == Catalog { problems: [Problem { line: 1, fault: :no_time }] }
+}
+
 type Written = tremor(Stamp) | smudge | comment | blank
 
 test "each line is a tremor or is named, under its own number" (lines: List<Written>) {

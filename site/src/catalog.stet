@@ -151,21 +151,53 @@ data Row { fields: List<Text>, is_first_cell_empty: Bool }
 
 fn split_row(line: Str) -> Row {
   bare = unquoted(line.replace("\u{feff}", "").replace("\u{a0}", " ").replace("−", "-"))
-  spaced = bare.replace(",", if has_decimal_commas(bare) { "." } else { " " }).replace(";", " ")
   Row {
-    fields: spaced.words().list().map(word => "{word}"),
+    fields: fields_in(bare.replace(",", if has_decimal_commas(bare) { "." } else { " " })),
     is_first_cell_empty: bare.replace(" ", "").bytes is [',' | ';' | '\t', ..],
   }
 }
 
-// A comma inside a quoted time is a decimal mark, so the one after it becomes a semicolon.
+fn fields_in(text: Str) -> List<Text> {
+  text.replace(";", " ").words().list().map(word => "{word}")
+}
+
+// A comma inside a quoted time is a decimal mark, and then so is any other that's inside quotes.
 fn unquoted(line: Str) -> Text {
-  (time, rest) = line.cut_text("\",")
-  if rest is some(strength) and time.starts_with("\"") and time.has(',') {
-    return "{time};{strength}".replace("\"", "")
+  // Every other part is inside quotes.
+  parts = line.split('"').list()
+  end = end_of_time_with_comma(parts) else return parts.join("")
+  pointed = List.filled_by(parts.size, at => if at % 2 == 1 {
+    parts[at].replace(",", ".")
+  } else {
+    "{parts[at]}"
+  })
+
+  (time, rest) = (pointed[..end].join(""), pointed[end..].join(""))
+  cells = rest.strip_prefix(",") else return time + rest
+
+  // The comma after the time ends its cell, even where others are decimal marks. One in a strength
+  // needs no quotes if the row is just those two cells.
+  are_others_decimal =
+    has_decimal_commas(time + rest) or (parts is ["", _, _] and is_strength(cells))
+  if are_others_decimal { "{time};{cells}" } else { time + rest }
+}
+
+// The first comma inside quotes is in the time if, as a point, it leaves a time and nothing else up
+// to the closing quote. Otherwise it's in a strength, or the whole row is quoted.
+fn end_of_time_with_comma(parts: [Str]) -> Size? {
+  for at in 1..parts.size by 2 {
+    if not parts[at].has(',') { continue }
+    fields = fields_in(parts[..at].join("").replace(",", " ") + parts[at].replace(",", "."))
+    (_, used) = try read_stamp(fields)
+    return if used == fields.size { at + 1 } else { none }
   }
 
-  line.replace("\"", "")
+  none
+}
+
+fn is_strength(cell: Str) -> Bool {
+  whole = cell.cut(',').0.trim()
+  whole != "" and not is_offset(whole) and read_number(cell.trim().replace(",", ".")) is not none
 }
 
 // Where tabs or semicolons part the fields, a comma is a decimal mark. In a row that ends with its
@@ -205,6 +237,7 @@ fn read_tremor(row: Row, line: Int) -> Tremor {
 
 // Returns the time that the fields begin with, and how many of them it takes up.
 fn read_stamp(fields: [Text]) -> (Stamp, Size)? {
+  if fields is [first, second, ..] and are_bare_date_and_time(first, second) { return none }
   if read_number(fields[0]) is some(seconds) { return (try stamps.from_seconds(seconds), 1) }
   (date, joined_time) = fields[0].cut('T')
   time_of_day = joined_time else try fields.get(1)
@@ -214,6 +247,14 @@ fn read_stamp(fields: [Text]) -> (Stamp, Size)? {
   }
 
   (try stamps.read_date_time(date, time_of_day), used)
+}
+
+// 20251103 040618.995 would pass for Unix seconds in 1970, and a strength.
+fn are_bare_date_and_time(date: Str, time: Str) -> Bool {
+  (whole, fraction) = time.cut('.')
+  date.size == 8
+    and whole.size == 6
+    and [date, whole, fraction else ""].all(part => part.bytes.all(byte => byte.is_digit()))
 }
 
 // Nobody writes a strength as +0100 or -05:00.

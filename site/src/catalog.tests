@@ -15,6 +15,10 @@ test "a tremor can be written in each of the usual ways" {
     "\t2026-11-03 04:05:06.25 1.5",
     "2026-11-03T04:05:06.25Z,1.5\t# felt at the hut",
     "3.11.2026,04:05:06.25,1.5",
+    `"2026-11-03 04:05:06,25",1,5`,
+    `"3.11.2026";"04:05:06,25",1.5`,
+    `"1793678706,25",,1.5`,
+    `"2026-11-03 04:05:06.25,1.5"`,
   )
   expect read_station(line)
     == Catalog { tremors: [Tremor { stamp: morning, strength: 1.5, line: 1 }] }
@@ -171,19 +175,13 @@ test "a quoted time is read as it was written, whichever cell it's in and whatev
   }
 
   if strength is some(number) {
-    cells.push("{number}".replace(".", if has_decimal_comma { "," } else { "." }))
+    cells.push(number.to_fixed(1).replace(".", if has_decimal_comma { "," } else { "." }))
   }
 
   cells.grow_by(empty_cells % 3, "")
   row = cells.map(it => if is_all_quoted or it.has(',') { "\"{it}\"" } else { copy it })
-
-  // A strength such as -1200 could be an offset.
-  catalog = read_station(row.join(separator))
-  if catalog.problems == [Problem { line: 1, fault: :unclear_offset }] {
-    expect 1000.0 <= (strength else 0.0).abs() < 1500.0
-  } else {
-    expect catalog == Catalog { tremors: [Tremor { stamp, strength, line: 1 }] }
-  }
+  expect read_station(row.join(separator))
+    == Catalog { tremors: [Tremor { stamp, strength, line: 1 }] }
 }
 
 test "a time in bare digits is named, however its row is written" (stamp: Stamp, tenths: i16?) {
@@ -238,6 +236,12 @@ test "the station's order survives a jump back, but the neighbor's list is sorte
 test "a number after a lone comma is a strength, as in a CSV" {
   expect read_station("2025-11-03 04:05:06,25").tremors
     == [Tremor { stamp: 1_762_142_706_000, strength: 25.0, line: 1 }]
+}
+
+test "a quoted comma isn't guessed at unless it's in the time, and more cells aren't joined" {
+  line =
+    each(`2026-11-03 04:05:06.25,"1,500"`, `1793678706,"1,500"`, `2026-11-03,"04:05:06,25",2,10`)
+  expect read_station(line) == Catalog { problems: [Problem { line: 1, fault: :too_many_fields }] }
 }
 
 test "other lines of two numbers are Unix seconds and a strength" {

@@ -1,6 +1,9 @@
 import json
 import test_tabs { BrowserTab, css }
-import ./page_helpers { choose, neighbor_list, open_saved, path_starts, set, settle, station_list }
+import ./page_helpers {
+  choose, fractional_project, headline, neighbor_list, open_saved, path_starts, set, settle,
+  station_list,
+}
 import ./project { Tag }
 
 with test_tabs
@@ -159,4 +162,61 @@ test "whatever was typed before, Undo takes back just an edit that erases more t
       expect tab.value("Station to correct") == before
     }
   }
+}
+
+const station_field = "Station to correct"
+const travel_time = "Tremors reach the station later by"
+
+// Pastes the twelve, the station's first, so that the browser has its own history of the fields.
+fn open_twelve() -> BrowserTab {
+  twelve = fractional_project()
+  page_helpers.open_lists(station: twelve.station_text, neighbor: twelve.neighbor_text)
+}
+
+fn lists(tab: BrowserTab) -> (Text, Text) {
+  (tab.value(station_field), tab.value("Trusted neighbor"))
+}
+
+test "Ctrl+Z in a list takes back a pin, and leaves both lists" {
+  tab = open_twelve()
+  pasted = lists(tab)
+  page_helpers.pin(tab, 3, 3)
+  tab.click(station_field)
+  tab.press("ctrl+z")
+  expect lists(tab) == pasted and rulings_shown(tab) == []
+  tab.press("ctrl+shift+z")
+  expect lists(tab) == pasted and rulings_shown(tab).size == 1
+}
+
+test "Ctrl+Z in a list goes on from where Undo left off" {
+  tab = open_twelve()
+  pasted = lists(tab)
+  tab.press_in(station_field, "ctrl+a")
+  tab.press("delete")
+  tab.click("Undo")
+  tab.click(station_field)
+  tab.press("ctrl+z")
+  expect lists(tab) == (pasted.0, "")
+}
+
+test "Ctrl+Z brings back lists that were replaced" {
+  tab = open_twelve()
+  pasted = lists(tab)
+  tab.click("New lists")
+  tab.click("Replace")
+  tab.press("ctrl+z")
+  expect lists(tab) == pasted
+}
+
+test "Ctrl+Z in a setting takes back the change, or else just the typing" {
+  tab = open_twelve()
+  pasted = lists(tab)
+  set(tab, travel_time, "5")
+  expect headline(tab) == "The clock was 25.0 s ahead."
+  tab.press("ctrl+z")
+  settle()
+  expect tab.value(travel_time) == "0" and headline(tab) == "The clock was 30.0 s ahead."
+  tab.type(travel_time, "7")
+  tab.press("ctrl+z")
+  expect tab.value(travel_time) == "0" and lists(tab) == pasted
 }

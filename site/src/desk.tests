@@ -220,3 +220,99 @@ test "Ctrl+Z in a setting takes back the change, or else just the typing" {
   tab.press("ctrl+z")
   expect tab.value(travel_time) == "0" and lists(tab) == pasted
 }
+
+const settings_and_floors: List<Text> = [
+  "Floor for the station", "Floor for the neighbor", travel_time, "That average is known to",
+  "One tremor may differ by", "Most drift in a day", "Pairs to verify a stretch",
+]
+
+// What's saved, and what each field of the work shows.
+fn work_in(tab: BrowserTab) -> List<Text> {
+  settle()
+  (station, neighbor) = lists(tab)
+  [tab.stored(:local, "project") else "", station, neighbor].list()
+    + settings_and_floors.map(field => tab.value(field))
+}
+
+// Makes a change of each kind, and returns the work as it was before the first and after each one.
+fn make_changes(tab: BrowserTab) -> List<List<Text>> {
+  var versions = [work_in(tab)].list()
+  for deed in ["type", "pin", "set", "floor", "step", "paste"] {
+    match deed {
+      "type" => tab.press_in(station_field, "enter")
+      "pin" => page_helpers.pin(tab, 3, 3)
+      "set" => set(tab, travel_time, "5.0")
+      "floor" => set(tab, "Floor for the neighbor", "none")
+      "step" => tab.type("Give times to", "1 s")
+      else => tab.paste("Trusted neighbor", "\n1762200000\n")
+    }
+
+    versions.push(work_in(tab))
+  }
+
+  versions
+}
+
+test "wherever the cursor is, Ctrl+Z and Ctrl+Shift+Z go through just the versions of the work" {
+  set_time_limit(120s)
+  tab = open_twelve()
+  versions = make_changes(tab)
+  typed_in = settings_and_floors + [station_field, "Trusted neighbor", "Search"]
+  expect tab.count(css("textarea, input:not([type=file], [type=checkbox])")) == typed_in.size
+  for place in typed_in + ["Give times to", "Rows per page", "New lists"] {
+    tab.focus(place)
+    for at in reverse 0..versions.size - 1 {
+      tab.press("ctrl+z")
+      expect tab.stored(:local, "project") == versions[at][0]
+    }
+
+    expect work_in(tab) == versions[0]
+    for _ in 1..versions.size { tab.press("ctrl+shift+z") }
+    expect work_in(tab)[0] == versions[versions.size - 1][0]
+  }
+}
+
+test "in any setting or floor, Ctrl+Z drops typing that isn't in force, and only then undoes" {
+  set_time_limit(120s)
+  tab = open_twelve()
+  before_pin = work_in(tab)
+  page_helpers.pin(tab, 3, 3)
+  pinned = work_in(tab)
+  for field in settings_and_floors {
+    in_force = tab.value(field)
+    for typing in ["7", "abc", "", "{in_force}.", "0{in_force}"] {
+      tab.type(field, typing)
+      tab.press("ctrl+z")
+      expect work_in(tab) == pinned
+    }
+
+    // Nothing is left to come into force as the cursor goes.
+    tab.focus("Search")
+    tab.press_in(field, "ctrl+z")
+    expect work_in(tab) == before_pin
+    tab.press("ctrl+shift+z")
+
+    // What's in force is no longer typing, however it was written.
+    for typing in [copy in_force, "{in_force} "] {
+      set(tab, field, typing)
+      tab.press("ctrl+z")
+      expect work_in(tab)[0] == before_pin[0]
+      tab.press("ctrl+shift+z")
+    }
+  }
+}
+
+test "the browser's own undo never gets at a list, from a dialog or by another key" {
+  tab = open_twelve()
+  page_helpers.pin(tab, 3, 3)
+  pinned = work_in(tab)
+  tab.click("New lists")
+  for key in ["ctrl+z", "ctrl+z", "ctrl+shift+z"] {
+    tab.press(key)
+    expect work_in(tab) == pinned
+  }
+
+  tab.click("Cancel")
+  tab.press_in(station_field, "ctrl+y")
+  expect work_in(tab) == pinned
+}

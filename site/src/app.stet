@@ -38,13 +38,23 @@ fn run(shortcut: Shortcut) {
   }
 }
 
+// The browser keeps its own history of all the fields, which knows nothing of the page's changes to
+// them. Its menus, and Ctrl+Z in a dialog, would replay that over the lists.
+fn refuse_browser_undo(event: TextEvent) {
+  if event.input_type is "historyUndo" | "historyRedo" { event.prevent_default() }
+}
+
 view Page() {
   var listener = shortcuts.Listener()
 
-  <div
-    class="page"
-    on.keydown={if @listener.press(event, @commands) is some(shortcut) { run(shortcut) }}
-  >
+  // The listener would leave Ctrl+Z to a text field, so it isn't told that it's in one.
+  fn press(key: KeyEvent) {
+    if @listener.press(KeyEvent { ..key, in_text_field: false }, @commands) is some(shortcut) {
+      run(shortcut)
+    }
+  }
+
+  <div class="page" on.keydown={press(event)} on.beforeinput={refuse_browser_undo(event)}>
     <Masthead/>
     <div class="bench">
       <main class="findings" class.stale={desk.is_stale}>

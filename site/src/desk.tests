@@ -284,21 +284,38 @@ test "in any setting or floor, Ctrl+Z drops typing that isn't in force, and only
       tab.type(field, typing)
       tab.press("ctrl+z")
       expect work_in(tab) == pinned
+
+      // Nothing is left to come into force, or to be refused, as the cursor goes.
+      tab.focus("Search")
+      expect work_in(tab) == pinned and tab.count(css(".toast, input:invalid")) == 0
     }
 
-    // Nothing is left to come into force as the cursor goes.
-    tab.focus("Search")
     tab.press_in(field, "ctrl+z")
     expect work_in(tab) == before_pin
     tab.press("ctrl+shift+z")
 
     // What's in force is no longer typing, however it was written.
-    for typing in [copy in_force, "{in_force} "] {
+    for typing in ["{in_force} ", copy in_force, copy in_force] {
       set(tab, field, typing)
       tab.press("ctrl+z")
       expect work_in(tab)[0] == before_pin[0]
       tab.press("ctrl+shift+z")
     }
+  }
+}
+
+test "what Ctrl+Z has taken out of a setting or floor can be entered again" {
+  tab = open_twelve()
+  for field in [travel_time, "Floor for the station"] {
+    before = work_in(tab)
+    set(tab, field, "5")
+    entered = work_in(tab)
+    tab.press("ctrl+z")
+    tab.type(field, "5")
+    tab.press("ctrl+z")
+    expect work_in(tab) == before
+    set(tab, field, "5")
+    expect work_in(tab) == entered
   }
 }
 

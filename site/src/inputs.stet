@@ -1,7 +1,9 @@
 // The two lists and the settings.
+import browser
 import icons { Icon }
 import uploads
 import widgets/combobox
+import widgets/shortcuts
 import widgets/toasts
 import ./catalog { Catalog, most_tremors }
 import ./desk
@@ -99,6 +101,14 @@ view Report(catalog: Catalog) {
   }
 }
 
+fn is_undo(key: KeyEvent) -> Bool { shortcuts.keys_of(key) == "mod+z" }
+
+// Neither the browser nor the page's Undo gets a key that a field has used.
+fn use_up(key: KeyEvent) {
+  key.prevent_default()
+  key.stop_propagation()
+}
+
 view FloorField(side: Side) {
   live current = desk.project.floor(side)
   var typed = @current.label()
@@ -123,7 +133,13 @@ view FloorField(side: Side) {
     }
   }
 
-  <div class="floor">
+  fn drop_typing(key: KeyEvent) {
+    if @typed == @current.label() { return }
+    use_up(key)
+    @typed = @current.label()
+  }
+
+  <div class="floor" on.keydown={if is_undo(event) { drop_typing(event) }}>
     <label for="floor-{side.name}">
       "Floor"<span class="sr-only">" for the {side.name}"</span>
     </label>
@@ -248,7 +264,7 @@ view StepChoice() {
 }
 
 // The caller ties the field to `typed`, since a field can't be tied to a generic type.
-view Setting<T: Copy + Owned + Equal>(
+view Setting<T: Copy + Owned + Equal + Shown>(
   caption: Str,
   unit: Str,
   range: Str,
@@ -257,13 +273,26 @@ view Setting<T: Copy + Owned + Equal>(
   children: view(),
   on.accept: T,
 ) {
+  // Whether there's been typing since the value came into force.
+  var is_edited = false
+
   task follow_current {
     restart on current
 
     @typed = current
+    @is_edited = false
+  }
+
+  // Typing such as "1." leaves `typed` as it was, so this goes by the field's own text.
+  fn drop_typing(key: KeyEvent) {
+    field = browser.event_of(key.handle)?.target?.as<HTMLInputElement>() else return
+    if not @is_edited or field.value == "{current}" { return }
+    use_up(key)
+    if @typed == current { field.value = "{current}" } else { @typed = current }
   }
 
   fn accept_or_refuse() {
+    @is_edited = false
     if @typed is some(number) {
       on.accept(number)
     } else {
@@ -272,7 +301,12 @@ view Setting<T: Copy + Owned + Equal>(
     }
   }
 
-  <label class="setting" on.change={accept_or_refuse()}>
+  <label
+    class="setting"
+    on.input={@is_edited = true}
+    on.change={accept_or_refuse()}
+    on.keydown={if is_undo(event) { drop_typing(event) }}
+  >
     <span>{caption}</span>children()<span class="unit" aria-hidden="true">{unit}</span>
   </label>
 }

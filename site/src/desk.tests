@@ -333,3 +333,12 @@ test "the browser's own undo never gets at a list, from a dialog or by another k
   tab.press_in(station_field, "ctrl+y")
   expect work_in(tab) == pinned
 }
+
+fn promise_in(tab: BrowserTab) -> Text { tab.texts(css("dialog p"))[0] }
+
+test "the Replace dialog gives the limits of Undo" {
+  tab = open_twelve()
+  tab.click("New lists")
+  expect promise_in(tab)
+    == "Undo can bring them back. But it goes back 50 changes at most, and only until this page is closed or reloaded, or the work is changed in another tab."
+}

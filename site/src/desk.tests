@@ -342,3 +342,38 @@ test "the Replace dialog gives the limits of Undo" {
   expect promise_in(tab)
     == "Undo can bring them back. But it goes back 50 changes at most, and only until this page is closed or reloaded, or the work is changed in another tab."
 }
+
+// Each thing that may happen after Replace, and the words that would have to warn of it.
+table Sequel   | words: Str {
+  few_changes  | "49 changes"
+  many_changes | "50 changes"
+  other_tab    | "another tab"
+  reload       | "reloaded"
+  long_wait    | "hour"
+}
+
+test "Undo brings back replaced work, unless the dialog has said what would lose it" {
+  set_time_limit(120s)
+  sequel = Sequel.all[each(0..5)]
+  tab = open_twelve()
+  pasted = lists(tab)
+  tab.click("New lists")
+  is_warned = promise_in(tab).contains(sequel.words)
+  tab.click("Replace")
+  match sequel {
+    :few_changes => for lag in 1..=49 { set(tab, travel_time, "{lag}") }
+    :many_changes => for lag in 1..=50 { set(tab, travel_time, "{lag}") }
+    :other_tab => set(test_tabs.open_tab("/"), travel_time, "1")
+    :reload => tab.reload()
+    :long_wait => test_tabs.wait(24h)
+  }
+
+  var presses = 0
+  while tab.is_enabled("Undo") and lists(tab) != pasted {
+    tab.click("Undo")
+    presses += 1
+  }
+
+  expect (lists(tab) == pasted) == not is_warned
+  if sequel == :few_changes { expect presses == 50 }
+}

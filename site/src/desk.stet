@@ -9,7 +9,9 @@ import ./settings { Settings }
 import ./steps { Step }
 import ./study { Study }
 
-var history = undo.History<Project>.new(max_steps: 50)
+pub const most_undo_steps = 50
+
+var history = undo.History<Project>.new(max_steps: most_undo_steps)
 
 // The list that was last typed in, since a run of typing is one step for Undo.
 var typing_in: Side? = none

@@ -17,7 +17,7 @@ action open(project: Project) {
   if not desk.open_if_nothing_is_lost(project) {
     is_agreed = await dialog.confirm(
       "Replace your lists and pins?",
-      detail: "Undo can bring them back, but only until this page is closed or reloaded.",
+      detail: "Undo can bring them back. But it goes back {desk.most_undo_steps} changes at most, and only until this page is closed or reloaded, or the work is changed in another tab.",
       accept: "Replace",
       is_destructive: true,
     )

@@ -317,6 +317,7 @@ fn Correction.allow_for_overlaps(
   }
 
   for next in 1..stretches.size {
+    // The time stays and the uncertainty only grows, so it still takes in the earlier overlaps.
     invariant @time == old @time
     invariant every done in 1..next {
       (before, after) = (stretches[done - 1], stretches[done])

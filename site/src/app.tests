@@ -1,10 +1,8 @@
 import csv
 import test_tabs { css, open_tab }
 import ./catalog
-import ./page_helpers {
-  figures, fractional_project, headline, neighbor_list, open_example, open_lists, open_saved, set,
-  settle, station_list,
-}
+import ./helpers/page { figures, headline, open_example, open_lists, open_saved, set, settle }
+import ./helpers/projects { neighbor_list, station_list, twelve_project }
 import ./project { Project }
 import ./stamps
 
@@ -48,9 +46,9 @@ test "lines that can't be read are named" {
   expect figures(tab)[0] == "15 of 16"
 }
 
-// The station's twelve fractional times, each written in a form that has TIME or SECONDS.
+// The station's twelve, each written in a form that has TIME or SECONDS.
 fn twelve_written_as(form: Str) -> Project {
-  project = fractional_project()
+  project = twelve_project()
   lines = catalog.read_station(project.station_text).tremors.map(tremor => {
     time = stamps.plain(tremor.stamp)[11..].replace(".", ",")
     seconds = (F64(tremor.stamp) / 1000.0).to_fixed(3).replace(".", ",")

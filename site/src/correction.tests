@@ -1,7 +1,8 @@
 import random
 import ./helpers { all_clear, evidence_in, evidence_of, hard_winter, pinning }
+import ./helpers/lists { at_unix_seconds, list_of }
 import ./matching
-import ./pairing { Pairing, Rulings }
+import ./pairing { Rulings }
 import ./volcano { Recipe, Swarm, Upset }
 
 // Corrects the station's seconds by the given pairs alone. Three pairs verify a stretch.
@@ -11,8 +12,11 @@ fn corrected(
   pairs: [(Size, Size)],
   pins: [(Size, Size)] = [],
 ) -> List<Correction> {
-  evidence =
-    evidence_of(as_list(station), as_list(neighbor), settings: Settings { fewest_pairs: 3 })
+  evidence = evidence_of(
+    list_of(at_unix_seconds(station)),
+    list_of(at_unix_seconds(neighbor)),
+    settings: Settings { fewest_pairs: 3 },
+  )
   correct(
     stretches.fit(pinning(pairs).pins, evidence),
     pinning(pins).pins,
@@ -20,8 +24,6 @@ fn corrected(
     evidence,
   )
 }
-
-fn as_list(seconds: [Int]) -> Text { seconds.map(it => "{it}").join("\n") }
 
 fn seconds_of(corrections: [Correction]) -> List<Int> { corrections.map(it => it.time / 1000) }
 

@@ -1,9 +1,9 @@
 import json
 import test_tabs { BrowserTab, css }
-import ./page_helpers {
-  choose, fractional_project, headline, neighbor_list, open_saved, path_starts, set, settle,
-  station_list,
+import ./helpers/page {
+  choose, headline, open_example, open_lists, open_saved, path_starts, pin_lines, set, settle,
 }
+import ./helpers/projects { neighbor_list, station_list, twelve_project, usual_project }
 import ./project { Tag }
 
 with test_tabs
@@ -12,7 +12,7 @@ fn rulings_shown(tab: BrowserTab) -> List<Text> { tab.texts(css(".rulings .plain
 
 test "a dozen pins outlast every change that isn't meant to remove one" {
   tab = open_saved()
-  for line in [1, 2, 3, 4, 5, 8, 9, 10, 11, 12, 13, 14] { page_helpers.pin(tab, line, line) }
+  for line in [1, 2, 3, 4, 5, 8, 9, 10, 11, 12, 13, 14] { pin_lines(tab, line, line) }
   choose(tab, "station", 16)
   choose(tab, "neighbor", 16)
   tab.click("Not a pair")
@@ -61,11 +61,11 @@ fn pin_elsewhere(tab: BrowserTab) {
 test "a tab that has missed another tab's pin doesn't erase it" {
   deed = each("pin", "set", "floor", "step", "type and undo", "undo", "redo")
   tab = open_saved()
-  page_helpers.pin(tab, 3, 3)
+  pin_lines(tab, 3, 3)
   if deed == "redo" { tab.click("Undo") }
   pin_elsewhere(tab)
   match deed {
-    "pin" => page_helpers.pin(tab, 4, 4)
+    "pin" => pin_lines(tab, 4, 4)
     "set" => set(tab, "Pairs to verify a stretch", "8")
     "floor" => set(tab, "Floor for the station", "9")
     "step" => tab.type("Give times to", "1 s")
@@ -90,21 +90,21 @@ test "a tab that has missed another tab's pin doesn't erase it" {
 test "two tabs that pin by turns keep each other's pins" {
   tabs = [open_saved(), test_tabs.open_tab("/")]
   settle()
-  for line in 1..=4 { page_helpers.pin(tabs[line % 2], line, line) }
+  for line in 1..=4 { pin_lines(tabs[line % 2], line, line) }
   expect rulings_shown(tabs[0]).size == 4 and rulings_shown(tabs[1]) == rulings_shown(tabs[0])
 }
 
 test "pins add up even when they can't be saved" {
   tab = open_saved()
   tab.set_storage_full(true)
-  for line in 1..=3 { page_helpers.pin(tab, line, line) }
+  for line in 1..=3 { pin_lines(tab, line, line) }
   tab.click("Undo")
   expect rulings_shown(tab).size == 2
 }
 
 test "a look at an example or a slip on New lists doesn't lose the pins" {
   tab = open_saved()
-  page_helpers.pin(tab, 3, 3)
+  pin_lines(tab, 3, 3)
   for target in each(["New lists"].list(), ["Examples", "Reset to 1970"].list()) {
     tab.click(target)
   }
@@ -115,14 +115,14 @@ test "a look at an example or a slip on New lists doesn't lose the pins" {
 }
 
 test "a tab that still shows an example asks before it replaces another tab's work" {
-  tab = page_helpers.open_example()
-  tab.store(:local, "project", json.encode(page_helpers.usual_project()), is_heard: false)
+  tab = open_example()
+  tab.store(:local, "project", json.encode(usual_project()), is_heard: false)
   tab.click("New lists")
   expect tab.is_visible("Replace your lists and pins?")
 }
 
 test "Undo brings back a list that was pasted over by mistake" {
-  tab = page_helpers.open_lists(station: "", neighbor: "")
+  tab = open_lists(station: "", neighbor: "")
   tab.paste("Station to correct", station_list())
   tab.press("ctrl+a")
   tab.paste("Station to correct", neighbor_list())
@@ -130,7 +130,7 @@ test "Undo brings back a list that was pasted over by mistake" {
   expect tab.value("Station to correct") == station_list()
 }
 
-const short_list = "1762 1\n1762 2"
+const two_lines = "1762 1\n1762 2"
 
 type Edit = add_key | backspace | add_list | cut_line | replace_all | clear
 
@@ -138,7 +138,7 @@ fn Edit.applied_to(self, text: Str) -> Text {
   match self {
     :add_key => "{text}7"
     :backspace => text.first_bytes(max(0, text.size - 1))
-    :add_list => "{text}\n{short_list}"
+    :add_list => "{text}\n{two_lines}"
     :cut_line => "{text.cut('\n').1 else ""}"
     :replace_all => text.replace("1762", "1763")
     :clear => ""
@@ -154,7 +154,7 @@ test "whatever was typed before, Undo takes back just an edit that erases more t
   tab = open_saved()
   for earlier in Edit.all {
     for erasure in Edit.all[3..] {
-      tab.type("Station to correct", short_list)
+      tab.type("Station to correct", two_lines)
       for step in [earlier, Edit.add_list, Edit.add_key] { make(tab, step) }
       before = tab.value("Station to correct")
       make(tab, erasure)
@@ -169,8 +169,8 @@ const travel_time = "Tremors reach the station later by"
 
 // Pastes the twelve, the station's first, so that the browser has its own history of the fields.
 fn open_twelve() -> BrowserTab {
-  twelve = fractional_project()
-  page_helpers.open_lists(station: twelve.station_text, neighbor: twelve.neighbor_text)
+  twelve = twelve_project()
+  open_lists(station: twelve.station_text, neighbor: twelve.neighbor_text)
 }
 
 fn lists(tab: BrowserTab) -> (Text, Text) {
@@ -180,7 +180,7 @@ fn lists(tab: BrowserTab) -> (Text, Text) {
 test "Ctrl+Z in a list takes back a pin, and leaves both lists" {
   tab = open_twelve()
   pasted = lists(tab)
-  page_helpers.pin(tab, 3, 3)
+  pin_lines(tab, 3, 3)
   tab.click(station_field)
   tab.press("ctrl+z")
   expect lists(tab) == pasted and rulings_shown(tab) == []
@@ -240,7 +240,7 @@ fn make_changes(tab: BrowserTab) -> List<List<Text>> {
   for deed in ["type", "pin", "set", "floor", "step", "paste"] {
     match deed {
       "type" => tab.press_in(station_field, "enter")
-      "pin" => page_helpers.pin(tab, 3, 3)
+      "pin" => pin_lines(tab, 3, 3)
       "set" => set(tab, travel_time, "5.0")
       "floor" => set(tab, "Floor for the neighbor", "none")
       "step" => tab.type("Give times to", "1 s")
@@ -276,7 +276,7 @@ test "in any setting or floor, Ctrl+Z drops typing that isn't in force, and only
   set_time_limit(120s)
   tab = open_twelve()
   before_pin = work_in(tab)
-  page_helpers.pin(tab, 3, 3)
+  pin_lines(tab, 3, 3)
   pinned = work_in(tab)
   for field in settings_and_floors {
     in_force = tab.value(field)
@@ -321,7 +321,7 @@ test "what Ctrl+Z has taken out of a setting or floor can be entered again" {
 
 test "the browser's own undo never gets at a list, from a dialog or by another key" {
   tab = open_twelve()
-  page_helpers.pin(tab, 3, 3)
+  pin_lines(tab, 3, 3)
   pinned = work_in(tab)
   tab.click("New lists")
   for key in ["ctrl+z", "ctrl+z", "ctrl+shift+z"] {

@@ -1,8 +1,6 @@
 import test_tabs { css }
-import ./page_helpers {
-  chance_pair_project, doubtful_project, open_lists, open_saved, path_starts, percent_in, set,
-  station_list,
-}
+import ./helpers/page { open_lists, open_saved, path_starts, percent_in, set }
+import ./helpers/projects { chance_pair_project, doubtful_project, station_list }
 
 with test_tabs
 

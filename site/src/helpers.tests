@@ -1,10 +1,7 @@
 import ./catalog
-import ./floors { Floor }
 import ./pairing { Pair, Pairing, Rulings }
-import ./project { Project }
 import ./settings { Settings }
 import ./sieve { Sieve }
-import ./stamps { minute, second }
 import ./stretches { Evidence }
 import ./volcano { Recipe, Swarm, Upset, Winter }
 
@@ -50,39 +47,4 @@ pub fn count_true(pairs: [Pair], winter: Winter) -> Int {
 
 pub fn count_shared(winter: Winter) -> Int {
   winter.truths.count(truth => truth.partner is not none)
-}
-
-// Returns the stamp of a time of day on 2025-11-03.
-pub fn stamp_at(time: Str) -> Int {
-  stamps.read_date_time("2025-11-03", time) else panic("{time} isn't a time")
-}
-
-pub data Line { stamp: Int, strength: Text }
-
-pub fn list_of(lines: [Line]) -> Text {
-  lines.map(it => "{stamps.plain(it.stamp)} {it.strength}").join("\n")
-}
-
-pub fn short_list() -> List<Line> {
-  times = """
-    00:10:07 00:23:41 01:01:19 01:08:52 01:40:03 02:27:36
-    03:42:14 04:05:48 04:11:25 05:00:57 05:19:09 06:16:33
-    """
-  times.words().list().map(time => Line { stamp: stamp_at(time), strength: "2" })
-}
-
-// The short list's tremors 30 s later, among weak ones that come at even intervals.
-pub fn long_list(weak: Size = 390, from: Str = "00:00:00", interval: Int = minute) -> List<Line> {
-  start = stamp_at(from)
-  lines = short_list().map(it => Line { ..it, stamp: it.stamp + 30 * second })
-    + List.filled_by(weak, at => Line { stamp: start + at * interval, strength: "0.5" })
-  lines.sorted_by(it => it.stamp)
-}
-
-pub fn unequal_project(
-  floor: Floor = :automatic,
-  station: [Line] = long_list(),
-  neighbor: [Line] = short_list(),
-) -> Project {
-  Project { station_text: list_of(station), neighbor_text: list_of(neighbor), station_floor: floor }
 }

@@ -1,7 +1,8 @@
 import csv
 import test_tabs { BrowserTab, css, role }
-import ./helpers { Line, long_list, short_list, stamp_at, unequal_project }
-import ./page_helpers { figures, fractional_project, headline, open_saved, set, settle }
+import ./helpers/lists { at_times }
+import ./helpers/page { figures, headline, open_saved, set, settle }
+import ./helpers/projects { strong_and_weak, strong_tremors, twelve_project, unequal_project }
 
 with test_tabs
 
@@ -88,7 +89,7 @@ test "a setting may have the decimal mark of the technician's language" {
 
 test "a list holds 20,000 tremors, and the page says how many of its clear ones aren't matched" {
   set_time_limit(120s)
-  station = long_list(weak: 19_989, from: "00:00:00.5", interval: 1000)
+  station = strong_and_weak(weak: 19_989, from: "00:00:00.5", interval: 1000)
   is_off = each(false, true)
   tab = open_saved(
     project: unequal_project(floor: if is_off { :off } else { :at(2.0) }, station: station)
@@ -191,7 +192,7 @@ fn exported(tab: BrowserTab) -> Text {
 fn is_187_faint(tab: BrowserTab) -> Text { csv.rows(exported(tab), ',')[187][11] }
 
 test "a faint tremor is paired only by a pin, which outlasts any floor" {
-  neighbor = short_list() + [Line { stamp: stamp_at("02:59:30"), strength: "2" }]
+  neighbor = strong_tremors() + at_times("02:59:30", strength: "2")
   tab = open_saved(project: unequal_project(floor: :at(2.0), neighbor: neighbor))
   expect figures(tab)[0] == "12 of 12" and is_187_faint(tab) == "yes"
 
@@ -224,7 +225,7 @@ fn choose_step(tab: BrowserTab, label: Str) {
 fn first_corrected(tab: BrowserTab) -> Text { tab.texts(css(".ledger tbody td:nth-child(3)"))[0] }
 
 test "the step is saved, Undo takes it back, and new lists start at 0.001 s" {
-  tab = open_saved(project: fractional_project())
+  tab = open_saved(project: twelve_project())
   expect tab.texts(css("#step option")) == ["0.001 s", "0.01 s", "0.1 s", "1 s"]
   choose_step(tab, "1 s")
   tab.reload()
@@ -246,7 +247,7 @@ test "the step is saved, Undo takes it back, and new lists start at 0.001 s" {
 }
 
 test "back at 0.001 s, the export is what it was before there were steps" {
-  tab = open_saved(project: fractional_project(step: :second))
+  tab = open_saved(project: twelve_project(step: :second))
   choose_step(tab, "0.001 s")
   expect exported(tab)
     == """

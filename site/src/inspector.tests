@@ -1,8 +1,8 @@
 import test_tabs { BrowserTab, css }
-import ./page_helpers {
-  choose, doubtful_project, figures, headline, open_lists, open_saved, path_starts, pin, set,
-  settle, station_list,
+import ./helpers/page {
+  choose, figures, headline, open_lists, open_saved, path_starts, pin_lines, set, settle,
 }
+import ./helpers/projects { doubtful_project, station_list }
 
 with test_tabs
 
@@ -35,7 +35,7 @@ test "a click chooses a tremor with its partner, and a click on nothing lets go"
 
 test "a pin that fits nothing is kept, in an unverified stretch, until it's undone" {
   tab = open_lists()
-  pin(tab, 6, 7)
+  pin_lines(tab, 6, 7)
   expect said(tab) == "Pinned. No other pair agrees with it."
   expect facts(tab, "station")[2..]
     == ["→ 2025-11-03 02:50:00.000 ±1.20 s", "Unverified: too few pairs"]
@@ -59,7 +59,7 @@ test "a pin that fits nothing is kept, in an unverified stretch, until it's undo
 
 test "a pin can't take another pin's tremor, or cross it" {
   tab = open_lists()
-  pin(tab, 3, 3)
+  pin_lines(tab, 3, 3)
   choose(tab, "neighbor", 4)
   expect said(tab) == "One of these is pinned to another, and a tremor can have only one partner."
   expect not tab.is_visible("Pin")
@@ -108,7 +108,7 @@ test "the choice follows its tremor when the list is edited, and goes when that'
 
 test "the keys undo and redo a pin, and Escape lets go of the choice" {
   tab = open_lists()
-  pin(tab, 3, 3)
+  pin_lines(tab, 3, 3)
   tab.press("ctrl+z")
   expect tab.is_visible("Pin")
   tab.press("ctrl+shift+z")

@@ -1,9 +1,8 @@
 import test_tabs { BrowserTab, css }
 import ./correction { Standing }
-import ./helpers { long_list, unequal_project }
-import ./page_helpers {
-  doubtful_project, figures, fractional_project, jump_back_project, open_example, open_lists,
-  open_saved, pin, set,
+import ./helpers/page { figures, open_example, open_lists, open_saved, pin_lines, set }
+import ./helpers/projects {
+  doubtful_project, jump_back_project, strong_and_weak, twelve_project, unequal_project,
 }
 
 with test_tabs
@@ -16,7 +15,7 @@ fn row(tab: BrowserTab, recorded: Str) -> List<Text> {
 
 test "the table shows each tremor's correction and standing" {
   tab = open_lists()
-  pin(tab, 10, 10)
+  pin_lines(tab, 10, 10)
   set(tab, "Pairs to verify a stretch", "8")
   expect tab.count(css(".ledger tbody tr")) == 10 and tab.is_visible("1–10 of 16")
   expect row(tab, "05:10:30") == [
@@ -44,7 +43,7 @@ test "the table shows each tremor's correction and standing" {
 }
 
 test "the table, the card and the summary go by the times in steps" {
-  tab = open_saved(project: fractional_project(step: :second))
+  tab = open_saved(project: twelve_project(step: :second))
 
   // Line 4 is rounded back by 0.499 s, and the upper median of the uncertainties is line 7's.
   expect figures(tab) == ["12 of 12", "12 of 12", "+30.5 s", "±0.77 s"]
@@ -138,7 +137,8 @@ test "from 1280 pixels up, both tables fit, with every reason and the longest of
 }
 
 test "both tables call a tremor faint, and can be filtered by that" {
-  var project = unequal_project(floor: :at(2.0), neighbor: long_list(weak: 30, from: "07:00:00"))
+  var project =
+    unequal_project(floor: :at(2.0), neighbor: strong_and_weak(weak: 30, from: "07:00:00"))
   project.neighbor_floor = :at(1.0)
   tab = open_saved(project: project)
   for (title, count) in [("Corrected times", 390), ("The neighbor's times", 30)] {

@@ -1,5 +1,6 @@
 import test_tabs { css }
-import ./page_helpers { figures, open_lists, open_saved, pin, set, settle, station_list }
+import ./helpers/page { figures, open_lists, open_saved, pin_lines, set, settle }
+import ./helpers/projects { station_list }
 
 with test_tabs
 
@@ -19,10 +20,10 @@ test "the log lists each stretch and break, and a click shows one close up" {
 
 test "a pin that stands alone is an unverified stretch, and every stranded pin is counted" {
   tab = open_saved()
-  pin(tab, 6, 7)
+  pin_lines(tab, 6, 7)
   expect tab.texts(css(".support"))
     == ["Unverified 5 pairs", "Unverified 1 pair", "Unverified 1 pair", "8 pairs"]
-  pin(tab, 16, 16)
+  pin_lines(tab, 16, 16)
   tab.type("Trusted neighbor", "5")
   settle()
   expect tab.has_text(css(".alert"), "2 pins are stranded")
@@ -30,8 +31,8 @@ test "a pin that stands alone is an unverified stretch, and every stranded pin i
 
 test "a pin whose line is deleted is reported, and holds again when the line is back" {
   tab = open_lists()
-  pin(tab, 6, 7)
-  pin(tab, 16, 16)
+  pin_lines(tab, 6, 7)
+  pin_lines(tab, 16, 16)
   tab.click(css(".rulings li:first-child .plain"))
   expect tab.texts(css(".facts strong")) == ["2025-11-03 02:00:30.000", "2025-11-03 02:50:00.000"]
 

@@ -1,5 +1,6 @@
 import random
 import ./helpers { count_shared, count_true, evidence_in, evidence_of, hard_winter, pinning }
+import ./helpers/lists { at_unix_seconds, list_of }
 import ./stamps { day, minute }
 import ./volcano { Recipe, Swarm, Truth, Upset, Winter, autumn }
 
@@ -45,7 +46,7 @@ test "one pin is enough for lists that are too short to have a rhythm" {
 }
 
 test "a pin at each end settles an even drumbeat" {
-  drumbeat = List.filled_by(200, at => "{at * 600}").join("\n")
+  drumbeat = list_of(at_unix_seconds(List.filled_by(200, at => at * 600)))
   pairs = find_pairs(evidence_of(drumbeat, drumbeat), pinning([(3, 0), (199, 196)])).pairs
   expect pairs == List.filled_by(197, at => Pair { station: at + 3, neighbor: at })
 }

@@ -1,10 +1,12 @@
-import test_tabs { BrowserTab, css, open_tab }
+import test_tabs { BrowserTab, css }
 import time
-import ./helpers { Line, long_list, short_list, stamp_at, unequal_project }
-import ./page_helpers {
-  chance_pair_project, choose, doubtful_project, fast_drift_project, scattered_project, figures,
-  fractional_project, headline, jump_back_project, neighbor_list, open_lists, open_saved, pin, set,
-  settle, station_list, two_places_project,
+import ./helpers { evidence_in }
+import ./helpers/lists { Heard, at_times, list_of, stamp_at }
+import ./helpers/page { choose, figures, headline, open_lists, open_saved, pin_lines, set, settle }
+import ./helpers/projects {
+  chance_pair_project, doubtful_project, fast_drift_project, jump_back_project, neighbor_list,
+  scattered_project, station_list, strong_and_weak, strong_tremors, twelve_project,
+  two_places_project, unequal_project,
 }
 import ./pairing { Pair }
 import ./project { Mark, Project }
@@ -15,7 +17,7 @@ import ./volcano { Recipe, Upset }
 
 test "the export has every tremor, with its time, uncertainty and standing" with test_tabs {
   tab = open_lists(station: "{station_list()}\n1762161630\nsmudge")
-  pin(tab, 10, 10)
+  pin_lines(tab, 10, 10)
   set(tab, "Pairs to verify a stretch", "8")
   tab.click("Export CSV")
   expect tab.is_visible("Exported 17 times. 10 are marked unverified. 1 line was left out.")
@@ -108,9 +110,9 @@ test "a chance pair next to a jump isn't verified, and nor is the tremor before 
 
 test "a pin next to a jump verifies its own side of it" with test_tabs {
   tab = open_saved(project: chance_pair_project())
-  pin(tab, 10, 9)
+  pin_lines(tab, 10, 9)
   expect unverified_lines(tab) == ["8: next to a jump", "9: next to a jump"]
-  pin(tab, 9, 8)
+  pin_lines(tab, 9, 8)
   expect unverified_lines(tab) == [] and figures(tab)[1] == "16 of 16"
 }
 
@@ -199,15 +201,15 @@ test "the export corrects faint tremors, and says which they are" with test_tabs
   tab = open_saved(project: unequal_project(floor: :at(2.0)))
   expect figures(tab)[..2] == ["12 of 12", "379 of 402"]
   file = export_rows(tab)
-  expect file.map(row => row[2]) == long_list().map(it => stamps.iso(it.stamp - 30_000))
-  expect file.map(row => row[11] == "yes") == long_list().map(it => it.strength == "0.5")
+  expect file.map(row => row[2]) == strong_and_weak().map(it => stamps.iso(it.stamp - 30_000))
+  expect file.map(row => row[11] == "yes") == strong_and_weak().map(it => it.strength == "0.5")
   expect file.all(row => row[10] == "")
   expect file[186].join(",")
     == "187,2025-11-03T03:00:00.000Z,2025-11-03T02:59:30.000Z,0.489,30.000,0.5,verified,,,no,,yes"
 }
 
 test "the neighbor's faint tremors make none of the station's faint" with test_tabs {
-  swapped = unequal_project(station: short_list(), neighbor: long_list())
+  swapped = unequal_project(station: strong_tremors(), neighbor: strong_and_weak())
   tab = open_saved(project: Project { ..swapped, neighbor_floor: :at(2.0) })
   expect figures(tab)[..2] == ["12 of 12", "12 of 12"]
   expect export_rows(tab).map(row => "{row[4]} {row[6]} {row[11]}") == ["-30.000 verified no"; 12]
@@ -302,7 +304,7 @@ test "a jump is only warned of if travel times could make it" with test_tabs {
 }
 
 test "at 1 s, every time is a whole second, and the message names the step" with test_tabs {
-  tab = open_saved(project: fractional_project(step: :second))
+  tab = open_saved(project: twelve_project(step: :second))
   file = export_rows(tab)
   expect tab.is_visible("Exported 12 times in steps of 1 s.")
   times = """
@@ -316,7 +318,7 @@ test "at 1 s, every time is a whole second, and the message names the step" with
 }
 
 test "at 0.1 s, every time has one decimal" with test_tabs {
-  tab = open_saved(project: fractional_project(step: :tenth))
+  tab = open_saved(project: twelve_project(step: :tenth))
   file = export_rows(tab)
   expect tab.is_visible("Exported 12 times in steps of 0.1 s.")
   expect [1, 2, 8, 10].map(line => "{file[line - 1][2][11..]}")
@@ -325,7 +327,7 @@ test "at 0.1 s, every time has one decimal" with test_tabs {
 }
 
 test "at 0.01 s, every time has two decimals" with test_tabs {
-  tab = open_saved(project: fractional_project(step: :hundredth))
+  tab = open_saved(project: twelve_project(step: :hundredth))
   file = export_rows(tab)
   expect tab.is_visible("Exported 12 times in steps of 0.01 s.")
   expect [1, 6, 8].map(line => "{file[line - 1][2][11..]}")
@@ -335,7 +337,7 @@ test "at 0.01 s, every time has two decimals" with test_tabs {
 
 test "a time that's rounded by more than its uncertainty is still verified" with test_tabs {
   is_coarse = each(false, true)
-  tab = open_saved(project: fractional_project(step: if is_coarse { :second } else { :thousandth }))
+  tab = open_saved(project: twelve_project(step: if is_coarse { :second } else { :thousandth }))
   set(tab, "That average is known to", "0")
   file = export_rows(tab)
   expect file[4][3] == if is_coarse { "0.843" } else { "0.343" }
@@ -343,15 +345,14 @@ test "a time that's rounded by more than its uncertainty is still verified" with
 }
 
 test "an unverified time is rounded into the next day, and keeps its note" with test_tabs {
-  late = Line { stamp: stamp_at("00:00:29.700") + stamps.day, strength: "" }
-  tab = open_saved(project: fractional_project(step: :second, extra: [late]))
+  late = Heard { stamp: stamp_at("00:00:29.700") + stamps.day }
+  tab = open_saved(project: twelve_project(step: :second, extra: [late]))
   expect export_rows(tab)[12][2..8]
     == ["2025-11-04T00:00:00Z", "3.582", "29.700", "", "unverified", "no pairs around it"]
 }
 
 test "a faint tremor is rounded like any other" with test_tabs {
-  weak = Line { stamp: stamp_at("03:00:30.678"), strength: "0.5" }
-  project = fractional_project(step: :tenth, extra: [weak])
+  project = twelve_project(step: :tenth, extra: at_times("03:00:30.678", strength: "0.5"))
   tab = open_saved(project: Project { ..project, station_floor: :at(2.0) })
   expect export_rows(tab)[6].join(",")
     == "7,2025-11-03T03:00:30.678Z,2025-11-03T03:00:00.7Z,0.511,29.978,0.5,verified,,,no,,yes"
@@ -359,8 +360,8 @@ test "a faint tremor is rounded like any other" with test_tabs {
 
 test "tremors in one step are exported in order, and the paired one keeps its place"
     with test_tabs {
-  close = ["01:40:33.600", "02:28:06.600"].map(it => Line { stamp: stamp_at(it), strength: "0.5" })
-  project = fractional_project(step: :second, extra: close)
+  close = at_times("01:40:33.600 02:28:06.600", strength: "0.5")
+  project = twelve_project(step: :second, extra: close)
   tab = open_saved(project: Project { ..project, station_floor: :at(2.0) })
   expect export_rows(tab)[4..8].map(row => "{row[2][11..]} {row[3]} {row[6]}: {row[7]}") == [
     "01:40:04Z 1.043 verified: ",
@@ -513,14 +514,13 @@ test "a file in steps keeps the order, and all that the file at 0.001 s says" (
     upsets: [Upset { on_day: 6.0, jump_seconds: F64(jump), seconds_a_day: 3.0 }],
   })
 
-  var station =
-    helpers.evidence_in(winter).station.map(it => Line { stamp: it.stamp, strength: "" })
+  var station = evidence_in(winter).station.map(it => Heard { stamp: it.stamp })
   for (place, delay) in echoes {
     at = Int(place) % station.size
-    station.insert(at + 1, Line { stamp: station[at].stamp + delay * step_ms / 256, strength: "" })
+    station.insert(at + 1, Heard { stamp: station[at].stamp + delay * step_ms / 256 })
   }
 
-  project = Project { station_text: helpers.list_of(station), neighbor_text: winter.neighbor }
+  project = Project { station_text: list_of(station), neighbor_text: winter.neighbor }
   (fine, coarse) = (Study(project), Study(Project { ..project, step }))
   expect story.warnings(coarse) == story.warnings(fine)
   expect story.chapters(coarse) == story.chapters(fine)

@@ -1,4 +1,5 @@
 import ./helpers { count_shared, count_true, hard_winter }
+import ./helpers/lists { at_unix_seconds, list_of }
 import ./volcano { Recipe, Swarm }
 
 fn proposals(station: Str, neighbor: Str) -> List<Pair> {
@@ -40,7 +41,7 @@ test "lists from different volcanoes give no pairs" {
 }
 
 test "an even drumbeat fits at every offset, so it gives no pairs" {
-  drumbeat = List.filled_by(each(12, 100, 400), at => "{at * 600}").join("\n")
+  drumbeat = list_of(at_unix_seconds(List.filled_by(each(12, 100, 400), at => at * 600)))
   expect proposals(drumbeat, drumbeat) == []
 }
 

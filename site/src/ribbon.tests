@@ -1,9 +1,8 @@
 import test_tabs { BrowserTab, css, wait }
-import ./helpers { unequal_project }
-import ./page_helpers {
-  choose, neighbor_list, open_example, open_lists, path_starts, percent_in, set, settle,
-  station_list,
+import ./helpers/page {
+  choose, open_example, open_lists, open_saved, path_starts, percent_in, set, settle,
 }
+import ./helpers/projects { neighbor_list, station_list, unequal_project }
 
 with test_tabs
 
@@ -138,14 +137,14 @@ test "a stronger tremor is drawn taller" {
 }
 
 test "the keyboard can find out which station is in which ear" {
-  tab = page_helpers.open_saved()
+  tab = open_saved()
   tab.press_in("As recorded", "shift+tab")
-  page_helpers.settle()
+  settle()
   expect tab.is_visible("The station is in your left ear, and its neighbor in your right")
 }
 
 test "faint tremors are ticks behind the clear ones, until one is pinned" {
-  tab = page_helpers.open_saved(project: unequal_project())
+  tab = open_saved(project: unequal_project())
   while tab.is_enabled("Zoom out") { tab.click("Zoom out") }
   drawn = [".faint", ".lone", ".paired"].map(it => path_starts(tab, ".station {it}").size)
   expect drawn == [390, 0, 12] and path_starts(tab, ".neighbor .faint") == []

@@ -1,5 +1,5 @@
 import ./examples { Example }
-import ./helpers { unequal_project }
+import ./helpers/projects { unequal_project }
 
 fn all_blips(study: Study) -> List<Blip> {
   blips(study, :station, sizes_of(study, :station), Framing { window: bounds(study), blend: 0.0 })

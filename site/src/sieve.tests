@@ -1,13 +1,15 @@
 import random
 import ./correction { Standing }
 import ./floors { Floor }
-import ./helpers { Line, list_of, long_list, short_list, stamp_at, unequal_project }
+import ./helpers { evidence_in }
+import ./helpers/lists { Heard, stamp_at }
+import ./helpers/projects { strong_and_weak, unequal_project }
+import ./line { Line }
 import ./project { Mark, Project, Side }
 import ./stamps { minute, second }
 import ./story
 import ./study { Study }
 import ./volcano { Recipe, Upset }
-import ./line
 
 fn lines_with(standing: Standing, study: Study) -> List<Int> {
   List
@@ -25,16 +27,16 @@ test "a floor that leaves the weak tremors clear finds no rhythm" {
 test "faint tremors are left out of the matching, and are still corrected and verified" {
   study = Study(unequal_project(floor: :at(2.0)))
   expect study.station_sieve.faint_count() == 390 and study.pairing.pairs.size == 12
-  expect study.corrections.map(it => it.time) == long_list().map(it => it.stamp - 30 * second)
+  expect study.corrections.map(it => it.time) == strong_and_weak().map(it => it.stamp - 30 * second)
   expect lines_with(:far_from_pairs, study) == lines(1, 11) + lines(391, 402)
   expect study.verified_count() == 379 and story.warnings(study) == []
 }
 
 test "tremors with no strength are clear, and 21 of those are too long a run" {
   last = each("02:49:00", "02:50:00")
-  station = long_list().map(it => {
+  station = strong_and_weak().map(it => {
     is_bare = stamp_at("02:30:00") <= it.stamp <= stamp_at(last)
-    if is_bare { Line { ..it, strength: "" } } else { it }
+    if is_bare { Heard { ..it, strength: "" } } else { it }
   })
 
   study = Study(unequal_project(floor: :at(2.0), station: station))
@@ -50,12 +52,12 @@ test "tremors with no strength are clear, and 21 of those are too long a run" {
 }
 
 test "a jump back among faint tremors is placed where their stamps go back" {
-  var station = long_list()
+  var station = strong_and_weak()
   for at in 186..station.size { station[at].stamp -= 10 * minute }
   study = Study(unequal_project(floor: :at(2.0), station: station))
   expect study.pairing.pairs.size == 12
   expect story.chapters(study).filter_map(it => it.jump()).map(ms => ms.round()) == [-600_000.0]
-  expect study.corrections.map(it => it.time) == long_list().map(it => it.stamp - 30 * second)
+  expect study.corrections.map(it => it.time) == strong_and_weak().map(it => it.stamp - 30 * second)
   counts = [Standing.near_break, :next_to_jump, :far_from_pairs, :verified].map(
     standing => lines_with(standing, study).size
   )
@@ -70,7 +72,7 @@ test "whether a list runs from the newest is judged on its faint tremors too" {
 }
 
 // The stamps of each stretch's pairs, and its line.
-fn fit_of(study: Study) -> List<(List<(Int, Int)>, line.Line)> {
+fn fit_of(study: Study) -> List<(List<(Int, Int)>, Line)> {
   (station, neighbor) = (study.evidence.station, study.evidence.neighbor)
   study.stretches.map(
     stretch => (
@@ -108,7 +110,7 @@ test "the pairs, stretches and warnings are those that deleting the faint lines 
     neighbor_floor: :at(there),
   }
 
-  evidence = helpers.evidence_in(winter)
+  evidence = evidence_in(winter)
   for station, truth in winter.truths {
     mark = Mark.of(Pair { station, neighbor: truth.partner else continue }, evidence)
     if rng.chance(0.03) { project.pin(mark) } else if rng.chance(0.05) { project.bar(mark) }
@@ -135,8 +137,8 @@ test "the pairs, stretches and warnings are those that deleting the faint lines 
 // Only the station hears the first 5,000, which have no strength.
 fn crowded_project() -> Project {
   start = stamp_at("00:00:00") - 5000 * minute
-  crowd = List.filled_by(5000, at => Line { stamp: start + at * minute, strength: "" })
-  unequal_project(floor: :at(2.0), station: crowd + long_list())
+  crowd = List.filled_by(5000, at => Heard { stamp: start + at * minute })
+  unequal_project(floor: :at(2.0), station: crowd + strong_and_weak())
 }
 
 test "past the first 5,000 clear tremors, only pinned ones are matched" {

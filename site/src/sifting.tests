@@ -2,7 +2,8 @@ import codec
 import random
 import sha256
 import ./examples { Example }
-import ./helpers { Line, count_shared, count_true, list_of, long_list, short_list, unequal_project }
+import ./helpers { count_shared, count_true }
+import ./helpers/projects { strong_and_weak, strong_tremors, unequal_project }
 import ./project { Project }
 import ./report
 import ./stamps { second }
@@ -23,13 +24,13 @@ test "Automatic finds the floor under the shared tremors, in whichever list has 
   expect floors_of(study) == (some(2.0), none) and study.station_sieve.faint_count() == 390
   expect report.as_csv(study) == report.as_csv(Study(unequal_project(floor: :at(2.0))))
 
-  swapped = Study(unequal_project(station: short_list(), neighbor: long_list()))
+  swapped = Study(unequal_project(station: strong_tremors(), neighbor: strong_and_weak()))
   expect floors_of(swapped) == (none, some(2.0)) and swapped.neighbor_sieve.faint_count() == 390
   expect swapped.pairing.pairs.size == 12 and swapped.verified_count() == 12
 }
 
 test "Automatic finds a floor for a few pairs, if they're most of the shorter list" {
-  study = Study(unequal_project(neighbor: short_list()[..7]))
+  study = Study(unequal_project(neighbor: strong_tremors()[..7]))
   expect study.station_sieve.floor == 2.0 and study.pairing.pairs.size == 7
 }
 
@@ -129,7 +130,7 @@ test "an automatic floor is on a list that's over twice the other, and gives mor
 }
 
 test "Automatic keeps 20,000 tremors within the 5,000" {
-  station = long_list(weak: 19_989, from: "00:00:00.5", interval: second)
+  station = strong_and_weak(weak: 19_989, from: "00:00:00.5", interval: second)
   study = Study(unequal_project(station: station))
   expect study.station_sieve.floor == 2.0 and study.pairing.pairs.size == 11
   expect study.corrections.size == 20_000 and study.verified_count() == 18_553

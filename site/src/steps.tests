@@ -1,5 +1,5 @@
 import time
-import ./helpers { stamp_at }
+import ./helpers/lists { stamp_at }
 import ./stamps { Stamp }
 
 expect [1249, 1250, 1251].map(it => Step.tenth.count_to(it)) == [12, 13, 13]

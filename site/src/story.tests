@@ -1,8 +1,10 @@
 import ./examples { Example }
-import ./helpers
-import ./page_helpers { two_places_project }
+import ./helpers { hard_winter }
+import ./helpers/lists { at_unix_seconds, later_by }
+import ./helpers/projects { project_with, two_places_project }
 import ./project { Project }
 import ./settings { Settings }
+import ./stamps { second }
 import ./volcano { Recipe }
 
 fn titles(study: Study) -> List<Text> { chapters(study).map(chapter => chapter.title()) }
@@ -37,11 +39,8 @@ test "the tremors on either side of a change of pace are verified" {
 
 // The neighbor's tremors, as a clock that's this many seconds ahead would list them.
 fn steady_clock(ahead: Int, count: Int = 9) -> Study {
-  seconds = [0, 700, 1900, 2300, 4400, 5000, 7700, 8000, 9500][..count]
-  Study(Project {
-    station_text: seconds.map(it => "{it + ahead}").join("\n"),
-    neighbor_text: seconds.map(it => "{it}").join("\n"),
-  })
+  neighbor = at_unix_seconds([0, 700, 1900, 2300, 4400, 5000, 7700, 8000, 9500][..count])
+  Study(project_with(later_by(ahead * second, neighbor), neighbor))
 }
 
 expect headline(steady_clock(0)) == "The clock kept time."
@@ -52,11 +51,8 @@ expect headline(steady_clock(5, count: 5))
 
 test "pairs in different stretches don't add up to enough" {
   seconds = [0, 700, 1900, 2300, 4400, 5000, 7700, 8000, 9500, 9900]
-  study = Study(Project {
-    station_text: seconds.map(it => "{it + if it < 5000 { 5 } else { 300 }}").join("\n"),
-    neighbor_text: seconds.map(it => "{it}").join("\n"),
-  })
-
+  stamped = seconds.map(it => it + if it < 5000 { 5 } else { 300 })
+  study = Study(project_with(at_unix_seconds(stamped), at_unix_seconds(seconds)))
   expect study.stretches.map(stretch => stretch.pairs.size) == [5, 5]
   expect headline(study) == "There are too few pairs to be sure what the clock did."
 }
@@ -132,7 +128,7 @@ test "a jump either way is warned of up to just twice the spread" {
 }
 
 test "swarms, bends and jumps don't bring on the warning about travel time" {
-  winter = helpers.hard_winter(each(0..40))
+  winter = hard_winter(each(0..40))
   expect not is_spread_too_tight(Study(Project {
     station_text: winter.station,
     neighbor_text: winter.neighbor,

@@ -1,11 +1,12 @@
 import ./floors { Floor }
+import ./helpers/lists { Heard, at_unix_seconds }
+import ./helpers/projects { project_with }
 import ./pairing { Pair }
 import ./project { Mark, Tag }
+import ./report
 import ./settings { Settings }
 import ./stamps { Stamp }
-import ./steps { Step }
 import ./volcano { Recipe, Swarm, Upset }
-import ./report
 
 fn mark(station_seconds: Int, neighbor_seconds: Int, repeat: Int = 0) -> Mark {
   Mark {
@@ -43,10 +44,8 @@ test "the latest ruling on a pair is the one that counts" {
 
 test "a pin that's 2 s late among 12 pairs moves the corrected times by its share" {
   seconds = [0, 700, 1900, 2300, 4400, 5000, 7700, 8000, 9500, 9900, 12_100, 13_000]
-  var project = Project {
-    station_text: seconds.map(it => "{it + if it == 7700 { 32 } else { 30 }}").join("\n"),
-    neighbor_text: seconds.map(it => "{it}").join("\n"),
-  }
+  stamped = seconds.map(it => it + if it == 7700 { 32 } else { 30 })
+  var project = project_with(at_unix_seconds(stamped), at_unix_seconds(seconds))
 
   project.pin(mark(7732, 7700))
   study = Study(project)
@@ -163,10 +162,8 @@ test "if a list is sorted after a jump back, no lone tremor is verified on the w
   expect found >= 10 and verified * 10 >= total * 6
 }
 
-fn listed(tremors: [(Stamp, i8?)]) -> Text {
-  tremors
-    .map(((stamp, strength)) => "{stamps.iso(stamp)} {strength.map(it => "{it}") else ""}")
-    .join("\n")
+fn as_heard(tremors: [(Stamp, i8?)]) -> List<Heard> {
+  tremors.map(((stamp, strength)) => Heard { stamp, strength: strength.map(it => "{it}") else "" })
 }
 
 // The claims say nothing about a call that panics, so this looks for one.
@@ -180,8 +177,7 @@ test "any lists, pins, floors, settings and step can be studied" (
   step: Step,
 ) {
   var project = Project {
-    station_text: listed(station),
-    neighbor_text: listed(neighbor),
+    ..project_with(as_heard(station), as_heard(neighbor)),
     settings,
     station_floor,
     neighbor_floor,

@@ -1,6 +1,7 @@
 import random
-import ./helpers { all_clear, evidence_in, evidence_of, hard_winter, pinning }
 import ./helpers/lists { at_unix_seconds, list_of }
+import ./helpers/parts { all_clear, evidence_of, pinning }
+import ./helpers/winters { evidence_in, hard_winter }
 import ./matching
 import ./pairing { Rulings }
 import ./volcano { Recipe, Swarm, Upset }

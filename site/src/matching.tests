@@ -1,6 +1,7 @@
 import random
-import ./helpers { count_shared, count_true, evidence_in, evidence_of, hard_winter, pinning }
 import ./helpers/lists { at_unix_seconds, list_of }
+import ./helpers/parts { evidence_of, pinning }
+import ./helpers/winters { count_shared, count_true, evidence_in, hard_winter }
 import ./stamps { day, minute }
 import ./volcano { Recipe, Swarm, Truth, Upset, Winter, autumn }
 

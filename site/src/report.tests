@@ -1,6 +1,5 @@
 import test_tabs { BrowserTab, css }
 import time
-import ./helpers { evidence_in }
 import ./helpers/lists { Heard, at_times, list_of, stamp_at }
 import ./helpers/page { choose, figures, headline, open_lists, open_saved, pin_lines, set, settle }
 import ./helpers/projects {
@@ -8,6 +7,7 @@ import ./helpers/projects {
   scattered_project, station_list, strong_and_weak, strong_tremors, twelve_project,
   two_places_project, unequal_project,
 }
+import ./helpers/winters { evidence_in, project_of }
 import ./pairing { Pair }
 import ./project { Mark, Project }
 import ./settings { Settings }
@@ -245,11 +245,7 @@ test "the export and its message have just the warnings that the page shows" wit
     upsets: [Upset { on_day: 0.0, seconds_a_day: if is_fast { 21.0 } else { 2.0 } }],
   })
 
-  tab = open_saved(project: Project {
-    station_text: winter.station,
-    neighbor_text: winter.neighbor,
-  })
-
+  tab = open_saved(project: project_of(winter))
   alerts = tab.texts(css(".alert")).join(" ")
   expect alerts.contains("Try raising “Most drift in a day”.") == is_fast
   expect alerts.contains("Try raising “One tremor may differ by”.") == is_wide
@@ -442,11 +438,7 @@ test "the export keeps the rules, whatever the clock did and whatever is pinned"
   })
 
   fewest_pairs = 3 + Int(extra_pairs) % 16
-  var project = Project {
-    station_text: winter.station,
-    neighbor_text: winter.neighbor,
-    settings: Settings { fewest_pairs },
-  }
+  var project = Project { ..project_of(winter), settings: Settings { fewest_pairs } }
 
   unpinned = Study(project)
   evidence = unpinned.evidence
@@ -520,7 +512,7 @@ test "a file in steps keeps the order, and all that the file at 0.001 s says" (
     station.insert(at + 1, Heard { stamp: station[at].stamp + delay * step_ms / 256 })
   }
 
-  project = Project { station_text: list_of(station), neighbor_text: winter.neighbor }
+  project = Project { ..project_of(winter), station_text: list_of(station) }
   (fine, coarse) = (Study(project), Study(Project { ..project, step }))
   expect story.warnings(coarse) == story.warnings(fine)
   expect story.chapters(coarse) == story.chapters(fine)
@@ -558,11 +550,7 @@ test "the largest lists go through the page, and come out near their true times"
     ],
   })
 
-  tab = open_saved(project: Project {
-    station_text: winter.station,
-    neighbor_text: winter.neighbor,
-  })
-
+  tab = open_saved(project: project_of(winter))
   tab.click("Export CSV")
   file = read_back(tab.downloads()[0].text())
   expect file.size == 20_000 and file.count(row => row.is_verified) >= 19_800

@@ -1,5 +1,5 @@
-import ./helpers { count_shared, count_true, hard_winter }
 import ./helpers/lists { at_unix_seconds, list_of }
+import ./helpers/winters { count_shared, count_true, hard_winter }
 import ./volcano { Recipe, Swarm }
 
 fn proposals(station: Str, neighbor: Str) -> List<Pair> {

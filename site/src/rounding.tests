@@ -1,5 +1,5 @@
 import ./correction { Standing }
-import ./helpers { pinning }
+import ./helpers/parts { pinning }
 
 fn sure(time: Int, uncertainty: Int) -> Correction {
   Correction { time, uncertainty, standing: :verified }

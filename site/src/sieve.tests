@@ -1,9 +1,9 @@
 import random
 import ./correction { Standing }
 import ./floors { Floor }
-import ./helpers { evidence_in }
 import ./helpers/lists { Heard, stamp_at }
 import ./helpers/projects { strong_and_weak, unequal_project }
+import ./helpers/winters { evidence_in, project_of }
 import ./line { Line }
 import ./project { Mark, Project, Side }
 import ./stamps { minute, second }
@@ -104,8 +104,7 @@ test "the pairs, stretches and warnings are those that deleting the faint lines 
 
   (here, there) = (F64(rng.below(12)) / 10.0, F64(rng.below(12)) / 10.0)
   var project = Project {
-    station_text: winter.station,
-    neighbor_text: winter.neighbor,
+    ..project_of(winter),
     station_floor: :at(here),
     neighbor_floor: :at(there),
   }
@@ -165,12 +164,7 @@ test "shared tremors that are past the limit bring on no warning" {
   set_time_limit(120s)
   winter = volcano.simulate_winter(Recipe { seed: 1, days: 200.0, tremors_a_day: 40.0 })
   side = Side.all[each(0..2)]
-  var project = Project {
-    station_text: winter.station,
-    neighbor_text: winter.neighbor,
-    station_floor: :at(0.6),
-    neighbor_floor: :at(0.4),
-  }
+  var project = Project { ..project_of(winter), station_floor: :at(0.6), neighbor_floor: :at(0.4) }
 
   project.floor(side) = :off
   study = Study(project)

@@ -2,18 +2,14 @@ import codec
 import random
 import sha256
 import ./examples { Example }
-import ./helpers { count_shared, count_true }
 import ./helpers/projects { strong_and_weak, strong_tremors, unequal_project }
+import ./helpers/winters { count_shared, count_true, project_of }
 import ./project { Project }
 import ./report
 import ./stamps { second }
 import ./story
 import ./study { Study }
-import ./volcano { Recipe, Swarm, Upset, Winter }
-
-fn project_of(winter: Winter) -> Project {
-  Project { station_text: winter.station, neighbor_text: winter.neighbor }
-}
+import ./volcano { Recipe, Swarm, Upset }
 
 fn floors_of(study: Study) -> (F64?, F64?) {
   (study.station_sieve.floor, study.neighbor_sieve.floor)

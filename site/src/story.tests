@@ -1,7 +1,7 @@
 import ./examples { Example }
-import ./helpers { hard_winter }
 import ./helpers/lists { at_unix_seconds, later_by }
 import ./helpers/projects { project_with, two_places_project }
+import ./helpers/winters { hard_winter, project_of }
 import ./project { Project }
 import ./settings { Settings }
 import ./stamps { second }
@@ -76,7 +76,7 @@ fn scattered(seed: Int, spread_seconds: F64, settings: Settings = Settings {}) -
     spread_seconds,
   })
 
-  Study(Project { station_text: winter.station, neighbor_text: winter.neighbor, settings })
+  Study(Project { ..project_of(winter), settings })
 }
 
 test "an allowance that's ten times too small is noticed, though the pairs that it lets in agree" {
@@ -129,10 +129,7 @@ test "a jump either way is warned of up to just twice the spread" {
 
 test "swarms, bends and jumps don't bring on the warning about travel time" {
   winter = hard_winter(each(0..40))
-  expect not is_spread_too_tight(Study(Project {
-    station_text: winter.station,
-    neighbor_text: winter.neighbor,
-  }))
+  expect not is_spread_too_tight(Study(project_of(winter)))
 }
 
 test "in the example of a station that hears ten times as many, Automatic finds the story" {

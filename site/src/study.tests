@@ -1,6 +1,7 @@
 import ./floors { Floor }
 import ./helpers/lists { Heard, at_unix_seconds }
 import ./helpers/projects { project_with }
+import ./helpers/winters { project_of }
 import ./pairing { Pair }
 import ./project { Mark, Tag }
 import ./report
@@ -70,7 +71,7 @@ test "a winter whose clock is reset to 1970 eight times is corrected in its reco
     }),
   })
 
-  study = Study(Project { station_text: winter.station, neighbor_text: winter.neighbor })
+  study = Study(project_of(winter))
   expect study.stretches.size == 9 and study.corrections.size == winter.truths.size
   for at, it in study.corrections {
     expect study.evidence.station[at].line == at + 1
@@ -83,7 +84,7 @@ test "a clock that ends the winter being reset at every tremor keeps its recorde
 
   // With a failing battery, each stamp is only the seconds since the station last woke.
   wakings = List.filled_by(130, at => "{at * 24_103 % 40_000}\n").join("")
-  study = Study(Project { station_text: autumn.station + wakings, neighbor_text: autumn.neighbor })
+  study = Study(Project { ..project_of(autumn), station_text: autumn.station + wakings })
   expect study.evidence.station.map(tremor => tremor.line)
     == List.filled_by(autumn.truths.size + 130, at => at + 1)
   for at in autumn.truths.size..study.corrections.size {
@@ -106,7 +107,7 @@ test "when a jump is found in a thick swarm, a chance pair leaves no verified ti
       upsets: [Upset { on_day: 1.02, jump_seconds, seconds_a_day: 0.0 }],
     })
 
-    study = Study(Project { station_text: winter.station, neighbor_text: winter.neighbor })
+    study = Study(project_of(winter))
 
     // With no pairs on one side, a jump can't be found, and the end of a list doesn't count as one.
     if study.stretches.size < 2 { continue }
@@ -143,8 +144,8 @@ test "if a list is sorted after a jump back, no lone tremor is verified on the w
     lines = winter.station.lines()
     recorded_at = List.filled_by(lines.size, at => at).sorted_by(at => lines[at])
     study = Study(Project {
+      ..project_of(winter),
       station_text: recorded_at.map(at => lines[at]).join("\n"),
-      neighbor_text: winter.neighbor,
       station_floor: floor,
     })
 

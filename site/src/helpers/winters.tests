@@ -1,9 +1,10 @@
-import ./catalog
-import ./pairing { Pair, Pairing, Rulings }
-import ./settings { Settings }
-import ./sieve { Sieve }
-import ./stretches { Evidence }
-import ./volcano { Recipe, Swarm, Upset, Winter }
+// Simulated winters, and how to measure a result against their truth.
+import ../pairing { Pair }
+import ../project { Project }
+import ../settings { Settings }
+import ../stretches { Evidence }
+import ../volcano { Recipe, Swarm, Upset, Winter }
+import ./parts { evidence_of }
 
 // A winter with a swarm, a bend, a jump back of 25 hours and a small jump forward.
 pub fn hard_winter(seed: Int) -> Winter {
@@ -21,24 +22,12 @@ pub fn hard_winter(seed: Int) -> Winter {
   })
 }
 
-pub fn evidence_of(station: Str, neighbor: Str, settings: Settings = Settings {}) -> Evidence {
-  Evidence {
-    station: catalog.read_station(station).tremors,
-    neighbor: catalog.read_neighbor(neighbor).tremors,
-    settings,
-  }
+pub fn project_of(winter: Winter) -> Project {
+  Project { station_text: winter.station, neighbor_text: winter.neighbor }
 }
 
 pub fn evidence_in(winter: Winter) -> Evidence {
   evidence_of(winter.station, winter.neighbor, settings: Settings { lag: 0.8 })
-}
-
-pub fn all_clear(evidence: Evidence) -> Sieve { Sieve(evidence.station, none, []) }
-
-pub fn pinning(pairs: [(Size, Size)]) -> Rulings {
-  var pins = Pairing()
-  for (station, neighbor) in pairs { pins.add(Pair { station, neighbor }) }
-  Rulings { pins }
 }
 
 pub fn count_true(pairs: [Pair], winter: Winter) -> Int {

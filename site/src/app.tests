@@ -1,6 +1,6 @@
-import csv
 import test_tabs { css, open_tab }
 import ./catalog
+import ./helpers/exports { export_rows }
 import ./helpers/page { figures, headline, open_example, open_lists, open_saved, set, settle }
 import ./helpers/projects { neighbor_list, station_list, twelve_project }
 import ./project { Project }
@@ -69,10 +69,10 @@ test "a quoted time keeps the fraction after its comma" {
   )
   tab = open_saved(project: twelve_written_as(form))
   expect tab.count(css(".problems")) == 0
-  tab.click("Export CSV")
-  eighth = csv.rows(tab.downloads()[0].text(), ',')[8]
-  expect eighth[1..3] == ["2025-11-03T04:06:18.995Z", "2025-11-03T04:05:48.995Z"]
-  expect eighth[5] == strength
+  eighth = export_rows(tab)[7]
+  expect eighth.cells(["recorded_time", "corrected_time"])
+    == ["2025-11-03T04:06:18.995Z", "2025-11-03T04:05:48.995Z"]
+  expect eighth.cell("strength") == strength
 }
 
 test "a date and a time in bare digits are named, and aren't taken for 1970" {

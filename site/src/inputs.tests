@@ -1,5 +1,5 @@
-import csv
 import test_tabs { BrowserTab, css, role }
+import ./helpers/exports { export_file, export_rows }
 import ./helpers/lists { at_times }
 import ./helpers/page { figures, headline, open_saved, set, settle }
 import ./helpers/projects { strong_and_weak, strong_tremors, twelve_project, unequal_project }
@@ -183,13 +183,8 @@ test "work that was saved before floors and steps opens whole, on Automatic and 
   expect tab.value(station_floor) == "Automatic" and tab.value(neighbor_floor) == "Automatic"
 }
 
-fn exported(tab: BrowserTab) -> Text {
-  tab.click("Export CSV")
-  tab.downloads().last()?.text() else panic("nothing was exported")
-}
-
 // Exports, and returns what the column `faint` has for line 187.
-fn is_187_faint(tab: BrowserTab) -> Text { csv.rows(exported(tab), ',')[187][11] }
+fn is_187_faint(tab: BrowserTab) -> Text { export_rows(tab)[186].cell("faint") }
 
 test "a faint tremor is paired only by a pin, which outlasts any floor" {
   neighbor = strong_tremors() + at_times("02:59:30", strength: "2")
@@ -249,7 +244,7 @@ test "the step is saved, Undo takes it back, and new lists start at 0.001 s" {
 test "back at 0.001 s, the export is what it was before there were steps" {
   tab = open_saved(project: twelve_project(step: :second))
   choose_step(tab, "0.001 s")
-  expect exported(tab)
+  expect export_file(tab)
     == """
       line,recorded_time,corrected_time,uncertainty_s,clock_error_s,strength,status,note,partner_time,pinned,warning,faint
       1,2025-11-03T00:10:37.000Z,2025-11-03T00:10:07.000Z,0.696,30.000,,verified,,2025-11-03T00:10:07.000Z,no,,no

@@ -1,5 +1,5 @@
 import test_tabs { BrowserTab, css }
-import time
+import ./helpers/exports { Exported, export_file, export_rows, rows_in, unverified_lines }
 import ./helpers/lists { Heard, at_times, list_of, stamp_at }
 import ./helpers/page { choose, figures, headline, open_lists, open_saved, pin_lines, set, settle }
 import ./helpers/projects {
@@ -19,10 +19,10 @@ test "the export has every tremor, with its time, uncertainty and standing" with
   tab = open_lists(station: "{station_list()}\n1762161630\nsmudge")
   pin_lines(tab, 10, 10)
   set(tab, "Pairs to verify a stretch", "8")
-  tab.click("Export CSV")
+  file = export_file(tab)
   expect tab.is_visible("Exported 17 times. 10 are marked unverified. 1 line was left out.")
-  expect tab.downloads().map(file => file.name) == ["corrected-times.csv"]
-  lines = tab.downloads()[0].text().trim().split_text("\r\n").list().map(line => "{line}")
+  expect tab.downloads().map(it => it.name) == ["corrected-times.csv"]
+  lines = file.trim().split_text("\r\n").list().map(line => "{line}")
   expect lines.size == 18
   expect lines[0]
     == "line,recorded_time,corrected_time,uncertainty_s,clock_error_s,strength,status,note,partner_time,pinned,warning,faint"
@@ -73,9 +73,8 @@ test "no change to the settings, the neighbor or the pins can be missed by an ex
 
 test "the export calls a time unverified, whatever the reason" with test_tabs {
   tab = open_saved(project: doubtful_project())
-  tab.click("Export CSV")
+  said = export_rows(tab).map(row => row.status_and_note())
   expect tab.is_visible("Exported 19 times. 12 are marked unverified.")
-  said = csv.rows(tab.downloads()[0].text(), ',')[1..].map(row => "{row[6]}: {row[7]}")
   expect said[..8].all(it => it == "unverified: too few pairs")
   expect said[8..13] == [
     "unverified: between two stretches",
@@ -87,25 +86,15 @@ test "the export calls a time unverified, whatever the reason" with test_tabs {
   expect said[13..18].all(it => it == "verified: ") and said[18] == "unverified: no pairs around it"
 }
 
-// Exports, and returns the rows below the headings.
-fn export_rows(tab: BrowserTab) -> List<List<Text>> {
-  tab.click("Export CSV")
-  file = tab.downloads().last() else panic("nothing was exported")
-  csv.rows(file.text(), ',')[1..]
-}
-
-fn unverified_lines(tab: BrowserTab) -> List<Text> {
-  export_rows(tab).filter(row => row[6] != "verified").map(row => "{row[0]}: {row[7]}")
-}
-
 test "a chance pair next to a jump isn't verified, and nor is the tremor before it" with test_tabs {
   tab = open_saved(project: chance_pair_project())
   expect headline(tab) == "The clock jumped once."
   expect unverified_lines(tab) == ["8: next to a jump", "9: next to a jump", "10: next to a jump"]
   expect figures(tab)[..2] == ["15 of 16", "13 of 16"]
   ninth = export_rows(tab)[8]
-  expect ninth[2] == "2025-11-03T04:05:00.000Z" and ninth[8] == ninth[2] and ninth[3] == "0.860"
-  expect export_rows(tab).all(row => row[10] == "")
+  expect ninth.cells(["corrected_time", "partner_time", "uncertainty_s"])
+    == ["2025-11-03T04:05:00.000Z", "2025-11-03T04:05:00.000Z", "0.860"]
+  expect export_rows(tab).all(row => row.cell("warning") == "")
 }
 
 test "a pin next to a jump verifies its own side of it" with test_tabs {
@@ -150,7 +139,7 @@ test "in a sorted list, a lone tremor whose stamp was shown twice isn't verified
   ]
   expect figures(tab)[1] == "16 of 22"
 
-  file = read_back(tab.downloads()[0].text())
+  file = export_rows(tab)
   for (line, corrected, other_side) in [
     (7, "01:55:00", "02:55:00"),
     (12, "04:21:00", "03:21:00"),
@@ -201,10 +190,12 @@ test "the export corrects faint tremors, and says which they are" with test_tabs
   tab = open_saved(project: unequal_project(floor: :at(2.0)))
   expect figures(tab)[..2] == ["12 of 12", "379 of 402"]
   file = export_rows(tab)
-  expect file.map(row => row[2]) == strong_and_weak().map(it => stamps.iso(it.stamp - 30_000))
-  expect file.map(row => row[11] == "yes") == strong_and_weak().map(it => it.strength == "0.5")
-  expect file.all(row => row[10] == "")
-  expect file[186].join(",")
+  expect file.map(row => row.cell("corrected_time"))
+    == strong_and_weak().map(it => stamps.iso(it.stamp - 30_000))
+  expect file.map(row => row.cell("faint") == "yes")
+    == strong_and_weak().map(it => it.strength == "0.5")
+  expect file.all(row => row.cell("warning") == "")
+  expect file[186].as_written()
     == "187,2025-11-03T03:00:00.000Z,2025-11-03T02:59:30.000Z,0.489,30.000,0.5,verified,,,no,,yes"
 }
 
@@ -212,12 +203,13 @@ test "the neighbor's faint tremors make none of the station's faint" with test_t
   swapped = unequal_project(station: strong_tremors(), neighbor: strong_and_weak())
   tab = open_saved(project: Project { ..swapped, neighbor_floor: :at(2.0) })
   expect figures(tab)[..2] == ["12 of 12", "12 of 12"]
-  expect export_rows(tab).map(row => "{row[4]} {row[6]} {row[11]}") == ["-30.000 verified no"; 12]
+  expect export_rows(tab).map(row => row.cells(["clock_error_s", "status", "faint"]).join(" "))
+    == ["-30.000 verified no"; 12]
 }
 
 // Returns each row's status and warning.
 fn statuses_and_warnings(tab: BrowserTab) -> List<Text> {
-  export_rows(tab).map(row => "{row[6]}: {row[10]}")
+  export_rows(tab).map(row => row.cells(["status", "warning"]).join(": "))
 }
 
 test "every row carries the warning about drift, and is still verified" with test_tabs {
@@ -261,7 +253,8 @@ test "the export and its message have just the warnings that the page shows" wit
     (false, false) => ""
   }
 
-  expect export_rows(tab).map(row => row[10]) == List.filled(winter.truths.size, "{warning}")
+  expect export_rows(tab).map(row => row.cell("warning"))
+    == List.filled(winter.truths.size, "{warning}")
   expect tab.has_text(css(".toast"), "warning") == (is_fast or is_wide)
   if warning != "" {
     expect tab.has_text(css(".toast"), "The file carries a warning: {warning}.")
@@ -270,7 +263,7 @@ test "the export and its message have just the warnings that the page shows" wit
 
 const small_jump = "a jump may be a change of travel time"
 
-fn warnings_in(file: [List<Text>]) -> List<Text> { file.map(row => row[10]) }
+fn warnings_in(file: [Exported]) -> List<Text> { file.map(row => row.cell("warning")) }
 
 test "a swarm from one place that passes for a jump is warned of, until it's allowed for"
     with test_tabs {
@@ -288,7 +281,7 @@ test "a swarm from one place that passes for a jump is warned of, until it's all
   expect warnings_in(export_rows(tab)) == [small_jump; 90]
   set(tab, "That average is known to", "1")
   expect warnings_in(export_rows(tab)) == [""; 90] and tab.count(css(".alert")) == 0
-  verified = read_back(tab.downloads()[2].text()).filter(row => row.is_verified)
+  verified = export_rows(tab).filter(row => row.is_verified)
   expect verified.size == 88 and verified.all(row => row.error.abs() <= row.uncertainty)
 }
 
@@ -299,6 +292,9 @@ test "a jump is only warned of if travel times could make it" with test_tabs {
   expect warnings_in(export_rows(tab)) == [small_jump; 90]
 }
 
+// The corrected time as it's written, without its date.
+fn time_of_day(row: Exported) -> Text { row.cell("corrected_time")[11..] }
+
 test "at 1 s, every time is a whole second, and the message names the step" with test_tabs {
   tab = open_saved(project: twelve_project(step: :second))
   file = export_rows(tab)
@@ -307,9 +303,10 @@ test "at 1 s, every time is a whole second, and the message names the step" with
     00:10:07 00:23:41 01:01:19 01:08:52 01:40:04 02:27:37
     03:42:15 04:05:49 04:11:25 05:00:57 05:19:10 06:00:00
     """
-  expect file.map(row => row[2]) == times.words().list().map(it => "2025-11-03T{it}Z")
-  expect file.all(row => row[6] == "verified") and file[11][3] == "1.132"
-  expect file[4].join(",")
+  expect file.map(row => row.cell("corrected_time"))
+    == times.words().list().map(it => "2025-11-03T{it}Z")
+  expect file.all(row => row.is_verified) and file[11].cell("uncertainty_s") == "1.132"
+  expect file[4].as_written()
     == "5,2025-11-03T01:40:33.500Z,2025-11-03T01:40:04Z,1.043,29.500,,verified,,2025-11-03T01:40:03.500Z,no,,no"
 }
 
@@ -317,18 +314,20 @@ test "at 0.1 s, every time has one decimal" with test_tabs {
   tab = open_saved(project: twelve_project(step: :tenth))
   file = export_rows(tab)
   expect tab.is_visible("Exported 12 times in steps of 0.1 s.")
-  expect [1, 2, 8, 10].map(line => "{file[line - 1][2][11..]}")
+  expect [1, 2, 8, 10].map(line => time_of_day(file[line - 1]))
     == ["00:10:07.0Z", "00:23:41.2Z", "04:05:49.0Z", "05:00:57.1Z"]
-  expect file[2][2..5] == ["2025-11-03T01:01:19.3Z", "0.651", "29.950"]
+  expect file[2].cells(["corrected_time", "uncertainty_s", "clock_error_s"])
+    == ["2025-11-03T01:01:19.3Z", "0.651", "29.950"]
 }
 
 test "at 0.01 s, every time has two decimals" with test_tabs {
   tab = open_saved(project: twelve_project(step: :hundredth))
   file = export_rows(tab)
   expect tab.is_visible("Exported 12 times in steps of 0.01 s.")
-  expect [1, 6, 8].map(line => "{file[line - 1][2][11..]}")
+  expect [1, 6, 8].map(line => time_of_day(file[line - 1]))
     == ["00:10:07.00Z", "02:27:36.74Z", "04:05:49.00Z"]
-  expect file[6][2..5] == ["2025-11-03T03:42:14.75Z", "0.515", "29.995"]
+  expect file[6].cells(["corrected_time", "uncertainty_s", "clock_error_s"])
+    == ["2025-11-03T03:42:14.75Z", "0.515", "29.995"]
 }
 
 test "a time that's rounded by more than its uncertainty is still verified" with test_tabs {
@@ -336,21 +335,21 @@ test "a time that's rounded by more than its uncertainty is still verified" with
   tab = open_saved(project: twelve_project(step: if is_coarse { :second } else { :thousandth }))
   set(tab, "That average is known to", "0")
   file = export_rows(tab)
-  expect file[4][3] == if is_coarse { "0.843" } else { "0.343" }
-  expect file.map(row => row[6]) == ["verified"; 12]
+  expect file[4].cell("uncertainty_s") == if is_coarse { "0.843" } else { "0.343" }
+  expect file.map(row => row.cell("status")) == ["verified"; 12]
 }
 
 test "an unverified time is rounded into the next day, and keeps its note" with test_tabs {
   late = Heard { stamp: stamp_at("00:00:29.700") + stamps.day }
   tab = open_saved(project: twelve_project(step: :second, extra: [late]))
-  expect export_rows(tab)[12][2..8]
-    == ["2025-11-04T00:00:00Z", "3.582", "29.700", "", "unverified", "no pairs around it"]
+  expect export_rows(tab)[12].as_written()
+    == "13,2025-11-04T00:00:29.700Z,2025-11-04T00:00:00Z,3.582,29.700,,unverified,no pairs around it,,no,,no"
 }
 
 test "a faint tremor is rounded like any other" with test_tabs {
   project = twelve_project(step: :tenth, extra: at_times("03:00:30.678", strength: "0.5"))
   tab = open_saved(project: Project { ..project, station_floor: :at(2.0) })
-  expect export_rows(tab)[6].join(",")
+  expect export_rows(tab)[6].as_written()
     == "7,2025-11-03T03:00:30.678Z,2025-11-03T03:00:00.7Z,0.511,29.978,0.5,verified,,,no,,yes"
 }
 
@@ -359,7 +358,8 @@ test "tremors in one step are exported in order, and the paired one keeps its pl
   close = at_times("01:40:33.600 02:28:06.600", strength: "0.5")
   project = twelve_project(step: :second, extra: close)
   tab = open_saved(project: Project { ..project, station_floor: :at(2.0) })
-  expect export_rows(tab)[4..8].map(row => "{row[2][11..]} {row[3]} {row[6]}: {row[7]}") == [
+  rows = export_rows(tab)[4..8]
+  expect rows.map(it => "{time_of_day(it)} {it.cell("uncertainty_s")} {it.status_and_note()}") == [
     "01:40:04Z 1.043 verified: ",
     "01:40:05Z 1.943 unverified: out of order",
     "02:27:36Z 1.097 unverified: out of order",
@@ -368,33 +368,6 @@ test "tremors in one step are exported in order, and the paired one keeps its pl
   expect tab.is_visible("Exported 14 times in steps of 1 s. 2 are marked unverified.")
   expect figures(tab)[..2] == ["12 of 12", "12 of 14"]
   expect tab.count(css(".error-chart rect.unverified")) == 1
-}
-
-// What a reader of the file finds in a row, with its times in milliseconds.
-data Exported {
-  line: Int,
-  recorded: Int,
-  corrected: Int,
-  uncertainty: Int,
-  error: Int,
-  partner: Int?,
-  is_verified: Bool,
-  note: Text,
-  is_pinned: Bool,
-}
-
-fn read_back(file: Str) -> List<Exported> {
-  csv.rows(file, ',')[1..].map(row => Exported {
-    line: row[0].to_int() else panic("no line"),
-    recorded: time.parse(row[1])?.ms() else panic("no recorded time"),
-    corrected: time.parse(row[2])?.ms() else panic("no corrected time"),
-    uncertainty: row[3].replace(".", "").to_int() else panic("no uncertainty"),
-    error: row[4].replace(".", "").to_int() else panic("no clock error"),
-    partner: time.parse(row[8])?.ms(),
-    is_verified: row[6] == "verified",
-    note: row[7],
-    is_pinned: row[9] == "yes",
-  })
 }
 
 // Walks away from each jump that the page reports, on both sides, and returns the lines it passes.
@@ -453,7 +426,7 @@ test "the export keeps the rules, whatever the clock did and whatever is pinned"
   }
 
   study = Study(project)
-  file = read_back(as_csv(study))
+  file = rows_in(as_csv(study))
   expect file.map(row => row.line) == List.filled_by(winter.truths.size, at => at + 1)
   for at in 1..file.size { expect file[at - 1].corrected < file[at].corrected }
   partners = file.filter_map(row => row.partner)
@@ -517,7 +490,7 @@ test "a file in steps keeps the order, and all that the file at 0.001 s says" (
   expect story.warnings(coarse) == story.warnings(fine)
   expect story.chapters(coarse) == story.chapters(fine)
 
-  (before, after) = (read_back(as_csv(fine)), read_back(as_csv(coarse)))
+  (before, after) = (rows_in(as_csv(fine)), rows_in(as_csv(coarse)))
   expect after.size == before.size
   for at, row in after {
     was = before[at]
@@ -551,8 +524,7 @@ test "the largest lists go through the page, and come out near their true times"
   })
 
   tab = open_saved(project: project_of(winter))
-  tab.click("Export CSV")
-  file = read_back(tab.downloads()[0].text())
+  file = export_rows(tab)
   expect file.size == 20_000 and file.count(row => row.is_verified) >= 19_800
   expect tab.has_text(css(".toast"), "{winter.truths.size - 20_000} lines were left out.")
   for at, row in file {
@@ -563,8 +535,7 @@ test "the largest lists go through the page, and come out near their true times"
 
   tab.type("Give times to", "1 s")
   settle()
-  tab.click("Export CSV")
-  in_seconds = read_back(tab.downloads()[1].text())
+  in_seconds = export_rows(tab)
   expect in_seconds.size == 20_000 and in_seconds.count(row => row.is_verified) >= 19_800
   for at, row in in_seconds {
     expect row.corrected % 1000 == 0 and (at == 0 or in_seconds[at - 1].corrected < row.corrected)

@@ -1,6 +1,6 @@
-import test_tabs { css }
+import test_tabs { BrowserTab, css }
 import ./helpers/page { open_lists, open_saved, path_starts, percent_in, set }
-import ./helpers/projects { chance_pair_project, doubtful_project, station_list }
+import ./helpers/projects { chance_pair_project, doubtful_project, jump_back_project, station_list }
 
 with test_tabs
 
@@ -8,7 +8,7 @@ with test_tabs
 fn across(minutes: F64) -> F64 { (minutes - 10.0 + 7.95) / 545.9 * 1000.0 }
 
 // Returns how far down the axis puts one of its labels.
-fn down(tab: test_tabs.BrowserTab, label: Str) -> F64 {
+fn down(tab: BrowserTab, label: Str) -> F64 {
   at = tab.texts(css(".error-axis text")).find(label) else panic("the axis has no {label}")
   percent_in(tab, ".error-axis text:nth-of-type({at + 1})", "y") * 10.0
 }
@@ -77,15 +77,25 @@ test "a pair that's late is drawn above the others" {
   expect ((dots[4].1 - down(tab, "0")) / per_second).is_near(0.6, 0.01)
 }
 
-test "every unverified tremor is shaded, whatever the reason" {
-  tab = open_saved(project: doubtful_project())
+// Expects just these periods to be shaded. The chart runs from minute 10 to minute `last`, with
+// 1.5% more at each end.
+fn expect_shaded(tab: BrowserTab, periods: [(F64, F64)], last: F64) {
   shade = ".error-chart rect.unverified"
-  expect tab.count(css(shade)) == 3
-
-  // The last tremor is at minute 549.5, so here the chart is 555.7 minutes wide.
-  for at, (from, to) in [(10.0, 300.0), (300.0, 319.0), (540.0, 549.5)] {
+  (margin, percent) = (0.015 * (last - 10.0), 0.0103 * (last - 10.0))
+  expect tab.count(css(shade)) == periods.size
+  for at, (from, to) in periods {
     one = "{shade}:nth-of-type({at + 1})"
-    expect percent_in(tab, one, "x").is_near((from - 10.0 + 8.09) / 5.557, 0.02)
-    expect percent_in(tab, one, "width").is_near((to - from) / 5.557, 0.02)
+    expect percent_in(tab, one, "x").is_near((from - 10.0 + margin) / percent, 0.02)
+    expect percent_in(tab, one, "width").is_near((to - from) / percent, 0.02)
   }
+}
+
+test "every unverified tremor is shaded, whatever the reason" {
+  doubtful = open_saved(project: doubtful_project())
+  expect_shaded(doubtful, [(10.0, 300.0), (300.0, 319.0), (540.0, 549.5)], 549.5)
+
+  // Each period reaches to the verified times round it. The second is the one next to the jump.
+  sorted = open_saved(project: jump_back_project(is_sorted: true))
+  periods = [(105.0, 147.0), (147.0, 251.0), (251.0, 273.0), (273.0, 300.0), (300.0, 308.0)]
+  expect_shaded(sorted, periods, 465.0)
 }

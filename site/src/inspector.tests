@@ -2,7 +2,7 @@ import test_tabs { BrowserTab, css }
 import ./helpers/page {
   choose, figures, headline, open_lists, open_saved, path_starts, pin_lines, set, settle,
 }
-import ./helpers/projects { doubtful_project, station_list }
+import ./helpers/projects { doubtful_project, jump_back_project, station_list }
 
 with test_tabs
 
@@ -133,4 +133,9 @@ test "a chosen tremor says why it's unverified, whatever the reason" {
     "Unverified: no pairs around it",
   ]
   expect figures(tab)[1] == "7 of 19"
+
+  sorted = open_saved(project: jump_back_project(is_sorted: true))
+  choose(sorted, "station", 12)
+  expect facts(sorted, "station")[2..]
+    == ["→ 2025-11-03 04:21:00.000 ±1 h", "Unverified: stamp shown twice"]
 }

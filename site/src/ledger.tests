@@ -77,6 +77,9 @@ test "the table calls a time unverified, whatever the reason" {
   tab.click("Next page")
   expect tab.texts(status)[..3] == ["Verified", "Unverified: out of order", "Verified"]
   expect tab.texts(status)[8] == "Unverified: no pairs around it"
+
+  sorted = open_saved(project: jump_back_project(is_sorted: true))
+  expect sorted.texts(status)[5..7] == ["Verified", "Unverified: stamp shown twice"]
 }
 
 // Whether all of the table is in the window, with nothing in it cut off or left to scroll to.
@@ -107,8 +110,6 @@ test "at 1280 pixels, the example's unverified times show every column and their
 
 test "from 1280 pixels up, both tables fit, with every reason and the longest of each figure" {
   set_time_limit(120s)
-
-  // A list with a mistyped stamp steps back, so it takes another to have a stamp shown twice.
   is_sorted = each(false, true)
   var project = if is_sorted { jump_back_project(is_sorted: true) } else { doubtful_project() }
   strength = " -0.0000012345678901234567"

@@ -84,6 +84,10 @@ test "the export calls a time unverified, whatever the reason" with test_tabs {
     "verified: ",
   ]
   expect said[13..18].all(it => it == "verified: ") and said[18] == "unverified: no pairs around it"
+
+  sorted = open_saved(project: jump_back_project(is_sorted: true))
+  expect export_rows(sorted)[5..7].map(row => row.status_and_note())
+    == ["verified: ", "unverified: stamp shown twice"]
 }
 
 test "a chance pair next to a jump isn't verified, and nor is the tremor before it" with test_tabs {
@@ -152,8 +156,6 @@ test "in a sorted list, a lone tremor whose stamp was shown twice isn't verified
   }
 
   expect file.count(row => row.uncertainty < 1000) == 18
-  expect tab.texts(css(".ledger tbody td:last-child"))[5..7]
-    == ["Verified", "Unverified: stamp shown twice"]
 }
 
 test "in the order of recording, the same stamps leave no doubt" {

@@ -1,9 +1,11 @@
 // The made-up projects that tests share. Their times are on 2025-11-03.
+import ../correction { Standing }
 import ../floors { Floor }
 import ../project { Project }
 import ../settings { Settings }
 import ../stamps { minute, second }
 import ../steps { Step }
+import ../study { Study }
 import ./lists { Heard, at_ms_past_midnight, at_times, in_order, later_by, list_of, stamp_at }
 
 pub fn project_with(station: [Heard], neighbor: [Heard]) -> Project {
@@ -33,9 +35,9 @@ pub fn usual_project() -> Project {
   Project { station_text: station_list(), neighbor_text: neighbor_list() }
 }
 
-// The usual lists, with a tremor for each reason to be unverified, since it takes eight pairs here.
-// Lines 1 to 8 have too few, line 9 is between the stretches, line 10 is the first pair after the
-// jump, line 12 is mistyped, and 19 is past the end.
+// The usual lists, with a tremor for each reason to be unverified but "stamp shown twice". It takes
+// eight pairs here, so lines 1 to 8 have too few. Line 9 is between the stretches, line 10 is the
+// first pair after the jump, line 12 is mistyped, and 19 is past the end.
 pub fn doubtful_project() -> Project {
   var lines = station_list().lines().map(line => "{line}")
   lines.insert(8, "{monday + 235 * 60} 1.5")
@@ -63,7 +65,8 @@ pub fn chance_pair_project() -> Project {
 }
 
 // The clock goes back an hour just before 04:05, and only the station hears the tremors that it
-// stamps 01:45, 01:55, 04:03 and 04:08.
+// stamps 01:45, 01:55, 04:03 and 04:08. Once it's sorted, lines 7, 12, 14 and 16 are "stamp shown
+// twice", and lines 9 and 10 are next to the jump.
 pub fn jump_back_project(is_sorted: Bool) -> Project {
   recorded = at_times("""
     00:10:00 00:23:00 01:01:00 01:08:00 01:40:00 01:45:00 01:55:00 02:27:00 02:52:00 03:21:00
@@ -75,6 +78,14 @@ pub fn jump_back_project(is_sorted: Bool) -> Project {
     04:05:00 04:11:00 04:33:00 05:00:00 05:19:00 06:16:00 06:50:00 07:32:00 07:45:00
     """)
   project_with(if is_sorted { in_order(recorded) } else { recorded }, neighbor)
+}
+
+// A list with a mistyped stamp steps back, so it takes another to have a stamp shown twice. The
+// tests that say "whatever the reason" use both, and a new reason has to be added to one of them.
+test "the doubtful project and the sorted jump back have every reason between them" {
+  projects = [doubtful_project(), jump_back_project(is_sorted: true)]
+  standings = projects.flat_map(project => Study(project).corrections.map(it => it.standing))
+  expect Standing.all.all(standing => standings.has(standing))
 }
 
 // The clock gains a second an hour, which is 24 s a day.

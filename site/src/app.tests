@@ -1,8 +1,9 @@
 import test_tabs { css, open_tab }
 import ./catalog
 import ./helpers/exports { export_rows }
+import ./helpers/lists { list_of }
 import ./helpers/page { figures, headline, open_example, open_lists, open_saved, set, settle }
-import ./helpers/projects { neighbor_list, station_list, twelve_project }
+import ./helpers/projects { neighbor_list, station_list, the_twelve, twelve_project }
 import ./project { Project }
 import ./stamps
 
@@ -114,6 +115,18 @@ test "a list that runs from the newest is turned round, and the page says so" {
   expect figures(tab)[..2] == ["15 of 16", "14 of 16"]
 }
 
+test "the neighbor's list is sorted without asking, and may be pasted first" {
+  tab = open_lists(station: "", neighbor: list_of(the_twelve().reversed()))
+  expect headline(tab) == "Now paste the station's list."
+  expect tab.texts(css(".neighbor .report"))
+    == ["12 tremors, 3 Nov 2025 – 3 Nov 2025. It wasn't in order, so it's sorted by time."]
+  expect tab.count(css(".inputs [type=checkbox]")) == 0
+  tab.paste("Station to correct", twelve_project().station_text)
+  settle()
+  expect figures(tab)[..2] == ["12 of 12", "12 of 12"]
+  expect headline(tab) == "The clock was 30.0 s ahead."
+}
+
 test "each setting changes the result, and one that's out of range is refused" {
   tab = open_lists()
   set(tab, "Tremors reach the station later by", "-4")
@@ -138,6 +151,18 @@ test "a list can come from a file" {
   settle()
   expect tab.is_visible("That file couldn't be read as UTF-8 text.")
   expect figures(tab)[0] == "15 of 16"
+}
+
+test "a file of over 8,000,000 bytes is refused, and both lists stay" {
+  set_time_limit(120s)
+  twelve = twelve_project()
+  tab = open_saved(project: twelve)
+  tab.add_file("huge.txt", "text/plain", "1".repeat(8_000_001).bytes)
+  tab.type("Open a file for the station", "huge.txt")
+  settle()
+  expect tab.is_visible("That file is too large to be a list of tremors.")
+  expect tab.value("Station to correct") == twelve.station_text
+  expect tab.value("Trusted neighbor") == twelve.neighbor_text
 }
 
 test "lists outlast a reload, and Undo brings back ones that were replaced" {

@@ -1,3 +1,5 @@
+import ./helpers/lists { stamp_at }
+
 // 2026-11-03 04:05:06.250 UTC.
 const morning = 1_793_678_706_250
 
@@ -84,6 +86,13 @@ test "an offset that stands apart from its time isn't taken for a strength" {
 test "a time in Hawaii or New Zealand isn't read as one in UTC" {
   line = each("2026-11-02 18:05:06.25 -1000", "2026-11-03 17:05:06.25 +1300")
   expect read_neighbor(line) == Catalog { problems: [Problem { line: 1, fault: :unclear_offset }] }
+}
+
+test "+1 after a time is a strength, and UTC is a strength that isn't a number" {
+  expect read_station("2025-11-03 04:06:18.995 +1\n2025-11-03 04:06:18.995 UTC") == Catalog {
+    tremors: [Tremor { stamp: stamp_at("04:06:18.995"), strength: 1.0, line: 1 }],
+    problems: [Problem { line: 2, fault: :no_strength }],
+  }
 }
 
 test "a time with any offset is read rightly or named, however the offset is written" {
@@ -241,6 +250,23 @@ test "a number after a lone comma is a strength, as in a CSV" {
 test "a quoted comma isn't guessed at unless it's in the time, and more cells aren't joined" {
   line =
     each(`2026-11-03 04:05:06.25,"1,500"`, `1793678706,"1,500"`, `2026-11-03,"04:05:06,25",2,10`)
+  expect read_station(line) == Catalog { problems: [Problem { line: 1, fault: :too_many_fields }] }
+}
+
+test "what a comma means goes by the rest of its line" {
+  (line, time, strength) = each(
+    (`2025-11-03,"04:06:18,995",,5`, "04:06:18.995", 5.0),
+    ("1762142778,995;2", "04:06:18.995", 2.0),
+    ("1762142778,995", "04:06:18.000", 995.0),
+    ("3.11.2025,04:06:18,995", "04:06:18.000", 995.0),
+    ("2025-11-03 04:06:18.995\t1,500", "04:06:18.995", 1.5),
+  )
+  expect read_station(line)
+    == Catalog { tremors: [Tremor { stamp: stamp_at(time), strength, line: 1 }] }
+}
+
+test "two cells after a quoted time aren't joined into a strength" {
+  line = each(`2025-11-03,"04:06:18,995","1","5"`, `"2025-11-03 04:06:18.995",1,5`)
   expect read_station(line) == Catalog { problems: [Problem { line: 1, fault: :too_many_fields }] }
 }
 

@@ -221,6 +221,20 @@ test "Ctrl+Z in a setting takes back the change, or else just the typing" {
   expect tab.value(travel_time) == "0" and lists(tab) == pasted
 }
 
+test "Ctrl+Shift+Z in a setting redoes, and leaves the typing to be entered" {
+  tab = open_twelve()
+  pin_lines(tab, 3, 3)
+  tab.click("Undo")
+  tab.type(travel_time, "7")
+  tab.press("ctrl+shift+z")
+  settle()
+  expect rulings_shown(tab).size == 1 and tab.value(travel_time) == "7"
+  expect headline(tab) == "The clock was 30.0 s ahead."
+  tab.press("enter")
+  settle()
+  expect headline(tab) == "The clock was 23.0 s ahead."
+}
+
 const settings_and_floors: List<Text> = [
   "Floor for the station", "Floor for the neighbor", travel_time, "That average is known to",
   "One tremor may differ by", "Most drift in a day", "Pairs to verify a stretch",

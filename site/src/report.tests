@@ -158,6 +158,25 @@ test "in a sorted list, a lone tremor whose stamp was shown twice isn't verified
   expect file.count(row => row.uncertainty < 1000) == 18
 }
 
+test "a sorted list that runs from the newest has the same stamps shown twice" with test_tabs {
+  var project = jump_back_project(is_sorted: true)
+  project.station_text = project.station_text.lines().reversed().join("\n")
+  tab = open_saved(project: project)
+  expect unverified_lines(tab) == [
+    "16: stamp shown twice",
+    "14: next to a jump",
+    "13: next to a jump",
+    "11: stamp shown twice",
+    "9: stamp shown twice",
+    "7: stamp shown twice",
+  ]
+
+  file = export_rows(tab)
+  expect file.map(row => row.line) == List.filled_by(22, at => 22 - at)
+  expect file[11].cells(["line", "corrected_time", "uncertainty_s"])
+    == ["11", "2025-11-03T04:21:00.000Z", "3601.011"]
+}
+
 test "in the order of recording, the same stamps leave no doubt" {
   expect as_csv(Study(jump_back_project(is_sorted: false)))
     == """
@@ -292,6 +311,16 @@ test "a jump is only warned of if travel times could make it" with test_tabs {
   expect tab.is_visible("Jumped forward 2.40 s") and warnings_in(export_rows(tab)) == [""; 90]
   set(tab, "One tremor may differ by", "1.5")
   expect warnings_in(export_rows(tab)) == [small_jump; 90]
+}
+
+test "a small jump among scattered pairs gets both warnings" with test_tabs {
+  tab = open_saved(project: two_places_project(-800, 800, scatter: 700))
+  expect tab.is_visible("Jumped forward 1.57 s") and tab.count(css(".alert")) == 2
+  both = "travel times vary more than allowed; {small_jump}"
+  expect warnings_in(export_rows(tab)) == List.filled(90, "{both}")
+  expect tab.is_visible(
+    "Exported 90 times. 2 are marked unverified. The file carries a warning: {both}."
+  )
 }
 
 // The corrected time as it's written, without its date.

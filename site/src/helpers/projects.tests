@@ -106,9 +106,14 @@ pub fn scattered_project() -> Project {
 
 // The clock is perfect. The first `count` of 90 tremors come from one place, and reach the station
 // `first` milliseconds after the neighbor. The rest come from another, and take `rest`.
-pub fn two_places_project(first: Int, rest: Int, count: Int = 45) -> Project {
+// Each is then `scatter` milliseconds later or earlier by turns.
+pub fn two_places_project(first: Int, rest: Int, count: Int = 45, scatter: Int = 0) -> Project {
   times = List.filled_by(90, at => (600 * (at + 1) + 37 * (at + 1) * (at + 1) % 499) * second)
-  arrivals = List.filled_by(90, at => times[at] + if at < count { first } else { rest })
+  arrivals = List.filled_by(90, at => {
+    travel = if at < count { first } else { rest }
+    times[at] + travel + if at % 2 == 0 { scatter } else { -scatter }
+  })
+
   project_with(at_ms_past_midnight(arrivals), at_ms_past_midnight(times))
 }
 

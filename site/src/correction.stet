@@ -1,26 +1,32 @@
 // Gives each of the station's tremors its true time, an uncertainty, and how far to trust them.
-import ./line { Line }
+import ./estimates { Estimate, by_line, whole }
 import ./order { Proposal }
 import ./pairing { Pair, Pairing }
-import ./settings { Settings }
 import ./sieve { Sieve }
+import ./splits
 import ./stretches { Evidence, Stretch, are_in_order, break_between }
 
 // A longer run of clear tremors without partners could hide a jump that was later undone.
 pub const longest_unpaired_run = 20
 
-pub table Standing | reason: Str {
-  verified         | ""
-  few_pairs        | "too few pairs"
-  near_break       | "between two stretches"
-  far_from_pairs   | "no pairs around it"
-  out_of_order     | "out of order"
-  next_to_jump     | "next to a jump"
-  shown_twice      | "stamp shown twice"
+pub table Standing  | reason: Str {
+  verified          | ""
+  few_pairs         | "too few pairs"
+  between_stretches | "between two stretches"
+  far_from_pairs    | "no pairs around it"
+  out_of_order      | "out of order"
+  next_to_jump      | "next to a jump"
+  shown_twice       | "stamp shown twice"
 }
 
 // The time and its uncertainty either way are in milliseconds.
 pub data Correction { time: Int, uncertainty: Int, standing: Standing }
+
+pub fn Correction.of(estimate: Estimate, standing: Standing) -> Correction {
+  Correction { time: estimate.time, uncertainty: estimate.uncertainty, standing }
+}
+
+pub fn Correction.estimate(self) -> Estimate { Estimate { time: @time, uncertainty: @uncertainty } }
 
 // Whether a stretch that has enough pairs has one at or before this tremor, and one at or after it.
 pub spec fn is_supported(station: Int, stretches: [Stretch], fewest_pairs: Int) -> Bool {
@@ -43,7 +49,7 @@ pub spec fn follows(
   is_faint: [Bool],
   evidence: Evidence,
 ) -> Bool {
-  on_line = by_line(at, stretch.line, :verified, evidence)
+  on_line = by_line(at, stretch.line, evidence)
   moved = (given.time - on_line.time).abs()
   is_sound = is_vouched_for(at, stretch, is_faint, evidence) and moved <= on_line.uncertainty
   is_by_jump = is_next_to_jump(at, stretches, pins, evidence)
@@ -148,16 +154,6 @@ spec fn is_in_any_overlap(at: Int, stretches: [Stretch], evidence: Evidence) -> 
   }
 }
 
-// The least uncertainty that takes in all that this stretch's line would give the tremor.
-spec fn reach_to(stretch: Stretch, at: Int, given: Correction, evidence: Evidence) -> Int {
-  other = by_line(at, stretch.line, :verified, evidence)
-  (other.time - given.time).abs() + other.uncertainty
-}
-
-pub spec fn allows_for(stretch: Stretch, at: Int, given: Correction, evidence: Evidence) -> Bool {
-  reach_to(stretch, at, given, evidence) <= given.uncertainty
-}
-
 spec fn just_reaches_a_side(
   at: Int,
   given: Correction,
@@ -167,8 +163,8 @@ spec fn just_reaches_a_side(
   any next in 1..stretches.size {
     (before, after) = (stretches[next - 1], stretches[next])
     is_in_overlap(at, before, after, evidence)
-      and (given.uncertainty == reach_to(before, at, given, evidence)
-        or given.uncertainty == reach_to(after, at, given, evidence))
+      and (given.estimate().just_takes_in(by_line(at, before.line, evidence))
+        or given.estimate().just_takes_in(by_line(at, after.line, evidence)))
   }
 }
 
@@ -204,7 +200,13 @@ pub fn correct(
   claim every next in 1..stretches.size {
     every at, correction in result {
       if stretches[next - 1].last().station < at < stretches[next].first().station {
-        allows_for_both(stretches[next - 1], stretches[next], at, correction, evidence)
+        splits.allows_for_both(
+          correction.estimate(),
+          at,
+          stretches[next - 1],
+          stretches[next],
+          evidence,
+        )
       }
     }
   }
@@ -214,32 +216,37 @@ pub fn correct(
     every at, correction in result {
       if is_alone(at, stretches) and is_in_overlap(at, before, after, evidence) {
         correction.standing != :verified
-          and allows_for(before, at, correction, evidence)
-          and allows_for(after, at, correction, evidence)
+          and correction.estimate().takes_in(by_line(at, before.line, evidence))
+          and correction.estimate().takes_in(by_line(at, after.line, evidence))
       }
     }
   }
 
   if stretches.is_empty() { return [] }
-  splits = List.filled_by(
+  split_at = List.filled_by(
     stretches.size - 1,
-    at => likeliest_split(stretches[at], stretches[at + 1], evidence),
+    at => splits.likeliest(stretches[at], stretches[at + 1], evidence),
   )
-  estimates =
-    List.filled_by(evidence.station.size, at => estimate(at, stretches, splits, sieve, evidence))
-  times = order.keep(estimates.map(it => Proposal {
-    time: it.correction.time,
-    is_anchored: it.is_paired,
-  }))
+  drafts =
+    List.filled_by(evidence.station.size, at => estimate(at, stretches, split_at, sieve, evidence))
+  times =
+    order.keep(drafts.map(it => Proposal { time: it.correction.time, is_anchored: it.is_paired }))
 
   overlaps = find_overlaps(stretches, evidence)
   List.filled_by(times.size, at => {
-    var found = estimates[at].correction.moved_to(times[at])
+    draft = drafts[at].correction
+    standing: Standing = if draft.estimate().reaches(times[at]) {
+      draft.standing
+    } else {
+      :out_of_order
+    }
+
+    var found = Correction.of(draft.estimate().moved_to(times[at]), standing)
     if found.standing == :verified and borders_jump(at, stretches, pins, evidence) {
       found.standing = :next_to_jump
     }
 
-    if not estimates[at].is_paired { found.allow_for_overlaps(at, overlaps, stretches, evidence) }
+    if not drafts[at].is_paired { found.allow_for_overlaps(at, overlaps, stretches, evidence) }
     prove every stretch in stretches {
       if stretch.spans(at) {
         follows(stretch, at, found, stretches, pins, sieve.is_faint, evidence)
@@ -312,7 +319,8 @@ fn Correction.allow_for_overlaps(
   claim every next in 1..stretches.size {
     (before, after) = (stretches[next - 1], stretches[next])
     if is_in_overlap(at, before, after, evidence) {
-      allows_for(before, at, self, evidence) and allows_for(after, at, self, evidence)
+      @estimate().takes_in(by_line(at, before.line, evidence))
+        and @estimate().takes_in(by_line(at, after.line, evidence))
     }
   }
 
@@ -322,19 +330,17 @@ fn Correction.allow_for_overlaps(
     invariant every done in 1..next {
       (before, after) = (stretches[done - 1], stretches[done])
       if is_in_overlap(at, before, after, evidence) {
-        allows_for(before, at, self, evidence) and allows_for(after, at, self, evidence)
+        @estimate().takes_in(by_line(at, before.line, evidence))
+          and @estimate().takes_in(by_line(at, after.line, evidence))
       }
     }
 
     if not holds(overlaps[next], evidence.station[at].stamp) { continue }
     if @standing == :verified { @standing = :shown_twice }
-    @take_in(by_line(at, stretches[next - 1].line, :verified, evidence))
-    @take_in(by_line(at, stretches[next].line, :verified, evidence))
+    early = by_line(at, stretches[next - 1].line, evidence)
+    late = by_line(at, stretches[next].line, evidence)
+    @uncertainty = @estimate().widened_for(early).widened_for(late).uncertainty
   }
-}
-
-fn Correction.take_in(edit self, other: Correction) {
-  @uncertainty = max(@uncertainty, (other.time - @time).abs() + other.uncertainty)
 }
 
 fn borders_jump(at: Size, stretches: [Stretch], pins: Pairing, evidence: Evidence) -> Bool {
@@ -357,27 +363,15 @@ fn borders_jump(at: Size, stretches: [Stretch], pins: Pairing, evidence: Evidenc
   is_just_after or is_just_before
 }
 
-pub fn Correction.moved_to(self, time: Int) -> Correction {
-  // Keeping the order never makes a time look surer than it was.
-  claim result.time == time
-  claim time - result.uncertainty <= @time - @uncertainty
-    and @time + @uncertainty <= time + result.uncertainty
-  claim if result.standing == :verified { @standing == :verified }
-
-  moved = (time - @time).abs()
-  standing: Standing = if moved > @uncertainty { :out_of_order } else { @standing }
-  Correction { time, uncertainty: @uncertainty + moved, standing }
-}
-
-data Estimate { correction: Correction, is_paired: Bool = false }
+data Draft { correction: Correction, is_paired: Bool = false }
 
 fn estimate(
   at: Size,
   stretches: [Stretch],
-  splits: [Int],
+  split_at: [Int],
   sieve: Sieve,
   evidence: Evidence,
-) -> Estimate {
+) -> Draft {
   proved require are_in_order(stretches)
 
   claim result.is_paired == not is_alone(at, stretches)
@@ -387,7 +381,13 @@ fn estimate(
 
   claim every next in 1..stretches.size {
     if stretches[next - 1].last().station < at < stretches[next].first().station {
-      allows_for_both(stretches[next - 1], stretches[next], at, result.correction, evidence)
+      splits.allows_for_both(
+        result.correction.estimate(),
+        at,
+        stretches[next - 1],
+        stretches[next],
+        evidence,
+      )
     }
   }
 
@@ -402,15 +402,18 @@ fn estimate(
   }
 
   if 0 < begun < stretches.size {
-    return Estimate {
-      correction: between(at, nearest, stretches[begun], splits[begun - 1], evidence),
+    return Draft {
+      correction: Correction.of(
+        splits.estimate(at, nearest, stretches[begun], split_at[begun - 1], evidence),
+        :between_stretches,
+      ),
     }
   }
 
-  Estimate { correction: by_line(at, nearest.line, :far_from_pairs, evidence) }
+  Draft { correction: Correction.of(by_line(at, nearest.line, evidence), :far_from_pairs) }
 }
 
-fn within(at: Size, stretch: Stretch, sieve: Sieve, evidence: Evidence) -> Estimate {
+fn within(at: Size, stretch: Stretch, sieve: Sieve, evidence: Evidence) -> Draft {
   claim if are_in_order([stretch]) and stretch.spans(at) {
     (result.correction.standing == :verified)
       == is_vouched_for(at, stretch, sieve.is_faint, evidence)
@@ -432,7 +435,7 @@ fn within(at: Size, stretch: Stretch, sieve: Sieve, evidence: Evidence) -> Estim
     :verified
   }
 
-  Estimate { correction: by_line(at, stretch.line, standing, evidence), is_paired }
+  Draft { correction: Correction.of(by_line(at, stretch.line, evidence), standing), is_paired }
 }
 
 // If the gap before this pair is most of the stretch, the line just joins its two ends, and a jump
@@ -449,82 +452,4 @@ fn could_hide_jump(stretch: Stretch, next: Int, evidence: Evidence) -> Bool {
 // Whether this tremor's stamp is earlier than the one before it.
 fn steps_back(at: Int, evidence: Evidence) -> Bool {
   evidence.station[at].stamp < evidence.station[at - 1].stamp
-}
-
-fn by_line(at: Int, line: Line, standing: Standing, evidence: Evidence) -> Correction {
-  stamp = F64(evidence.station[at].stamp)
-  margin = uncertainty_at(stamp, line, evidence.settings)
-  Correction {
-    time: whole(line.true_time(stamp).round()),
-    uncertainty: whole(margin.ceil()),
-    standing,
-  }
-}
-
-// More pairs narrow a line's margin, but they can't narrow the doubt about travel time.
-pub fn uncertainty_at(stamp: F64, line: Line, settings: Settings) -> F64 {
-  line.margin_at(stamp) + settings.lag_doubt * 1000.0
-}
-
-fn whole(ms: F64) -> Int { ms.to_int() else panic("{ms} ms is beyond any clock") }
-
-// No pair says which side of the break this tremor is on. So unless the other side would put it out
-// of order, its uncertainty covers both.
-fn between(
-  at: Size,
-  before: Stretch,
-  after: Stretch,
-  split: Int,
-  evidence: Evidence,
-) -> Correction {
-  claim allows_for_both(before, after, at, result, evidence)
-
-  early = by_line(at, before.line, :near_break, evidence)
-  late = by_line(at, after.line, :near_break, evidence)
-  (likely, other) = if at < split { (early, late) } else { (late, early) }
-  earliest = by_line(before.last().station, before.line, :near_break, evidence)
-  latest = by_line(after.first().station, after.line, :near_break, evidence)
-  if other.time + other.uncertainty < earliest.time
-      or latest.time < other.time - other.uncertainty {
-    return likely
-  }
-
-  Correction {
-    ..likely,
-    uncertainty: max(likely.uncertainty, (other.time - likely.time).abs() + other.uncertainty),
-  }
-}
-
-// Whether an uncertainty takes in each line's time, if that could fall between the two stretches.
-pub spec fn allows_for_both(
-  before: Stretch,
-  after: Stretch,
-  at: Int,
-  given: Correction,
-  evidence: Evidence,
-) -> Bool {
-  from = by_line(before.last().station, before.line, :near_break, evidence).time
-  to = by_line(after.first().station, after.line, :near_break, evidence).time
-  given.covers_if_between(from, to, by_line(at, before.line, :near_break, evidence))
-    and given.covers_if_between(from, to, by_line(at, after.line, :near_break, evidence))
-}
-
-spec fn Correction.covers_if_between(self, from: Int, to: Int, other: Correction) -> Bool {
-  (earliest, latest) = (other.time - other.uncertainty, other.time + other.uncertainty)
-  if from <= latest and earliest <= to {
-    @time - @uncertainty <= earliest and latest <= @time + @uncertainty
-  }
-}
-
-// Returns the first tremor after a break. A stamp that goes backward gives it away, and otherwise
-// it most likely fell in the longest silence.
-fn likeliest_split(before: Stretch, after: Stretch, evidence: Evidence) -> Int {
-  var split: Int = after.first().station, longest = -1
-  for at in before.last().station + 1..=after.first().station {
-    silence = evidence.station[at].stamp - evidence.station[at - 1].stamp
-    if silence < 0 { return at }
-    if silence > longest { (split, longest) = (at, silence) }
-  }
-
-  split
 }

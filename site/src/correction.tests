@@ -1,34 +1,9 @@
 import random
-import ./helpers/lists { at_unix_seconds, list_of }
-import ./helpers/parts { all_clear, evidence_of, pinning }
+import ./helpers/parts { all_clear, corrected, seconds_of, standings_of }
 import ./helpers/winters { evidence_in, hard_winter }
 import ./matching
 import ./pairing { Rulings }
 import ./volcano { Recipe, Swarm, Upset }
-
-// Corrects the station's seconds by the given pairs alone. Three pairs verify a stretch.
-fn corrected(
-  station: [Int],
-  neighbor: [Int],
-  pairs: [(Size, Size)],
-  pins: [(Size, Size)] = [],
-) -> List<Correction> {
-  evidence = evidence_of(
-    list_of(at_unix_seconds(station)),
-    list_of(at_unix_seconds(neighbor)),
-    settings: Settings { fewest_pairs: 3 },
-  )
-  correct(
-    stretches.fit(pinning(pairs).pins, evidence),
-    pinning(pins).pins,
-    all_clear(evidence),
-    evidence,
-  )
-}
-
-fn seconds_of(corrections: [Correction]) -> List<Int> { corrections.map(it => it.time / 1000) }
-
-fn standings(corrections: [Correction]) -> List<Standing> { corrections.map(it => it.standing) }
 
 expect corrected([1, 2], [1, 2], []) == []
 
@@ -40,7 +15,7 @@ test "only tremors among enough pairs are verified" {
     pins: [(4, 2)],
   )
   expect seconds_of(found) == [10, 100, 200, 220, 300, 500, 600, 700]
-  expect standings(found) == [
+  expect standings_of(found) == [
     :far_from_pairs, :verified, :verified, :verified, :verified, :few_pairs, :few_pairs,
     :far_from_pairs,
   ]
@@ -57,7 +32,7 @@ test "on each side of a jump, the nearest pair and the lone tremors beside it ne
     (0, 0), (2, 1), (4, 2), (5, 3), (7, 4), (9, 5), (10, 6), (12, 7), (14, 8),
   ]
   marks = [pairs[..0], pairs[1..2], pairs[2..3], pairs[3..4], pairs[5..7]].map(pins => {
-    found = standings(corrected(station, neighbor, pairs, pins: pins))
+    found = standings_of(corrected(station, neighbor, pairs, pins: pins))
     expect found.all(it => it is :verified | :next_to_jump)
     found.map(it => if it == :verified { "." } else { "j" }).join("")
   })
@@ -69,36 +44,6 @@ test "on each side of a jump, the nearest pair and the lone tremors beside it ne
     "...jj...jjjj...",
     "...jjjj........",
   ]
-}
-
-test "a tremor that could be on either side of a jump has an uncertainty that covers both" {
-  found = corrected(
-    [0, 10, 20, 400, 1060, 1070, 1080],
-    [0, 10, 20, 1000, 1010, 1020],
-    [(0, 0), (1, 1), (2, 2), (4, 3), (5, 4), (6, 5)],
-  )
-  expect found[3].time == 400_000 and found[3].standing == :near_break
-  expect 60_000 < found[3].uncertainty < 61_500
-}
-
-test "a jump forward is placed in the longest silence, and the tremors on both sides allow for it" {
-  found = corrected(
-    [0, 10, 20, 200, 300, 800, 900, 1060, 1070, 1080],
-    [0, 10, 20, 1000, 1010, 1020],
-    [(0, 0), (1, 1), (2, 2), (7, 3), (8, 4), (9, 5)],
-  )
-  expect seconds_of(found[3..7]) == [200, 300, 740, 840]
-  expect found[3..7].all(it => it.standing == :near_break and 60_000 < it.uncertainty < 61_500)
-}
-
-test "a jump back is placed where the stamps go back, and leaves no doubt" {
-  found = corrected(
-    [900, 910, 920, 950, 100, 200, 210, 220],
-    [900, 910, 920, 1100, 1110, 1120],
-    [(0, 0), (1, 1), (2, 2), (5, 3), (6, 4), (7, 5)],
-  )
-  expect seconds_of(found) == [900, 910, 920, 950, 1000, 1100, 1110, 1120]
-  expect found.all(it => it.uncertainty < 1000)
 }
 
 // The clock goes back 100 s between the pairs that it stamps 1000 and 1050, so the overlap is from
@@ -115,7 +60,8 @@ fn position_of(stamp: Int, stamps: [Int]) -> Size { stamps.count(it => it < stam
 
 test "an overlap takes in its ends, and a tremor there keeps its time and any other reason" {
   found = around_jump_back([899, 900, 1020, 1150, 1151])
-  expect standings(found) == [:verified, :shown_twice, :near_break, :shown_twice, :verified]
+  expect standings_of(found)
+    == [:verified, :shown_twice, :between_stretches, :shown_twice, :verified]
   expect seconds_of(found) == [899, 900, 1020, 1250, 1251]
   expect found.map(it => it.uncertainty / 1000) == [0, 100, 100, 100, 0]
 }
@@ -139,7 +85,7 @@ test "a mistyped stamp keeps its place, is marked, and moves no paired tremor" {
   found =
     corrected([0, 100, 99_999, 200, 300], [0, 100, 200, 300], [(0, 0), (1, 1), (3, 2), (4, 3)])
   expect found.map(it => it.time) == [0, 100_000, 199_999, 200_000, 300_000]
-  expect standings(found) == [:verified, :verified, :out_of_order, :verified, :verified]
+  expect standings_of(found) == [:verified, :verified, :out_of_order, :verified, :verified]
   expect found[2].uncertainty > 99_799_000
 }
 
@@ -157,7 +103,7 @@ test "equal stamps end up a millisecond apart, and are still verified" {
 
 test "of two unpaired tremors that are out of order, either could be wrong, so neither is verified" {
   found = corrected([0, 100, 160, 150, 200], [0, 100, 200], [(0, 0), (1, 1), (4, 2)])
-  expect standings(found) == [:verified, :verified, :out_of_order, :out_of_order, :verified]
+  expect standings_of(found) == [:verified, :verified, :out_of_order, :out_of_order, :verified]
 }
 
 test "a long run without pairs is unverified, even inside a verified stretch" {
@@ -178,7 +124,7 @@ test "a jump in the lull between two swarms passes for drift, so a tremor there 
     [(0, 0), (1, 1), (2, 2), (4, 3), (5, 4), (6, 5)],
   )
   expect seconds_of(found)[3] - lull > 55
-  expect standings(found)
+  expect standings_of(found)
     == [:verified, :verified, :verified, :far_from_pairs, :verified, :verified, :verified]
 }
 

@@ -1,5 +1,6 @@
 // Works out the chart of the clock's error. Its points run from 0 to 1, across and up.
 import ./correction { Correction }
+import ./estimates
 import ./span { Span }
 import ./stamps { minute }
 import ./story
@@ -93,7 +94,7 @@ fn segment(stretch: Stretch, lens: Lens, jumped: F64, study: Study) -> Segment {
   for step in 0..=band_steps {
     stamp = first + (last - first) * F64(step) / F64(band_steps)
     (x, y) = (stretch.line.true_time(stamp), height(stretch, stamp, lens, jumped))
-    margin = correction.uncertainty_at(stamp, stretch.line, study.evidence.settings)
+    margin = estimates.uncertainty_at(stamp, stretch.line, study.evidence.settings)
     middle.push(Point { x, y })
     upper.push(Point { x, y: y + margin })
     lower.push(Point { x, y: y - margin })

@@ -64,9 +64,12 @@ pub fn to_steps(unrounded: [Correction], step: Step, pairing: Pairing) -> List<C
   }))
 
   List.filled_by(unrounded.size, at => {
-    found = unrounded[at]
-    moved = found.moved_to(counts[at] * step.ms)
+    (found, time) = (unrounded[at], counts[at] * step.ms)
     is_just_rounded = counts[at] == step.count_to(found.time)
-    if is_just_rounded { Correction { ..moved, standing: found.standing } } else { moved }
+    is_pushed_out = not is_just_rounded and not found.estimate().reaches(time)
+    Correction.of(
+      found.estimate().moved_to(time),
+      if is_pushed_out { :out_of_order } else { found.standing },
+    )
   })
 }

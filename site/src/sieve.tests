@@ -58,7 +58,7 @@ test "a jump back among faint tremors is placed where their stamps go back" {
   expect study.pairing.pairs.size == 12
   expect story.chapters(study).filter_map(it => it.jump()).map(ms => ms.round()) == [-600_000.0]
   expect study.corrections.map(it => it.time) == strong_and_weak().map(it => it.stamp - 30 * second)
-  counts = [Standing.near_break, :next_to_jump, :far_from_pairs, :verified].map(
+  counts = [Standing.between_stretches, :next_to_jump, :far_from_pairs, :verified].map(
     standing => lines_with(standing, study).size
   )
   expect counts == [74, 74, 23, 231]

@@ -2,11 +2,13 @@
 // are claimed here once more, of the whole.
 import ./catalog { Catalog, Tremor }
 import ./correction { Correction }
+import ./estimates { by_line }
 import ./pairing { Pairing, Rulings }
 import ./project { Project, Side }
 import ./rounding
 import ./sieve { Sieve }
 import ./sifting { Sifting }
+import ./splits
 import ./steps { Step }
 import ./stretches { Evidence, Stretch }
 
@@ -66,11 +68,7 @@ pub type Study {
     }
   }
   // No step makes a time look surer than it is, and the finest changes nothing.
-  claim every at, it in @corrections {
-    found = @unrounded[at]
-    it.time - it.uncertainty <= found.time - found.uncertainty
-      and found.time + found.uncertainty <= it.time + it.uncertainty
-  }
+  claim every at, it in @corrections { it.estimate().takes_in(@unrounded[at].estimate()) }
   claim if @project.step == :thousandth { @corrections == @unrounded }
   // The recorded order is that of the station's lines, unless the page says that it isn't.
   claim identical(@evidence.station, @station.tremors) and catalog.is_arranged_as_it_says(@station)
@@ -106,8 +104,8 @@ pub type Study {
       if correction.is_in_overlap(at, before, after, @evidence)
           and not rounding.is_paired(at, @pairing) {
         it.standing != :verified
-          and correction.allows_for(before, at, it, @evidence)
-          and correction.allows_for(after, at, it, @evidence)
+          and it.estimate().takes_in(by_line(at, before.line, @evidence))
+          and it.estimate().takes_in(by_line(at, after.line, @evidence))
       }
     }
   }
@@ -124,7 +122,7 @@ pub type Study {
   claim every next in 1..@stretches.size {
     every at, it in @corrections {
       if @stretches[next - 1].last().station < at < @stretches[next].first().station {
-        correction.allows_for_both(@stretches[next - 1], @stretches[next], at, it, @evidence)
+        splits.allows_for_both(it.estimate(), at, @stretches[next - 1], @stretches[next], @evidence)
       }
     }
   }

@@ -1,5 +1,5 @@
 import random
-import ./helpers/parts { all_clear, corrected, seconds_of, standings_of }
+import ./helpers/parts { corrected, corrected_by, seconds_of, standings_of }
 import ./helpers/winters { evidence_in, hard_winter }
 import ./matching
 import ./pairing { Rulings }
@@ -142,8 +142,8 @@ test "over many winters, the true time is nearly always within the uncertainty" 
   for seed in 0..40 {
     winter = hard_winter(seed)
     evidence = evidence_in(winter)
-    fitted = stretches.fit(matching.find_pairs(evidence, Rulings {}), evidence)
-    for at, correction in correct(fitted, Pairing(), all_clear(evidence), evidence) {
+    pairing = matching.find_pairs(evidence, Rulings {})
+    for at, correction in corrected_by(pairing, evidence) {
       miss = (correction.time - winter.truths[at].arrival).abs()
       total += 1
       if miss > correction.uncertainty { missed += 1 }
@@ -194,12 +194,7 @@ test "however patchy the pairs are, a verified time is never far from the truth"
     evidence = evidence_in(winter)
     pairing = matching.find_pairs(evidence, Rulings {})
     paired += pairing.pairs.size
-    for at, correction in correct(
-      stretches.fit(pairing, evidence),
-      Pairing(),
-      all_clear(evidence),
-      evidence,
-    ) {
+    for at, correction in corrected_by(pairing, evidence) {
       if correction.standing != :verified { continue }
       verified += 1
       expect (correction.time - winter.truths[at].arrival).abs() < 5000

@@ -1,9 +1,9 @@
 import test_tabs { BrowserTab, css }
-import ./correction { Standing }
 import ./helpers/page { figures, open_example, open_lists, open_saved, pin_lines, set }
 import ./helpers/projects {
   doubtful_project, jump_back_project, strong_and_weak, twelve_project, unequal_project,
 }
+import ./standings { Standing }
 
 with test_tabs
 

@@ -53,6 +53,10 @@ pub fn Pairing.add(edit self, pair: Pair) -> ignorable Bool {
   true
 }
 
+pub spec fn Pairing.has_partner(self, station: Int) -> Bool {
+  any pair in @pairs { pair.station == station }
+}
+
 pub fn Pairing.partner_of_station(self, station: Int) -> Size? {
   claim if result is some(neighbor) {
     any pair in @pairs { pair.station == station and pair.neighbor == neighbor }

@@ -39,7 +39,6 @@ spec fn tells_of(row: [Text], at: Int, study: Study) -> Bool {
   tremor = study.evidence.station[at]
   found = study.corrections[at]
   is_pinned = any pin in study.rulings.pins.pairs { pin.station == at }
-  is_alone = every pair in study.pairing.pairs { pair.station != at }
   row.size == headings.size
     and cell(row, "line") == "{tremor.line}"
     and cell(row, "recorded_time") == stamps.iso(tremor.stamp)
@@ -51,7 +50,7 @@ spec fn tells_of(row: [Text], at: Int, study: Study) -> Bool {
     and cell(row, "pinned") == (if is_pinned { "yes" } else { "no" })
     and cell(row, "warning") == story.warnings(study).map(it => "{it.note}").join("; ")
     and cell(row, "faint") == (if study.station_sieve.is_faint[at] { "yes" } else { "no" })
-    and (if is_alone { cell(row, "partner_time") == "" })
+    and (if not study.pairing.has_partner(at) { cell(row, "partner_time") == "" })
     and every pair in study.pairing.pairs {
       if pair.station == at {
         cell(row, "partner_time") == stamps.iso(study.evidence.neighbor[pair.neighbor].stamp)

@@ -27,16 +27,12 @@ pub spec fn are_steps_apart(unrounded: [Correction], step: Step) -> Bool {
 pub spec fn do_pairs_leave_room(unrounded: [Correction], step: Step, pairing: Pairing) -> Bool {
   every later in 0..unrounded.size {
     every earlier in 0..later {
-      if is_paired(earlier, pairing) and is_paired(later, pairing) {
+      if pairing.has_partner(earlier) and pairing.has_partner(later) {
         step.count_to(unrounded[later].time) - step.count_to(unrounded[earlier].time)
           >= later - earlier
       }
     }
   }
-}
-
-pub spec fn is_paired(station: Int, pairing: Pairing) -> Bool {
-  any pair in pairing.pairs { pair.station == station }
 }
 
 // Rounding can give close tremors the same time, and sorting by it could then swap them. So the
@@ -54,7 +50,7 @@ pub fn to_steps(unrounded: [Correction], step: Step, pairing: Pairing) -> List<C
 
   claim if do_pairs_leave_room(unrounded, step, pairing) {
     every at, given in result {
-      if is_paired(at, pairing) { step.is_nearest(given.time, unrounded[at].time) }
+      if pairing.has_partner(at) { step.is_nearest(given.time, unrounded[at].time) }
     }
   }
 

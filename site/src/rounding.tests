@@ -1,5 +1,5 @@
-import ./correction { Standing }
 import ./helpers/parts { pinning }
+import ./standings { Standing }
 
 fn sure(time: Int, uncertainty: Int) -> Correction {
   Correction { time, uncertainty, standing: :verified }

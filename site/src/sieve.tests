@@ -1,5 +1,4 @@
 import random
-import ./correction { Standing }
 import ./floors { Floor }
 import ./helpers/lists { Heard, stamp_at }
 import ./helpers/projects { strong_and_weak, unequal_project }
@@ -7,6 +6,7 @@ import ./helpers/winters { evidence_in, project_of }
 import ./line { Line }
 import ./project { Mark, Project, Side }
 import ./stamps { minute, second }
+import ./standings { Standing }
 import ./story
 import ./study { Study }
 import ./volcano { Recipe, Upset }

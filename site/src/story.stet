@@ -1,5 +1,5 @@
 // What the clock did, in words.
-import ./correction
+import ./jumps
 import ./matching
 import ./stamps { day }
 import ./stretches { Break, Evidence, Stretch }
@@ -17,7 +17,7 @@ pub fn chapters(study: Study) -> List<Chapter> {
   claim every at, chapter in result {
     (chapter.event is :broke(:jump(_)))
       == (at % 2 == 1
-        and correction.is_jump_between(
+        and jumps.is_jump_between(
           study.stretches[at / 2],
           study.stretches[at / 2 + 1],
           study.evidence,
@@ -83,11 +83,11 @@ pub fn headline(study: Study) -> Text {
 
   told = chapters(study)
   bends = told.count(chapter => chapter.event is :broke(:bend))
-  jumps = told.count(chapter => chapter.jump() is not none)
+  jumped = told.count(chapter => chapter.jump() is not none)
   var deeds = List<Text>()
   if study.stretches.any(drifts) { deeds.push("drifted") }
   if bends > 0 { deeds.push("changed pace {words.times(bends)}") }
-  if jumps > 0 { deeds.push("jumped {words.times(jumps)}") }
+  if jumped > 0 { deeds.push("jumped {words.times(jumped)}") }
   if deeds.is_empty() { deeds.push(pace(study.stretches[0]).lower_ascii()) }
   "The clock {words.listed(deeds)}."
 }
@@ -203,9 +203,8 @@ fn is_drift_limit_reached(study: Study) -> Bool {
 fn could_travel_time_jump(fitted: [Stretch], evidence: Evidence) -> Bool {
   settings = evidence.settings
   for next in 1..fitted.size {
-    // It's taken to the millisecond, so that the fit's rounding can't decide a tie.
-    if stretches.break_between(fitted[next - 1], fitted[next], evidence) is :jump(size)
-        and size.abs().round() / 1000.0 <= 2.0 * settings.spread {
+    if jumps.between(fitted[next - 1], fitted[next], evidence) is some(jump)
+        and jump.length / 1000.0 <= 2.0 * settings.spread {
       return settings.lag_doubt < settings.spread
     }
   }

@@ -16,6 +16,9 @@ pub fn Evidence.reading(self, pair: Pair) -> Reading {
   }
 }
 
+// Whether the stamp of one of the station's tremors is earlier than the one before it.
+pub fn Evidence.steps_back(self, at: Int) -> Bool { @station[at].stamp < @station[at - 1].stamp }
+
 pub data Stretch { pairs: List<Pair>, line: Line } where pairs.size > 0
 
 pub fn Stretch.first(self) -> Pair { @pairs[0] }

@@ -2,13 +2,16 @@
 // are claimed here once more, of the whole.
 import ./catalog { Catalog, Tremor }
 import ./correction { Correction }
-import ./estimates { by_line }
+import ./fit { Fit }
+import ./jumps
+import ./overlaps
 import ./pairing { Pairing, Rulings }
 import ./project { Project, Side }
 import ./rounding
 import ./sieve { Sieve }
 import ./sifting { Sifting }
 import ./splits
+import ./standings
 import ./steps { Step }
 import ./stretches { Evidence, Stretch }
 
@@ -64,7 +67,7 @@ pub type Study {
   }
   claim if rounding.do_pairs_leave_room(@unrounded, @project.step, @pairing) {
     every at, it in @corrections {
-      if rounding.is_paired(at, @pairing) { @project.step.is_nearest(it.time, @unrounded[at].time) }
+      if @pairing.has_partner(at) { @project.step.is_nearest(it.time, @unrounded[at].time) }
     }
   }
   // No step makes a time look surer than it is, and the finest changes nothing.
@@ -79,7 +82,7 @@ pub type Study {
   // No time is verified unless it's within a stretch that has enough pairs.
   claim every at, it in @corrections {
     if it.standing == :verified {
-      correction.is_supported(at, @stretches, @evidence.settings.fewest_pairs)
+      standings.is_supported(at, @stretches, @evidence.settings.fewest_pairs)
     }
   }
   // Nor is any time verified in a stretch that has too few.
@@ -92,30 +95,23 @@ pub type Study {
   }
   // Nor is any that's next to a jump.
   claim every at, it in @corrections {
-    if correction.is_next_to_jump(at, @stretches, @rulings.pins, @evidence) {
-      it.standing != :verified
-    }
+    if jumps.is_next_to_jump(at, @fit()) { it.standing != :verified }
   }
   // Nor is any with no partner that could be from either side of a jump back, and its uncertainty
   // allows for both sides.
   claim every next in 1..@stretches.size {
     (before, after) = (@stretches[next - 1], @stretches[next])
     every at, it in @corrections {
-      if correction.is_in_overlap(at, before, after, @evidence)
-          and not rounding.is_paired(at, @pairing) {
+      if overlaps.is_in_overlap(at, before, after, @evidence) and not @pairing.has_partner(at) {
         it.standing != :verified
-          and it.estimate().takes_in(by_line(at, before.line, @evidence))
-          and it.estimate().takes_in(by_line(at, after.line, @evidence))
+          and overlaps.allows_for_overlap(it.estimate(), at, before, after, @evidence)
       }
     }
   }
   // Within a stretch, each time comes from its line, and is verified unless there's a reason.
   claim every stretch in @stretches {
     every at, it in @unrounded {
-      is_faint = @station_sieve.is_faint
-      if stretch.spans(at) {
-        correction.follows(stretch, at, it, @stretches, @rulings.pins, is_faint, @evidence)
-      }
+      if stretch.spans(at) { it.follows(stretch, at, @fit()) }
     }
   }
   // Between two stretches, an uncertainty allows for either line.
@@ -126,6 +122,16 @@ pub type Study {
       }
     }
   }
+
+spec fn Study.fit(self) -> Fit {
+  Fit {
+    stretches: @stretches,
+    pairing: @pairing,
+    pins: @rulings.pins,
+    sieve: @station_sieve,
+    evidence: @evidence,
+  }
+}
 
 pub fn Study.new(project: Project) -> Study {
   claim identical(result.project, project)
@@ -161,15 +167,14 @@ pub fn Study.new(project: Project) -> Study {
   Sifting { station: station_sieve, neighbor: neighbor_sieve, pairing } =
     sifting.sift(evidence, rulings, project.station_floor, project.neighbor_floor)
   fitted = stretches.fit(pairing, evidence)
-  prove every stretch in fitted {
-    every pair in stretch.pairs { pairing.pairs.has(pair) }
-  }
+  unrounded = correction.correct(Fit {
+    stretches: fitted,
+    pairing,
+    pins: rulings.pins,
+    sieve: station_sieve,
+    evidence,
+  })
 
-  prove every at in 0..evidence.station.size {
-    rounding.is_paired(at, pairing) or correction.is_alone(at, fitted)
-  }
-
-  unrounded = correction.correct(fitted, rulings.pins, station_sieve, evidence)
   corrections = rounding.to_steps(unrounded, project.step, pairing)
   Study {
     project,

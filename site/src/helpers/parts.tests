@@ -1,9 +1,11 @@
 // Makes the parts of a study, for tests that call one of its stages directly.
 import ../catalog
-import ../correction { Correction, Standing }
+import ../correction { Correction }
+import ../fit { Fit }
 import ../pairing { Pair, Pairing, Rulings }
 import ../settings { Settings }
 import ../sieve { Sieve }
+import ../standings { Standing }
 import ../stretches { Evidence }
 import ./lists { at_unix_seconds, list_of }
 
@@ -15,12 +17,20 @@ pub fn evidence_of(station: Str, neighbor: Str, settings: Settings = Settings {}
   }
 }
 
-pub fn all_clear(evidence: Evidence) -> Sieve { Sieve(evidence.station, none, []) }
-
 pub fn pinning(pairs: [(Size, Size)]) -> Rulings {
   var pins = Pairing()
   for (station, neighbor) in pairs { pins.add(Pair { station, neighbor }) }
   Rulings { pins }
+}
+
+// Corrects the station's list by these pairs, with no tremor faint.
+pub fn corrected_by(
+  pairing: Pairing,
+  evidence: Evidence,
+  pins: Pairing = Pairing(),
+) -> List<Correction> {
+  (fitted, sieve) = (stretches.fit(pairing, evidence), Sieve(evidence.station, none, []))
+  correction.correct(Fit { stretches: fitted, pairing, pins, sieve, evidence })
 }
 
 // Corrects the station's seconds by the given pairs alone. Three pairs verify a stretch.
@@ -35,12 +45,7 @@ pub fn corrected(
     list_of(at_unix_seconds(neighbor)),
     settings: Settings { fewest_pairs: 3 },
   )
-  correction.correct(
-    stretches.fit(pinning(pairs).pins, evidence),
-    pinning(pins).pins,
-    all_clear(evidence),
-    evidence,
-  )
+  corrected_by(pinning(pairs).pins, evidence, pins: pinning(pins).pins)
 }
 
 pub fn seconds_of(corrections: [Correction]) -> List<Int> { corrections.map(it => it.time / 1000) }

@@ -1,9 +1,9 @@
 // The made-up projects that tests share. Their times are on 2025-11-03.
-import ../correction { Standing }
 import ../floors { Floor }
 import ../project { Project }
 import ../settings { Settings }
 import ../stamps { minute, second }
+import ../standings { Standing }
 import ../steps { Step }
 import ../study { Study }
 import ./lists { Heard, at_ms_past_midnight, at_times, in_order, later_by, list_of, stamp_at }

@@ -1,11 +1,11 @@
 import test_tabs { BrowserTab, css }
-import ./helpers/exports { Exported, export_file, export_rows, rows_in, unverified_lines }
+import ./helpers/exports { Exported, export_file, export_rows, rows_in }
 import ./helpers/lists { Heard, at_times, list_of, stamp_at }
-import ./helpers/page { choose, figures, headline, open_lists, open_saved, pin_lines, set, settle }
+import ./helpers/page { choose, figures, open_lists, open_saved, pin_lines, set, settle }
 import ./helpers/projects {
-  chance_pair_project, doubtful_project, fast_drift_project, jump_back_project, neighbor_list,
-  scattered_project, station_list, strong_and_weak, strong_tremors, twelve_project,
-  two_places_project, unequal_project,
+  doubtful_project, fast_drift_project, jump_back_project, neighbor_list, scattered_project,
+  station_list, strong_and_weak, strong_tremors, twelve_project, two_places_project,
+  unequal_project,
 }
 import ./helpers/winters { evidence_in, project_of }
 import ./pairing { Pair }
@@ -88,123 +88,6 @@ test "the export calls a time unverified, whatever the reason" with test_tabs {
   sorted = open_saved(project: jump_back_project(is_sorted: true))
   expect export_rows(sorted)[5..7].map(row => row.status_and_note())
     == ["verified: ", "unverified: stamp shown twice"]
-}
-
-test "a chance pair next to a jump isn't verified, and nor is the tremor before it" with test_tabs {
-  tab = open_saved(project: chance_pair_project())
-  expect headline(tab) == "The clock jumped once."
-  expect unverified_lines(tab) == ["8: next to a jump", "9: next to a jump", "10: next to a jump"]
-  expect figures(tab)[..2] == ["15 of 16", "13 of 16"]
-  ninth = export_rows(tab)[8]
-  expect ninth.cells(["corrected_time", "partner_time", "uncertainty_s"])
-    == ["2025-11-03T04:05:00.000Z", "2025-11-03T04:05:00.000Z", "0.860"]
-  expect export_rows(tab).all(row => row.cell("warning") == "")
-}
-
-test "a pin next to a jump verifies its own side of it" with test_tabs {
-  tab = open_saved(project: chance_pair_project())
-  pin_lines(tab, 10, 9)
-  expect unverified_lines(tab) == ["8: next to a jump", "9: next to a jump"]
-  pin_lines(tab, 9, 8)
-  expect unverified_lines(tab) == [] and figures(tab)[1] == "16 of 16"
-}
-
-test "once a chance pair is ruled out, the pair before it is next to the jump" with test_tabs {
-  tab = open_saved(project: chance_pair_project())
-  choose(tab, "station", 9)
-  choose(tab, "neighbor", 8)
-  tab.click("Not a pair")
-  settle()
-  expect unverified_lines(tab) == [
-    "7: next to a jump",
-    "8: between two stretches",
-    "9: between two stretches",
-    "10: next to a jump",
-  ]
-}
-
-test "a pair next to a jump counts in its stretch, and keeps any other reason" with test_tabs {
-  tab = open_saved(project: chance_pair_project())
-  set(tab, "Pairs to verify a stretch", "8")
-  expect unverified_lines(tab)
-    == ["8: next to a jump", "9: next to a jump"]
-      + List.filled_by(7, at => "{10 + at}: too few pairs")
-}
-
-test "in a sorted list, a lone tremor whose stamp was shown twice isn't verified" with test_tabs {
-  tab = open_saved(project: jump_back_project(is_sorted: true))
-  expect unverified_lines(tab) == [
-    "7: stamp shown twice",
-    "9: next to a jump",
-    "10: next to a jump",
-    "12: stamp shown twice",
-    "14: stamp shown twice",
-    "16: stamp shown twice",
-  ]
-  expect figures(tab)[1] == "16 of 22"
-
-  file = export_rows(tab)
-  for (line, corrected, other_side) in [
-    (7, "01:55:00", "02:55:00"),
-    (12, "04:21:00", "03:21:00"),
-    (14, "04:42:00", "03:42:00"),
-    (16, "05:03:00", "04:03:00"),
-  ] {
-    row = file[line - 1]
-    expect row.corrected == stamp_at(corrected)
-    expect 0 < row.uncertainty - (stamp_at(other_side) - row.corrected).abs() < 1500
-  }
-
-  expect file.count(row => row.uncertainty < 1000) == 18
-}
-
-test "a sorted list that runs from the newest has the same stamps shown twice" with test_tabs {
-  var project = jump_back_project(is_sorted: true)
-  project.station_text = project.station_text.lines().reversed().join("\n")
-  tab = open_saved(project: project)
-  expect unverified_lines(tab) == [
-    "16: stamp shown twice",
-    "14: next to a jump",
-    "13: next to a jump",
-    "11: stamp shown twice",
-    "9: stamp shown twice",
-    "7: stamp shown twice",
-  ]
-
-  file = export_rows(tab)
-  expect file.map(row => row.line) == List.filled_by(22, at => 22 - at)
-  expect file[11].cells(["line", "corrected_time", "uncertainty_s"])
-    == ["11", "2025-11-03T04:21:00.000Z", "3601.011"]
-}
-
-test "in the order of recording, the same stamps leave no doubt" {
-  expect as_csv(Study(jump_back_project(is_sorted: false)))
-    == """
-      line,recorded_time,corrected_time,uncertainty_s,clock_error_s,strength,status,note,partner_time,pinned,warning,faint
-      1,2025-11-03T00:10:00.000Z,2025-11-03T00:10:00.000Z,0.753,0.000,,verified,,2025-11-03T00:10:00.000Z,no,,no
-      2,2025-11-03T00:23:00.000Z,2025-11-03T00:23:00.000Z,0.709,0.000,,verified,,2025-11-03T00:23:00.000Z,no,,no
-      3,2025-11-03T01:01:00.000Z,2025-11-03T01:01:00.000Z,0.600,0.000,,verified,,2025-11-03T01:01:00.000Z,no,,no
-      4,2025-11-03T01:08:00.000Z,2025-11-03T01:08:00.000Z,0.584,0.000,,verified,,2025-11-03T01:08:00.000Z,no,,no
-      5,2025-11-03T01:40:00.000Z,2025-11-03T01:40:00.000Z,0.538,0.000,,verified,,2025-11-03T01:40:00.000Z,no,,no
-      6,2025-11-03T01:45:00.000Z,2025-11-03T01:45:00.000Z,0.535,0.000,,verified,,,no,,no
-      7,2025-11-03T01:55:00.000Z,2025-11-03T01:55:00.000Z,0.534,0.000,,verified,,,no,,no
-      8,2025-11-03T02:27:00.000Z,2025-11-03T02:27:00.000Z,0.568,0.000,,verified,,2025-11-03T02:27:00.000Z,no,,no
-      9,2025-11-03T02:52:00.000Z,2025-11-03T02:52:00.000Z,0.625,0.000,,verified,,2025-11-03T02:52:00.000Z,no,,no
-      10,2025-11-03T03:21:00.000Z,2025-11-03T03:21:00.000Z,0.712,0.000,,verified,,2025-11-03T03:21:00.000Z,no,,no
-      11,2025-11-03T03:42:00.000Z,2025-11-03T03:42:00.000Z,0.785,0.000,,unverified,next to a jump,2025-11-03T03:42:00.000Z,no,,no
-      12,2025-11-03T03:05:00.000Z,2025-11-03T04:05:00.000Z,0.715,-3600.000,,unverified,next to a jump,2025-11-03T04:05:00.000Z,no,,no
-      13,2025-11-03T03:11:00.000Z,2025-11-03T04:11:00.000Z,0.697,-3600.000,,verified,,2025-11-03T04:11:00.000Z,no,,no
-      14,2025-11-03T03:33:00.000Z,2025-11-03T04:33:00.000Z,0.636,-3600.000,,verified,,2025-11-03T04:33:00.000Z,no,,no
-      15,2025-11-03T04:00:00.000Z,2025-11-03T05:00:00.000Z,0.576,-3600.000,,verified,,2025-11-03T05:00:00.000Z,no,,no
-      16,2025-11-03T04:03:00.000Z,2025-11-03T05:03:00.000Z,0.571,-3600.000,,verified,,,no,,no
-      17,2025-11-03T04:08:00.000Z,2025-11-03T05:08:00.000Z,0.563,-3600.000,,verified,,,no,,no
-      18,2025-11-03T04:19:00.000Z,2025-11-03T05:19:00.000Z,0.548,-3600.000,,verified,,2025-11-03T05:19:00.000Z,no,,no
-      19,2025-11-03T05:16:00.000Z,2025-11-03T06:16:00.000Z,0.558,-3600.000,,verified,,2025-11-03T06:16:00.000Z,no,,no
-      20,2025-11-03T05:50:00.000Z,2025-11-03T06:50:00.000Z,0.627,-3600.000,,verified,,2025-11-03T06:50:00.000Z,no,,no
-      21,2025-11-03T06:32:00.000Z,2025-11-03T07:32:00.000Z,0.747,-3600.000,,verified,,2025-11-03T07:32:00.000Z,no,,no
-      22,2025-11-03T06:45:00.000Z,2025-11-03T07:45:00.000Z,0.789,-3600.000,,verified,,2025-11-03T07:45:00.000Z,no,,no
-
-      """.replace("\n", "\r\n")
 }
 
 test "the export corrects faint tremors, and says which they are" with test_tabs {

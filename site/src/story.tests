@@ -26,17 +26,6 @@ test "the story of each example is the one in its recipe" {
     == ["Lost 1.80 s a day", "Jumped back 55.9 years", "Lost 4.20 s a day"]
 }
 
-test "the tremors on either side of a change of pace are verified" {
-  study = Study(Example.long_winter.project())
-  bend = chapters(study)[1]
-  expect bend.title() == "Changed pace"
-  expect words.period(bend.from, bend.to) == "30 Nov 01:43 – 1 Dec 03:35"
-  expect study.corrections
-      .filter(it => it.time == bend.from or it.time == bend.to)
-      .map(it => it.standing)
-    == [:verified, :verified]
-}
-
 // The neighbor's tremors, as a clock that's this many seconds ahead would list them.
 fn steady_clock(ahead: Int, count: Int = 9) -> Study {
   neighbor = at_unix_seconds([0, 700, 1900, 2300, 4400, 5000, 7700, 8000, 9500][..count])

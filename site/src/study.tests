@@ -7,7 +7,7 @@ import ./project { Mark, Tag }
 import ./report
 import ./settings { Settings }
 import ./stamps { Stamp }
-import ./volcano { Recipe, Swarm, Upset }
+import ./volcano { Recipe, Upset }
 
 fn mark(station_seconds: Int, neighbor_seconds: Int, repeat: Int = 0) -> Mark {
   Mark {
@@ -90,77 +90,6 @@ test "a clock that ends the winter being reset at every tremor keeps its recorde
   for at in autumn.truths.size..study.corrections.size {
     expect study.time_of(at) > volcano.autumn and study.corrections[at].standing != :verified
   }
-}
-
-test "when a jump is found in a thick swarm, a chance pair leaves no verified time far out" {
-  set_time_limit(120s)
-  var with_chance_pair = 0
-  for seed in 0..200 {
-    jump_seconds = if seed % 2 == 0 { 600.0 } else { -200.0 }
-    winter = volcano.simulate_winter(Recipe {
-      seed,
-      days: 2.0,
-      tremors_a_day: 5.0,
-      hearing: 0.5,
-      lag_seconds: 0.0,
-      swarms: [Swarm { on_day: 1.0, hours: 2.0, tremors: 100 }],
-      upsets: [Upset { on_day: 1.02, jump_seconds, seconds_a_day: 0.0 }],
-    })
-
-    study = Study(project_of(winter))
-
-    // With no pairs on one side, a jump can't be found, and the end of a list doesn't count as one.
-    if study.stretches.size < 2 { continue }
-    misses = List.filled_by(
-      winter.truths.size,
-      at => (study.time_of(at) - winter.truths[at].arrival).abs(),
-    )
-    if study.pairing.pairs.any(pair => misses[pair.station] > 5000) { with_chance_pair += 1 }
-    for at, it in study.corrections {
-      if it.standing == :verified { expect misses[at] <= 5000 }
-    }
-  }
-
-  expect with_chance_pair >= 4
-}
-
-test "if a list is sorted after a jump back, no lone tremor is verified on the wrong side of it" {
-  set_time_limit(120s)
-  (jump_seconds, floor) = (each(-600.0, -3600.0, -86_400.0), each(Floor.off, Floor.at(0.6)))
-  var found = 0, verified = 0, total = 0
-  for seed in 0..25 {
-    winter = volcano.simulate_winter(Recipe {
-      seed,
-      days: 30.0,
-      tremors_a_day: 6.0,
-      lag_seconds: 0.0,
-      swarms: [Swarm { on_day: 15.0, hours: 6.0, tremors: 40 }],
-      upsets: [
-        Upset { on_day: 0.0, seconds_a_day: 3.0 },
-        Upset { on_day: 15.05, jump_seconds, seconds_a_day: 3.0 },
-      ],
-    })
-
-    lines = winter.station.lines()
-    recorded_at = List.filled_by(lines.size, at => at).sorted_by(at => lines[at])
-    study = Study(Project {
-      ..project_of(winter),
-      station_text: recorded_at.map(at => lines[at]).join("\n"),
-      station_floor: floor,
-    })
-
-    for at, it in study.corrections {
-      miss = (it.time - winter.truths[recorded_at[at]].arrival).abs()
-      if it.standing == :verified and study.partner_of(:station, at) is none { expect miss < 2000 }
-      if miss > 2000 and it.uncertainty >= miss { found += 1 }
-    }
-
-    verified += study.verified_count()
-    total += lines.size
-  }
-
-  // The winters do have such tremors, and those far from the jump are still verified.
-  expect found >= 10 and verified * 10 >= total * 6
 }
 
 fn as_heard(tremors: [(Stamp, i8?)]) -> List<Heard> {

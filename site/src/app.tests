@@ -1,11 +1,6 @@
 import test_tabs { css, open_tab }
-import ./catalog
-import ./helpers/exports { export_rows }
-import ./helpers/lists { list_of }
 import ./helpers/page { figures, headline, open_example, open_lists, open_saved, set, settle }
-import ./helpers/projects { neighbor_list, station_list, the_twelve, twelve_project }
-import ./project { Project }
-import ./stamps
+import ./helpers/projects { neighbor_list, station_list, twelve_project }
 
 with test_tabs
 
@@ -35,96 +30,6 @@ test "the page asks for each list in turn, and then sums up the match" {
 test "lists with nothing in common get advice, and no figures" {
   tab = open_lists(station: "1\n500\n2000")
   expect headline(tab) == "No shared rhythm was found." and figures(tab) == []
-}
-
-test "lines that can't be read are named" {
-  tab = open_lists(station: "{station_list()}\nyesterday\n5 big")
-  expect tab.texts(css(".problems > *")) == [
-    "2 lines are left out.",
-    "Line 17 needs a time such as 2026-11-03 04:05:06.25.",
-    "Line 18 has a strength that isn't a number.",
-  ]
-  expect figures(tab)[0] == "15 of 16"
-}
-
-// The station's twelve, each written in a form that has TIME or SECONDS.
-fn twelve_written_as(form: Str) -> Project {
-  project = twelve_project()
-  lines = catalog.read_station(project.station_text).tremors.map(tremor => {
-    time = stamps.plain(tremor.stamp)[11..].replace(".", ",")
-    seconds = (F64(tremor.stamp) / 1000.0).to_fixed(3).replace(".", ",")
-    form.replace("TIME", time).replace("SECONDS", seconds)
-  })
-
-  Project { ..project, station_text: lines.join("\n") }
-}
-
-test "a quoted time keeps the fraction after its comma" {
-  (form, strength) = each(
-    (`"2025-11-03 TIME"`, ""),
-    (`2025-11-03,"TIME"`, ""),
-    (`2025-11-03,"TIME",`, ""),
-    (`"3.11.2025","TIME"`, ""),
-    (`"SECONDS"`, ""),
-    (`2025-11-03,"TIME",1.5`, "1.5"),
-  )
-  tab = open_saved(project: twelve_written_as(form))
-  expect tab.count(css(".problems")) == 0
-  eighth = export_rows(tab)[7]
-  expect eighth.cells(["recorded_time", "corrected_time"])
-    == ["2025-11-03T04:06:18.995Z", "2025-11-03T04:05:48.995Z"]
-  expect eighth.cell("strength") == strength
-}
-
-test "a date and a time in bare digits are named, and aren't taken for 1970" {
-  has_fraction = each(true, false)
-  lines = twelve_written_as("20251103 TIME").station_text.replace(":", "").lines()
-  tab = open_lists(
-    station: lines.map(it => if has_fraction { it.replace(",", ".") } else { it[..15] }).join("\n")
-  )
-  expect tab.texts(css(".problems > *"))
-    == ["12 lines are left out."]
-      + [1, 2, 3].map(line => "Line {line} needs a time such as 2026-11-03 04:05:06.25.")
-}
-
-test "a list that seems to be in no order is sorted only while the technician says so" {
-  sort = "It's in no order, so sort it by time"
-  tab = open_lists()
-  expect not tab.is_visible(sort)
-  lines = station_list().lines()
-  tab.type("Station to correct", List.filled_by(16, at => "{lines[at * 7 % 16]}").join("\n"))
-  settle()
-  expect tab.has_text(css(".station .report"), "It seems to be in no order")
-  expect headline(tab) == "No shared rhythm was found."
-  tab.click(sort)
-  tab.reload()
-  settle()
-  expect tab.has_text(css(".station .report"), "so it's sorted by time")
-  expect figures(tab)[..2] == ["15 of 16", "14 of 16"]
-  tab.click(sort)
-  settle()
-  expect headline(tab) == "No shared rhythm was found."
-}
-
-test "a list that runs from the newest is turned round, and the page says so" {
-  tab = open_lists(station: station_list().lines().reversed().join("\n"))
-  expect tab.has_text(
-    css(".station .report"),
-    "It ran from the newest, so it's read from the bottom.",
-  )
-  expect figures(tab)[..2] == ["15 of 16", "14 of 16"]
-}
-
-test "the neighbor's list is sorted without asking, and may be pasted first" {
-  tab = open_lists(station: "", neighbor: list_of(the_twelve().reversed()))
-  expect headline(tab) == "Now paste the station's list."
-  expect tab.texts(css(".neighbor .report"))
-    == ["12 tremors, 3 Nov 2025 – 3 Nov 2025. It wasn't in order, so it's sorted by time."]
-  expect tab.count(css(".inputs [type=checkbox]")) == 0
-  tab.paste("Station to correct", twelve_project().station_text)
-  settle()
-  expect figures(tab)[..2] == ["12 of 12", "12 of 12"]
-  expect headline(tab) == "The clock was 30.0 s ahead."
 }
 
 test "each setting changes the result, and one that's out of range is refused" {

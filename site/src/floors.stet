@@ -1,6 +1,6 @@
 // The strength below which a list's tremors are faint, as the technician has set it.
 import json { Json }
-import ./catalog
+import ./notation
 
 pub type Floor = automatic | off | at(F64)
 
@@ -20,7 +20,7 @@ pub fn parse(typed: Str) -> Floor? {
   if text == "automatic" { return :automatic }
   if text == "none" { return :off }
   if could_be_thousands(text) { return none }
-  :at(try catalog.read_number(text.replace(",", ".")))
+  :at(try notation.read_number(text.replace(",", ".")))
 }
 
 // 1,500 could be either of two numbers, but 0,125 and 1,5 couldn't.

@@ -5,13 +5,14 @@ import uploads
 import widgets/combobox
 import widgets/shortcuts
 import widgets/toasts
-import ./catalog { Catalog, most_tremors }
+import ./catalog { Catalog }
 import ./desk
 import ./floors { Floor }
 import ./project { Side }
 import ./settings
 import ./sieve { Sieve, most_matched }
 import ./steps { Step }
+import ./tremors { most_tremors }
 import ./words
 
 // That's far more than a line needs, for each tremor that a list may hold.

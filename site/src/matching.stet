@@ -1,9 +1,9 @@
 // Finds the pairs. Rhythm gives a first set, and lines through those show where to look for the
 // rest, and which of the first were chance.
-import ./catalog { Tremor }
 import ./pairing { Pair, Pairing, Rulings }
 import ./rhythm
 import ./stretches { Evidence, Stretch }
+import ./tremors { Tremor }
 
 const rounds = 3
 

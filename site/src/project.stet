@@ -1,11 +1,11 @@
 // Everything that the technician has entered. It's what is saved, and what Undo brings back.
 import json { Json }
-import ./catalog { Tremor }
 import ./floors { Floor }
 import ./pairing { Pair, Pairing, Rulings }
 import ./settings { Settings }
 import ./steps { Step }
 import ./stretches { Evidence }
+import ./tremors { Tremor }
 
 pub table Side | title: Str {
   station      | "Station to correct"

@@ -4,9 +4,9 @@
 // between two possible pairs. One link may be chance, but a run of them isn't. Each link scores the
 // logarithm of how surprising it is, each new run has a price, and this finds the best chain of
 // runs that keeps both lists in order. A jump of the clock just ends one run and begins another.
-import ./catalog { Tremor }
 import ./pairing { Pair, Rulings }
 import ./settings { Settings }
+import ./tremors { Tremor }
 
 // A link may pass over tremors that only one station heard, to as far as this many places on.
 const reach = 8

@@ -1,3 +1,4 @@
+import ./catalog
 import ./helpers/lists { at_unix_seconds, list_of }
 import ./helpers/winters { count_shared, count_true, hard_winter }
 import ./volcano { Recipe, Swarm }

@@ -1,8 +1,8 @@
 // Sorts a list's tremors into the faint and the clear, and pairs the clear ones.
-import ./catalog { Tremor }
 import ./matching
 import ./pairing { Pair, Pairing, Rulings }
 import ./stretches { Evidence }
+import ./tremors { Tremor }
 
 // Matching compares every interval in one list with those in the other, so it needs a limit.
 pub const most_matched = 5000

@@ -1,4 +1,5 @@
 import random
+import ./catalog
 import ./floors { Floor }
 import ./helpers/lists { Heard, stamp_at }
 import ./helpers/projects { strong_and_weak, unequal_project }

@@ -1,11 +1,11 @@
 // Settles the floor that's in force on each list, and finds the pairs that those floors give.
-import ./catalog { Tremor }
 import ./floors { Floor }
 import ./pairing { Pairing, Rulings }
 import ./project { Side }
 import ./sieve { Sieve, most_matched }
 import ./standings { longest_unpaired_run }
 import ./stretches { Evidence }
+import ./tremors { Tremor }
 
 // Each floor that Automatic tries leaves at most this many tenths of the last one's clear tremors.
 const tenths_kept = 7

@@ -11,8 +11,7 @@ pub type Stamp = Int where -25_567 * day <= it < 84_006 * day
 
 // Reads a date and a time of day, which are in UTC unless an offset follows them.
 pub fn read_date_time(date: Str, time_of_day: Str) -> Stamp? {
-  clock = time_of_day.replace(",", ".")
-  written = "{in_iso_order(date)}T{clock}"
+  written = "{in_iso_order(date)}T{time_of_day}"
   Stamp.of((time.parse(written) else try time.parse("{written}Z")).ms())
 }
 

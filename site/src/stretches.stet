@@ -1,8 +1,8 @@
 // Cuts the pairs into straight stretches of clock error.
-import ./catalog { Tremor }
 import ./line { Line, Reading, Tally }
 import ./pairing { Pair, Pairing }
 import ./settings { Settings }
+import ./tremors { Tremor }
 
 // Everything that a fit is made from.
 pub data Evidence { station: List<Tremor>, neighbor: List<Tremor>, settings: Settings }

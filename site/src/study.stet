@@ -1,6 +1,6 @@
 // Everything that's worked out from a project. The page draws and exports only this, so the rules
 // are claimed here once more, of the whole.
-import ./catalog { Catalog, Tremor }
+import ./catalog { Catalog }
 import ./correction { Correction }
 import ./fit { Fit }
 import ./jumps
@@ -14,6 +14,7 @@ import ./splits
 import ./standings
 import ./steps { Step }
 import ./stretches { Evidence, Stretch }
+import ./tremors { Tremor, is_in_order_of_lines }
 
 pub type Study {
   pub readonly project: Project,
@@ -77,7 +78,7 @@ pub type Study {
   claim identical(@evidence.station, @station.tremors) and catalog.is_arranged_as_it_says(@station)
   // Whatever its stamps are, the list is never shuffled unless the technician has asked for that.
   claim @project.settings.may_sort
-    or catalog.is_in_order_of_lines(@evidence.station)
+    or is_in_order_of_lines(@evidence.station)
     or catalog.is_from_last_line(@evidence.station)
   // No time is verified unless it's within a stretch that has enough pairs.
   claim every at, it in @corrections {

@@ -1,4 +1,5 @@
 // Makes up tremors, and writes them as a list to paste.
+import ../catalog { Catalog }
 import ../stamps { second }
 
 // One line of a list. The strength is as it's written, and is empty if there's none.
@@ -32,3 +33,23 @@ pub fn later_by(ms: Int, tremors: [Heard]) -> List<Heard> {
 }
 
 pub fn in_order(tremors: [Heard]) -> List<Heard> { tremors.sorted_by(it => it.stamp) }
+
+// 2026-11-03 04:05:06.250 UTC.
+pub const morning = 1_793_678_706_250
+
+pub fn stamps_of(catalog: Catalog) -> List<Int> { catalog.tremors.map(tremor => Int(tremor.stamp)) }
+
+// How a spreadsheet or a program may write the two cells of a row.
+pub table Dialect   | separator: Str | decimal_mark: Str | quote: Str {
+  commas            | ","            | "."               | ""
+  quoted            | ","            | "."               | "\""
+  quoted_icelandic  | ","            | ","               | "\""
+  tabs              | "\t"           | "."               | ""
+  icelandic_tabs    | "\t"           | ","               | ""
+  semicolons        | ";"            | ","               | ""
+  quoted_semicolons | ";"            | ","               | "\""
+}
+
+pub fn Dialect.row(self, cells: [Text]) -> Text {
+  cells.map(it => "{@quote}{it.replace(".", @decimal_mark)}{@quote}").join(@separator)
+}

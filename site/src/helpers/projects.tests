@@ -1,4 +1,5 @@
 // The made-up projects that tests share. Their times are on 2025-11-03.
+import ../catalog
 import ../floors { Floor }
 import ../project { Project }
 import ../settings { Settings }
@@ -129,6 +130,18 @@ pub fn the_twelve() -> List<Heard> {
 pub fn twelve_project(step: Step = :thousandth, extra: [Heard] = []) -> Project {
   station = in_order(later_by(30 * second, the_twelve()) + extra)
   Project { ..project_with(station, the_twelve()), step }
+}
+
+// The station's twelve, each written in a form that has TIME or SECONDS.
+pub fn twelve_written_as(form: Str) -> Project {
+  project = twelve_project()
+  lines = catalog.read_station(project.station_text).tremors.map(tremor => {
+    time = stamps.plain(tremor.stamp)[11..].replace(".", ",")
+    seconds = (F64(tremor.stamp) / 1000.0).to_fixed(3).replace(".", ",")
+    form.replace("TIME", time).replace("SECONDS", seconds)
+  })
+
+  Project { ..project, station_text: lines.join("\n") }
 }
 
 // What a sensor that hears only strong tremors would list.

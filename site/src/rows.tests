@@ -15,6 +15,7 @@ test "a number after a lone comma is a strength, as in a CSV" {
 test "what a comma means goes by the rest of its line" {
   (line, time, strength) = each(
     (`2025-11-03,"04:06:18,995",,5`, "04:06:18.995", 5.0),
+    (`"1762142778,995" 1,5`, "04:06:18.995", 1.5),
     ("1762142778,995;2", "04:06:18.995", 2.0),
     ("1762142778,995", "04:06:18.000", 995.0),
     ("3.11.2025,04:06:18,995", "04:06:18.000", 995.0),

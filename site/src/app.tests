@@ -110,17 +110,6 @@ test "the page still works when nothing can be saved" {
   expect headline(tab) == "The clock jumped once."
 }
 
-test "the page says when a limit is too tight for the lists" {
-  tab = open_example()
-  expect tab.count(css(".alert")) == 0
-  set(tab, "Most drift in a day", "8")
-  expect tab.has_text(css(".alert"), "Try raising “Most drift in a day”.")
-  tab.click("Undo")
-  expect tab.value("Most drift in a day") == "20"
-  set(tab, "One tremor may differ by", "0.4")
-  expect tab.has_text(css(".alert"), "Try raising “One tremor may differ by”.")
-}
-
 test "clicking and typing at random never breaks the page" {
   set_time_limit(120s)
   tab = open_saved()

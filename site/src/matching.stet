@@ -1,5 +1,6 @@
 // Finds the pairs. Rhythm gives a first set, and lines through those show where to look for the
 // rest, and which of the first were chance.
+import ./chance
 import ./pairing { Pair, Pairing, Rulings }
 import ./rhythm
 import ./stretches { Evidence, Stretch }
@@ -56,7 +57,8 @@ fn candidates_inside(stretch: Stretch, evidence: Evidence) -> List<Candidate> {
   }
 
   // In a swarm, any line passes near some tremors. Those mustn't make a wrong line look verified.
-  if hits < by_chance + 3.0 * by_chance.sqrt() {
+  // There's no allowance for stray hits, since a true stretch may have only a few tremors.
+  if hits < chance.ceiling(by_chance) {
     found.retain(candidate => stretch.pairs.has(candidate.pair))
   }
 

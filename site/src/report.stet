@@ -2,8 +2,8 @@
 import csv
 import ./correction { Correction }
 import ./stamps
-import ./story
 import ./study { Study }
+import ./warnings
 
 const headings: List<Text> = [
   "line", "recorded_time", "corrected_time", "uncertainty_s", "clock_error_s", "strength",
@@ -32,7 +32,7 @@ fn rows(study: Study) -> List<List<Text>> {
 }
 
 // The file is all that its reader gets, so every row repeats what the page warns of.
-fn warning_of(study: Study) -> Text { story.warnings(study).map(it => "{it.note}").join("; ") }
+fn warning_of(study: Study) -> Text { warnings.due(study).map(it => "{it.note}").join("; ") }
 
 // Whether each cell that a rule is about says what the study found, under the right heading.
 spec fn tells_of(row: [Text], at: Int, study: Study) -> Bool {
@@ -48,7 +48,7 @@ spec fn tells_of(row: [Text], at: Int, study: Study) -> Bool {
     and cell(row, "status") == (if found.standing == :verified { "verified" } else { "unverified" })
     and cell(row, "note") == found.standing.reason
     and cell(row, "pinned") == (if is_pinned { "yes" } else { "no" })
-    and cell(row, "warning") == story.warnings(study).map(it => "{it.note}").join("; ")
+    and cell(row, "warning") == warnings.due(study).map(it => "{it.note}").join("; ")
     and cell(row, "faint") == (if study.station_sieve.is_faint[at] { "yes" } else { "no" })
     and (if not study.pairing.has_partner(at) { cell(row, "partner_time") == "" })
     and every pair in study.pairing.pairs {

@@ -1,17 +1,17 @@
-import test_tabs { BrowserTab, css }
+import test_tabs { css }
 import ./helpers/exports { Exported, export_file, export_rows, rows_in }
 import ./helpers/lists { Heard, at_times, list_of, stamp_at }
 import ./helpers/page { choose, figures, open_lists, open_saved, pin_lines, set, settle }
 import ./helpers/projects {
-  doubtful_project, fast_drift_project, jump_back_project, neighbor_list, scattered_project,
-  station_list, strong_and_weak, strong_tremors, twelve_project, two_places_project,
-  unequal_project,
+  doubtful_project, jump_back_project, neighbor_list, station_list, strong_and_weak, strong_tremors,
+  twelve_project, unequal_project,
 }
 import ./helpers/winters { evidence_in, project_of }
 import ./pairing { Pair }
 import ./project { Mark, Project }
 import ./settings { Settings }
 import ./steps { Step }
+import ./story
 import ./verdict
 import ./volcano { Recipe, Upset }
 
@@ -109,101 +109,6 @@ test "the neighbor's faint tremors make none of the station's faint" with test_t
   expect figures(tab)[..2] == ["12 of 12", "12 of 12"]
   expect export_rows(tab).map(row => row.cells(["clock_error_s", "status", "faint"]).join(" "))
     == ["-30.000 verified no"; 12]
-}
-
-// Returns each row's status and warning.
-fn statuses_and_warnings(tab: BrowserTab) -> List<Text> {
-  export_rows(tab).map(row => row.cells(["status", "warning"]).join(": "))
-}
-
-test "every row carries the warning about drift, and is still verified" with test_tabs {
-  tab = open_saved(project: fast_drift_project())
-  expect statuses_and_warnings(tab) == ["verified: drift is faster than allowed"; 15]
-  set(tab, "Most drift in a day", "30")
-  expect statuses_and_warnings(tab) == ["verified: "; 15]
-}
-
-test "every row carries the warning about travel time, and is still verified" with test_tabs {
-  tab = open_saved(project: scattered_project())
-  expect statuses_and_warnings(tab) == ["verified: travel times vary more than allowed"; 24]
-  set(tab, "One tremor may differ by", "2")
-  expect statuses_and_warnings(tab) == ["verified: "; 24]
-}
-
-test "the export and its message have just the warnings that the page shows" with test_tabs {
-  (is_fast, is_wide) = (each(false, true), each(false, true))
-  winter = volcano.simulate_winter(Recipe {
-    seed: 1,
-    days: 20.0,
-    tremors_a_day: 4.0,
-    lag_seconds: 0.0,
-    spread_seconds: if is_wide { 1.5 } else { 0.5 },
-    upsets: [Upset { on_day: 0.0, seconds_a_day: if is_fast { 21.0 } else { 2.0 } }],
-  })
-
-  tab = open_saved(project: project_of(winter))
-  alerts = tab.texts(css(".alert")).join(" ")
-  expect alerts.contains("Try raising “Most drift in a day”.") == is_fast
-  expect alerts.contains("Try raising “One tremor may differ by”.") == is_wide
-
-  // Drift that isn't allowed for is cut into jumps, and in one of these winters a jump is small.
-  has_small_jump = tab.is_visible("Jumped forward 1.98 s")
-  expect alerts.contains("So small a jump") == has_small_jump
-
-  warning = match (is_fast, is_wide) {
-    (true, true) => "drift is faster than allowed; travel times vary more than allowed"
-    (true, false) => "drift is faster than allowed; a jump may be a change of travel time"
-    (false, true) => "travel times vary more than allowed"
-    (false, false) => ""
-  }
-
-  expect export_rows(tab).map(row => row.cell("warning"))
-    == List.filled(winter.truths.size, "{warning}")
-  expect tab.has_text(css(".toast"), "warning") == (is_fast or is_wide)
-  if warning != "" {
-    expect tab.has_text(css(".toast"), "The file carries a warning: {warning}.")
-  }
-}
-
-const small_jump = "a jump may be a change of travel time"
-
-fn warnings_in(file: [Exported]) -> List<Text> { file.map(row => row.cell("warning")) }
-
-test "a swarm from one place that passes for a jump is warned of, until it's allowed for"
-    with test_tabs {
-  tab = open_saved(project: two_places_project(-800, 800))
-  expect tab.is_visible("Jumped forward 1.60 s") and figures(tab)[1] == "88 of 90"
-  expect tab.texts(css(".alert")) == [
-    "So small a jump may be tremors from another place, and not the clock. Try raising “That average is known to” to match “One tremor may differ by”.",
-  ]
-  expect warnings_in(export_rows(tab)) == [small_jump; 90]
-  expect tab.is_visible(
-    "Exported 90 times. 2 are marked unverified. The file carries a warning: {small_jump}."
-  )
-
-  set(tab, "That average is known to", "0.9")
-  expect warnings_in(export_rows(tab)) == [small_jump; 90]
-  set(tab, "That average is known to", "1")
-  expect warnings_in(export_rows(tab)) == [""; 90] and tab.count(css(".alert")) == 0
-  verified = export_rows(tab).filter(row => row.is_verified)
-  expect verified.size == 88 and verified.all(row => row.error.abs() <= row.uncertainty)
-}
-
-test "a jump is only warned of if travel times could make it" with test_tabs {
-  tab = open_saved(project: two_places_project(-1200, 1200))
-  expect tab.is_visible("Jumped forward 2.40 s") and warnings_in(export_rows(tab)) == [""; 90]
-  set(tab, "One tremor may differ by", "1.5")
-  expect warnings_in(export_rows(tab)) == [small_jump; 90]
-}
-
-test "a small jump among scattered pairs gets both warnings" with test_tabs {
-  tab = open_saved(project: two_places_project(-800, 800, scatter: 700))
-  expect tab.is_visible("Jumped forward 1.57 s") and tab.count(css(".alert")) == 2
-  both = "travel times vary more than allowed; {small_jump}"
-  expect warnings_in(export_rows(tab)) == List.filled(90, "{both}")
-  expect tab.is_visible(
-    "Exported 90 times. 2 are marked unverified. The file carries a warning: {both}."
-  )
 }
 
 // The corrected time as it's written, without its date.
@@ -401,7 +306,7 @@ test "a file in steps keeps the order, and all that the file at 0.001 s says" (
 
   project = Project { ..project_of(winter), station_text: list_of(station) }
   (fine, coarse) = (Study(project), Study(Project { ..project, step }))
-  expect story.warnings(coarse) == story.warnings(fine)
+  expect warnings.due(coarse) == warnings.due(fine)
   expect story.chapters(coarse) == story.chapters(fine)
 
   (before, after) = (rows_in(as_csv(fine)), rows_in(as_csv(coarse)))

@@ -4,6 +4,7 @@
 // between two possible pairs. One link may be chance, but a run of them isn't. Each link scores the
 // logarithm of how surprising it is, each new run has a price, and this finds the best chain of
 // runs that keeps both lists in order. A jump of the clock just ends one run and begins another.
+import ./chance
 import ./pairing { Pair, Rulings }
 import ./settings { Settings }
 import ./tremors { Tremor }
@@ -16,6 +17,9 @@ const most_tried = 150
 
 // An interval is compared with those that begin up to this many tremors either side of it.
 const vicinity = 12
+
+// Sparse tremors expect almost no echoes, and a single one doesn't make a drumbeat.
+const stray_echoes = 1.0
 
 // The most that two tremors score for being of like strength.
 const best_likeness = 0.6
@@ -91,7 +95,7 @@ fn share_of_echoes(tremors: [Tremor], from: Size, length: F64, slack: F64) -> F6
   // Any swarm has some echoes by chance, and `chance_of` has allowed for those.
   others = F64(last - first)
   by_chance = others * 2.0 * slack * others / F64(tremors[last].stamp - tremors[first].stamp + 1)
-  if echoes > by_chance + 3.0 * by_chance.sqrt() + 1.0 { echoes / others } else { 0.0 }
+  if echoes > chance.ceiling(by_chance) + stray_echoes { echoes / others } else { 0.0 }
 }
 
 // The end of a chain. `before` is the position of the step that leads to it.

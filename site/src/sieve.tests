@@ -11,6 +11,7 @@ import ./standings { Standing }
 import ./story
 import ./study { Study }
 import ./volcano { Recipe, Upset }
+import ./warnings
 
 fn lines_with(standing: Standing, study: Study) -> List<Int> {
   List
@@ -30,7 +31,7 @@ test "faint tremors are left out of the matching, and are still corrected and ve
   expect study.station_sieve.faint_count() == 390 and study.pairing.pairs.size == 12
   expect study.corrections.map(it => it.time) == strong_and_weak().map(it => it.stamp - 30 * second)
   expect lines_with(:far_from_pairs, study) == lines(1, 11) + lines(391, 402)
-  expect study.verified_count() == 379 and story.warnings(study) == []
+  expect study.verified_count() == 379 and warnings.due(study) == []
 }
 
 test "tremors with no strength are clear, and 21 of those are too long a run" {
@@ -125,7 +126,7 @@ test "the pairs, stretches and warnings are those that deleting the faint lines 
   })
 
   study = Study(project)
-  expect fit_of(study) == fit_of(by_hand) and story.warnings(study) == story.warnings(by_hand)
+  expect fit_of(study) == fit_of(by_hand) and warnings.due(study) == warnings.due(by_hand)
   for side in Side.all {
     expect study.sieve(side).clear_count() == by_hand.tremors(side).size
   }
@@ -150,7 +151,7 @@ test "past the first 5,000 clear tremors, only pinned ones are matched" {
   project.pin(Mark.of(pin, unpinned.evidence))
   study = Study(project)
   expect study.station_sieve.unmatched_count() == 11 and study.pairing.pairs == [pin]
-  expect study.corrections.size == 5402 and story.warnings(study) == []
+  expect study.corrections.size == 5402 and warnings.due(study) == []
 }
 
 test "faint tremors use up none of the 5,000, and the 5,000th clear one is matched" {
@@ -170,5 +171,5 @@ test "shared tremors that are past the limit bring on no warning" {
   project.floor(side) = :off
   study = Study(project)
   expect study.sieve(side).unmatched_count() > 1000 and study.pairing.pairs.size > 1000
-  expect story.warnings(study) == []
+  expect warnings.due(study) == []
 }

@@ -7,9 +7,9 @@ import ./helpers/winters { count_shared, count_true, project_of }
 import ./project { Project }
 import ./report
 import ./stamps { second }
-import ./story
 import ./study { Study }
 import ./volcano { Recipe, Swarm, Upset }
+import ./warnings
 
 fn floors_of(study: Study) -> (F64?, F64?) {
   (study.station_sieve.floor, study.neighbor_sieve.floor)
@@ -77,7 +77,7 @@ test "if either station hears only the strongest tremors, most are paired and mo
     paired += count_true(study.pairing.pairs, winter)
     times += winter.truths.size
     verified += study.verified_count()
-    if story.warnings(study).any(it => it != :small_jump) { warned += 1 }
+    if warnings.due(study).any(it => it != :small_jump) { warned += 1 }
     for at, it in study.corrections {
       if it.standing == :verified { expect (it.time - winter.truths[at].arrival).abs() < 2000 }
     }

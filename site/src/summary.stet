@@ -2,6 +2,7 @@
 import ./desk
 import ./story
 import ./study { Study }
+import ./warnings
 import ./words
 
 pub view Summary(study: Study) {
@@ -30,7 +31,7 @@ pub view Summary(study: Study) {
         "{@stranded.with_noun("pin is", "pins are")} stranded: the lists have changed, and a pinned tremor is missing or out of order. Put the line back, or forget the pin under “Your rulings”."
       </p>
     }
-    for warning in story.warnings(study) { <p class="alert warning">{warning.advice}</p> }
+    for warning in warnings.due(study) { <p class="alert warning">{warning.advice}</p> }
   </section>
 }
 

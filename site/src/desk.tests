@@ -1,14 +1,13 @@
 import json
 import test_tabs { BrowserTab, css }
 import ./helpers/page {
-  choose, headline, open_example, open_lists, open_saved, path_starts, pin_lines, set, settle,
+  both_lists, choose, open_example, open_lists, open_saved, open_twelve, path_starts, pin_lines,
+  rulings_shown, set, settle, travel_time,
 }
-import ./helpers/projects { neighbor_list, station_list, twelve_project, usual_project }
+import ./helpers/projects { neighbor_list, station_list, usual_project }
 import ./project { Tag }
 
 with test_tabs
-
-fn rulings_shown(tab: BrowserTab) -> List<Text> { tab.texts(css(".rulings .plain")) }
 
 test "a dozen pins outlast every change that isn't meant to remove one" {
   tab = open_saved()
@@ -164,190 +163,6 @@ test "whatever was typed before, Undo takes back just an edit that erases more t
   }
 }
 
-const station_field = "Station to correct"
-const travel_time = "Tremors reach the station later by"
-
-// Pastes the twelve, the station's first, so that the browser has its own history of the fields.
-fn open_twelve() -> BrowserTab {
-  twelve = twelve_project()
-  open_lists(station: twelve.station_text, neighbor: twelve.neighbor_text)
-}
-
-fn lists(tab: BrowserTab) -> (Text, Text) {
-  (tab.value(station_field), tab.value("Trusted neighbor"))
-}
-
-test "Ctrl+Z in a list takes back a pin, and leaves both lists" {
-  tab = open_twelve()
-  pasted = lists(tab)
-  pin_lines(tab, 3, 3)
-  tab.click(station_field)
-  tab.press("ctrl+z")
-  expect lists(tab) == pasted and rulings_shown(tab) == []
-  tab.press("ctrl+shift+z")
-  expect lists(tab) == pasted and rulings_shown(tab).size == 1
-}
-
-test "Ctrl+Z in a list goes on from where Undo left off" {
-  tab = open_twelve()
-  pasted = lists(tab)
-  tab.press_in(station_field, "ctrl+a")
-  tab.press("delete")
-  tab.click("Undo")
-  tab.click(station_field)
-  tab.press("ctrl+z")
-  expect lists(tab) == (pasted.0, "")
-}
-
-test "Ctrl+Z brings back lists that were replaced" {
-  tab = open_twelve()
-  pasted = lists(tab)
-  tab.click("New lists")
-  tab.click("Replace")
-  tab.press("ctrl+z")
-  expect lists(tab) == pasted
-}
-
-test "Ctrl+Z in a setting takes back the change, or else just the typing" {
-  tab = open_twelve()
-  pasted = lists(tab)
-  set(tab, travel_time, "5")
-  expect headline(tab) == "The clock was 25.0 s ahead."
-  tab.press("ctrl+z")
-  settle()
-  expect tab.value(travel_time) == "0" and headline(tab) == "The clock was 30.0 s ahead."
-  tab.type(travel_time, "7")
-  tab.press("ctrl+z")
-  expect tab.value(travel_time) == "0" and lists(tab) == pasted
-}
-
-test "Ctrl+Shift+Z in a setting redoes, and leaves the typing to be entered" {
-  tab = open_twelve()
-  pin_lines(tab, 3, 3)
-  tab.click("Undo")
-  tab.type(travel_time, "7")
-  tab.press("ctrl+shift+z")
-  settle()
-  expect rulings_shown(tab).size == 1 and tab.value(travel_time) == "7"
-  expect headline(tab) == "The clock was 30.0 s ahead."
-  tab.press("enter")
-  settle()
-  expect headline(tab) == "The clock was 23.0 s ahead."
-}
-
-const settings_and_floors: List<Text> = [
-  "Floor for the station", "Floor for the neighbor", travel_time, "That average is known to",
-  "One tremor may differ by", "Most drift in a day", "Pairs to verify a stretch",
-]
-
-// What's saved, and what each field of the work shows.
-fn work_in(tab: BrowserTab) -> List<Text> {
-  settle()
-  (station, neighbor) = lists(tab)
-  [tab.stored(:local, "project") else "", station, neighbor].list()
-    + settings_and_floors.map(field => tab.value(field))
-}
-
-// Makes a change of each kind, and returns the work as it was before the first and after each one.
-fn make_changes(tab: BrowserTab) -> List<List<Text>> {
-  var versions = [work_in(tab)].list()
-  for deed in ["type", "pin", "set", "floor", "step", "paste"] {
-    match deed {
-      "type" => tab.press_in(station_field, "enter")
-      "pin" => pin_lines(tab, 3, 3)
-      "set" => set(tab, travel_time, "5.0")
-      "floor" => set(tab, "Floor for the neighbor", "none")
-      "step" => tab.type("Give times to", "1 s")
-      else => tab.paste("Trusted neighbor", "\n1762200000\n")
-    }
-
-    versions.push(work_in(tab))
-  }
-
-  versions
-}
-
-test "wherever the cursor is, Ctrl+Z and Ctrl+Shift+Z go through just the versions of the work" {
-  set_time_limit(120s)
-  tab = open_twelve()
-  versions = make_changes(tab)
-  typed_in = settings_and_floors + [station_field, "Trusted neighbor", "Search"]
-  expect tab.count(css("textarea, input:not([type=file], [type=checkbox])")) == typed_in.size
-  for place in typed_in + ["Give times to", "Rows per page", "New lists"] {
-    tab.focus(place)
-    for at in reverse 0..versions.size - 1 {
-      tab.press("ctrl+z")
-      expect tab.stored(:local, "project") == versions[at][0]
-    }
-
-    expect work_in(tab) == versions[0]
-    for _ in 1..versions.size { tab.press("ctrl+shift+z") }
-    expect work_in(tab)[0] == versions[versions.size - 1][0]
-  }
-}
-
-test "in any setting or floor, Ctrl+Z drops typing that isn't in force, and only then undoes" {
-  set_time_limit(120s)
-  tab = open_twelve()
-  before_pin = work_in(tab)
-  pin_lines(tab, 3, 3)
-  pinned = work_in(tab)
-  for field in settings_and_floors {
-    in_force = tab.value(field)
-    for typing in ["7", "abc", "", "{in_force}.", "0{in_force}"] {
-      tab.type(field, typing)
-      tab.press("ctrl+z")
-      expect work_in(tab) == pinned
-
-      // Nothing is left to come into force, or to be refused, as the cursor goes.
-      tab.focus("Search")
-      expect work_in(tab) == pinned and tab.count(css(".toast, input:invalid")) == 0
-    }
-
-    tab.press_in(field, "ctrl+z")
-    expect work_in(tab) == before_pin
-    tab.press("ctrl+shift+z")
-
-    // What's in force is no longer typing, however it was written.
-    for typing in ["{in_force} ", copy in_force, copy in_force] {
-      set(tab, field, typing)
-      tab.press("ctrl+z")
-      expect work_in(tab)[0] == before_pin[0]
-      tab.press("ctrl+shift+z")
-    }
-  }
-}
-
-test "what Ctrl+Z has taken out of a setting or floor can be entered again" {
-  tab = open_twelve()
-  for field in [travel_time, "Floor for the station"] {
-    before = work_in(tab)
-    set(tab, field, "5")
-    entered = work_in(tab)
-    tab.press("ctrl+z")
-    tab.type(field, "5")
-    tab.press("ctrl+z")
-    expect work_in(tab) == before
-    set(tab, field, "5")
-    expect work_in(tab) == entered
-  }
-}
-
-test "the browser's own undo never gets at a list, from a dialog or by another key" {
-  tab = open_twelve()
-  pin_lines(tab, 3, 3)
-  pinned = work_in(tab)
-  tab.click("New lists")
-  for key in ["ctrl+z", "ctrl+z", "ctrl+shift+z"] {
-    tab.press(key)
-    expect work_in(tab) == pinned
-  }
-
-  tab.click("Cancel")
-  tab.press_in(station_field, "ctrl+y")
-  expect work_in(tab) == pinned
-}
-
 fn promise_in(tab: BrowserTab) -> Text { tab.texts(css("dialog p"))[0] }
 
 test "the Replace dialog gives the limits of Undo" {
@@ -370,7 +185,7 @@ test "Undo brings back replaced work, unless the dialog has said what would lose
   set_time_limit(120s)
   sequel = Sequel.all[each(0..5)]
   tab = open_twelve()
-  pasted = lists(tab)
+  pasted = both_lists(tab)
   tab.click("New lists")
   is_warned = promise_in(tab).contains(sequel.words)
   tab.click("Replace")
@@ -383,11 +198,11 @@ test "Undo brings back replaced work, unless the dialog has said what would lose
   }
 
   var presses = 0
-  while tab.is_enabled("Undo") and lists(tab) != pasted {
+  while tab.is_enabled("Undo") and both_lists(tab) != pasted {
     tab.click("Undo")
     presses += 1
   }
 
-  expect (lists(tab) == pasted) == not is_warned
+  expect (both_lists(tab) == pasted) == not is_warned
   if sequel == :few_changes { expect presses == 50 }
 }

@@ -1,9 +1,7 @@
 // The two lists and the settings.
-import browser
 import icons { Icon }
 import uploads
 import widgets/combobox
-import widgets/shortcuts
 import widgets/toasts
 import ./catalog { Catalog }
 import ./desk
@@ -13,6 +11,7 @@ import ./settings
 import ./sieve { Sieve, most_matched }
 import ./steps { Step }
 import ./tremors { most_tremors }
+import ./typing { Typing }
 import ./words
 
 // That's far more than a line needs, for each tremor that a list may hold.
@@ -102,60 +101,39 @@ view Report(catalog: Catalog) {
   }
 }
 
-fn is_undo(key: KeyEvent) -> Bool { shortcuts.keys_of(key) == "mod+z" }
-
-// Neither the browser nor the page's Undo gets a key that a field has used.
-fn use_up(key: KeyEvent) {
-  key.prevent_default()
-  key.stop_propagation()
-}
-
 view FloorField(side: Side) {
-  live current = desk.project.floor(side)
-  var typed = @current.label()
-
-  task follow_current {
-    restart on @current
-
-    @typed = @current.label()
-  }
+  live label = desk.project.floor(side).label()
+  var typed = @label
 
   fn accept(floor: Floor) {
     desk.set_floor(side, floor)
     @typed = floor.label()
   }
 
-  fn accept_or_refuse() {
-    if floors.parse(@typed) is some(floor) {
-      accept(floor)
-    } else {
-      toasts.show("A floor is Automatic, None or a number such as 1.5 or 1500.", kind: :error)
-      @typed = @current.label()
-    }
-  }
-
-  fn drop_typing(key: KeyEvent) {
-    if @typed == @current.label() { return }
-    use_up(key)
-    @typed = @current.label()
-  }
-
-  <div class="floor" on.keydown={if is_undo(event) { drop_typing(event) }}>
-    <label for="floor-{side.name}">
-      "Floor"<span class="sr-only">" for the {side.name}"</span>
-    </label>
-    <small>"Choose, or type a strength"</small>
-    <combobox.Combobox
-      id="floor-{side.name}"
-      text={@typed}
-      options={[Floor.automatic, :off]}
-      on.input={@typed = value}
-      on.pick={accept(value)}
-      on.change={accept_or_refuse()}
-    >
-      view row(floor) { {floor.label()} }
-    </combobox.Combobox>
-  </div>
+  <Typing
+    typed={edit @typed}
+    in_force={@label}
+    text_in_force={@label}
+    parse={text => floors.parse(text)}
+    refusal="A floor is Automatic, None or a number such as 1.5 or 1500."
+    on.accept={accept(value)}
+  >
+    <div class="floor">
+      <label for="floor-{side.name}">
+        "Floor"<span class="sr-only">" for the {side.name}"</span>
+      </label>
+      <small>"Choose, or type a strength"</small>
+      <combobox.Combobox
+        id="floor-{side.name}"
+        text={@typed}
+        options={[Floor.automatic, :off]}
+        on.input={@typed = value}
+        on.pick={accept(value)}
+      >
+        view row(floor) { {floor.label()} }
+      </combobox.Combobox>
+    </div>
+  </Typing>
 }
 
 view FloorReport(sieve: Sieve, is_automatic: Bool) {
@@ -274,40 +252,16 @@ view Setting<T: Copy + Owned + Equal + Shown>(
   children: view(),
   on.accept: T,
 ) {
-  // Whether there's been typing since the value came into force.
-  var is_edited = false
-
-  task follow_current {
-    restart on current
-
-    @typed = current
-    @is_edited = false
-  }
-
-  // Typing such as "1." leaves `typed` as it was, so this goes by the field's own text.
-  fn drop_typing(key: KeyEvent) {
-    field = browser.event_of(key.handle)?.target?.as<HTMLInputElement>() else return
-    if not @is_edited or field.value == "{current}" { return }
-    use_up(key)
-    if @typed == current { field.value = "{current}" } else { @typed = current }
-  }
-
-  fn accept_or_refuse() {
-    @is_edited = false
-    if @typed is some(number) {
-      on.accept(number)
-    } else {
-      toasts.show("“{caption}” takes from {range}.", kind: :error)
-      @typed = current
-    }
-  }
-
-  <label
-    class="setting"
-    on.input={@is_edited = true}
-    on.change={accept_or_refuse()}
-    on.keydown={if is_undo(event) { drop_typing(event) }}
+  <Typing
+    typed={edit @typed}
+    in_force={some(current)}
+    text_in_force="{current}"
+    parse={number => number}
+    refusal="“{caption}” takes from {range}."
+    on.accept={on.accept(value)}
   >
-    <span>{caption}</span>children()<span class="unit" aria-hidden="true">{unit}</span>
-  </label>
+    <label class="setting">
+      <span>{caption}</span>children()<span class="unit" aria-hidden="true">{unit}</span>
+    </label>
+  </Typing>
 }

@@ -1,26 +1,10 @@
 import test_tabs { BrowserTab, css, role }
 import ./helpers/exports { export_file, export_rows }
 import ./helpers/lists { at_times }
-import ./helpers/page { figures, headline, open_saved, set, settle }
+import ./helpers/page { figures, headline, messages, messages_after, open_saved, set, settle }
 import ./helpers/projects { strong_and_weak, strong_tremors, twelve_project, unequal_project }
 
 with test_tabs
-
-// Returns the page's own toasts, and any notices from Stet.
-fn messages(tab: BrowserTab) -> List<Text> {
-  tab.texts(css(".toast, #notices"))
-    .map(it => "{it.replace("×", "").trim()}")
-    .filter(it => it != "")
-}
-
-// Types in a setting and leaves it. Returns what the page says about that, once it has gone again.
-fn messages_after(tab: BrowserTab, setting: Str, text: Str) -> List<Text> {
-  set(tab, setting, text)
-  tab.focus("Search")
-  said = messages(tab)
-  test_tabs.wait(10s)
-  said
-}
 
 test "a refused setting is named with its range, and the fit keeps the last good value" {
   tab = open_saved()
@@ -33,20 +17,6 @@ test "a refused setting is named with its range, and the fit keeps the last good
 
   expect messages_after(tab, "Pairs to verify a stretch", "2")
     == ["“Pairs to verify a stretch” takes from 3 to 1000 pairs."]
-}
-
-test "a refusal is said once, however the technician leaves the field" {
-  tab = open_saved()
-  expect messages_after(tab, "Most drift in a day", "30") == []
-  tab.type("Most drift in a day", each("3000", "fast"))
-  if each(false, true) { tab.press("tab") } else { tab.click("Without jumps") }
-  settle()
-  expect messages(tab) == ["“Most drift in a day” takes from 0.1 to 1000 seconds a day."]
-  expect tab.value("Most drift in a day") == "30"
-
-  // It isn't a step for Undo.
-  tab.click("Undo")
-  expect tab.value("Most drift in a day") == "20"
 }
 
 table Limit | caption: Str                         | least: F64 | most: F64 | unit: Str {

@@ -106,17 +106,6 @@ test "the choice follows its tremor when the list is edited, and goes when that'
   expect facts(tab, "station") == ["No tremor chosen at the station"]
 }
 
-test "the keys undo and redo a pin, and Escape lets go of the choice" {
-  tab = open_lists()
-  pin_lines(tab, 3, 3)
-  tab.press("ctrl+z")
-  expect tab.is_visible("Pin")
-  tab.press("ctrl+shift+z")
-  expect tab.is_visible("Unpin")
-  tab.press("escape")
-  expect facts(tab, "neighbor") == ["No tremor chosen at the neighbor"]
-}
-
 test "a chosen tremor says why it's unverified, whatever the reason" {
   tab = open_saved(project: doubtful_project())
   said = [8, 9, 10, 11, 12, 19].map(line => {

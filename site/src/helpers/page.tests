@@ -2,7 +2,7 @@
 import json
 import test_tabs { BrowserTab, css, open_blank_tab, open_tab, wait }
 import ../project { Project }
-import ./projects { neighbor_list, station_list, usual_project }
+import ./projects { neighbor_list, station_list, twelve_project, usual_project }
 
 // Waits for the matching.
 pub fn settle() { wait(1s) }
@@ -76,4 +76,48 @@ pub fn pin_lines(tab: BrowserTab, station_line: Int, neighbor_line: Int) {
   choose(tab, "neighbor", neighbor_line)
   tab.click("Pin")
   settle()
+}
+
+pub const station_field = "Station to correct"
+pub const travel_time = "Tremors reach the station later by"
+
+// Pastes the twelve, the station's first, so that the browser has its own history of the fields.
+pub fn open_twelve() -> BrowserTab {
+  twelve = twelve_project()
+  open_lists(station: twelve.station_text, neighbor: twelve.neighbor_text)
+}
+
+pub fn both_lists(tab: BrowserTab) -> (Text, Text) {
+  (tab.value(station_field), tab.value("Trusted neighbor"))
+}
+
+pub fn rulings_shown(tab: BrowserTab) -> List<Text> { tab.texts(css(".rulings .plain")) }
+
+pub const settings_and_floors: List<Text> = [
+  "Floor for the station", "Floor for the neighbor", travel_time, "That average is known to",
+  "One tremor may differ by", "Most drift in a day", "Pairs to verify a stretch",
+]
+
+// What's saved, and what each field of the work shows.
+pub fn work_in(tab: BrowserTab) -> List<Text> {
+  settle()
+  (station, neighbor) = both_lists(tab)
+  [tab.stored(:local, "project") else "", station, neighbor].list()
+    + settings_and_floors.map(field => tab.value(field))
+}
+
+// Returns the page's own toasts, and any notices from Stet.
+pub fn messages(tab: BrowserTab) -> List<Text> {
+  tab.texts(css(".toast, #notices"))
+    .map(it => "{it.replace("×", "").trim()}")
+    .filter(it => it != "")
+}
+
+// Types in a setting and leaves it. Returns what the page says about that, once it has gone again.
+pub fn messages_after(tab: BrowserTab, setting: Str, text: Str) -> List<Text> {
+  set(tab, setting, text)
+  tab.focus("Search")
+  said = messages(tab)
+  test_tabs.wait(10s)
+  said
 }

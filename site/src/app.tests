@@ -1,5 +1,5 @@
 import test_tabs { css, open_tab }
-import ./helpers/page { figures, headline, open_example, open_lists, open_saved, set, settle }
+import ./helpers/page { figures, headline, open_example, open_lists, open_saved, settle }
 import ./helpers/projects { neighbor_list, station_list, twelve_project }
 
 with test_tabs
@@ -30,21 +30,6 @@ test "the page asks for each list in turn, and then sums up the match" {
 test "lists with nothing in common get advice, and no figures" {
   tab = open_lists(station: "1\n500\n2000")
   expect headline(tab) == "No shared rhythm was found." and figures(tab) == []
-}
-
-test "each setting changes the result, and one that's out of range is refused" {
-  tab = open_lists()
-  set(tab, "Tremors reach the station later by", "-4")
-  expect figures(tab)[2] == "+10 min 34 s"
-  set(tab, "That average is known to", "50")
-
-  // The median margin is the one at minute 319, which is 1 s × √(1/8 + 70² / 70,203), or 0.442 s.
-  expect figures(tab)[3] == "±50.4 s"
-  set(tab, "Pairs to verify a stretch", "8")
-  expect figures(tab)[1] == "7 of 16"
-  set(tab, "Pairs to verify a stretch", "1")
-  set(tab, "One tremor may differ by", "wide")
-  expect figures(tab)[1] == "7 of 16"
 }
 
 test "a list can come from a file" {

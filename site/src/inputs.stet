@@ -7,7 +7,7 @@ import ./catalog { Catalog }
 import ./desk
 import ./floors { Floor }
 import ./project { Side }
-import ./settings
+import ./settings { Setting }
 import ./sieve { Sieve, most_matched }
 import ./steps { Step }
 import ./tremors { most_tremors }
@@ -163,6 +163,8 @@ view SortChoice() {
   </label>
 }
 
+// A tied field reads a number in the technician's language, and holds it to its type's range. But
+// Stet can't tie one to a generic type, so each setting needs a var and an <input> of its own here.
 view SettingsFields() {
   live chosen = desk.project.settings
 
@@ -175,60 +177,50 @@ view SettingsFields() {
 
   <section class="settings">
     <h2>"Travel time"</h2>
-    <Setting
-      caption="Tremors reach the station later by"
-      unit="s"
-      range={settings.lag_range}
+    <SettingField
+      setting={:lag}
       current={@chosen.lag}
       typed={edit @lag}
       on.accept={desk.adjust(it => it.lag = value)}
     >
       <input value={edit @lag}/>
-    </Setting>
-    <Setting
-      caption="That average is known to"
-      unit="s"
-      range={settings.doubt_range}
+    </SettingField>
+    <SettingField
+      setting={:lag_doubt}
       current={@chosen.lag_doubt}
       typed={edit @lag_doubt}
       on.accept={desk.adjust(it => it.lag_doubt = value)}
     >
       <input inputmode="decimal" value={edit @lag_doubt}/>
-    </Setting>
-    <Setting
-      caption="One tremor may differ by"
-      unit="s"
-      range={settings.spread_range}
+    </SettingField>
+    <SettingField
+      setting={:spread}
       current={@chosen.spread}
       typed={edit @spread}
       on.accept={desk.adjust(it => it.spread = value)}
     >
       <input inputmode="decimal" value={edit @spread}/>
-    </Setting>
+    </SettingField>
     <p>
       "A longer path looks just like a clock that's ahead, so only you can supply this. It's negative if the station hears tremors first."
     </p>
     <h2>"Limits"</h2>
-    <Setting
-      caption="Most drift in a day"
-      unit="s"
-      range={settings.drift_range}
+    <SettingField
+      setting={:most_drift_a_day}
       current={@chosen.most_drift_a_day}
       typed={edit @most_drift_a_day}
       on.accept={desk.adjust(it => it.most_drift_a_day = value)}
     >
       <input inputmode="decimal" value={edit @most_drift_a_day}/>
-    </Setting>
-    <Setting
-      caption="Pairs to verify a stretch"
-      unit=""
-      range={settings.pair_count_range}
+    </SettingField>
+    <SettingField
+      setting={:fewest_pairs}
       current={@chosen.fewest_pairs}
       typed={edit @fewest_pairs}
       on.accept={desk.adjust(it => it.fewest_pairs = value)}
     >
       <input inputmode="numeric" value={edit @fewest_pairs}/>
-    </Setting>
+    </SettingField>
     <StepChoice/>
   </section>
 }
@@ -242,11 +234,9 @@ view StepChoice() {
   </div>
 }
 
-// The caller ties the field to `typed`, since a field can't be tied to a generic type.
-view Setting<T: Copy + Owned + Equal + Shown>(
-  caption: Str,
-  unit: Str,
-  range: Str,
+// `children` is the field, tied to `typed`.
+view SettingField<T: Copy + Owned + Equal + Shown>(
+  setting: Setting,
   current: T,
   edit typed: T?,
   children: view(),
@@ -257,11 +247,13 @@ view Setting<T: Copy + Owned + Equal + Shown>(
     in_force={some(current)}
     text_in_force="{current}"
     parse={number => number}
-    refusal="“{caption}” takes from {range}."
+    refusal="“{setting.caption}” takes from {setting.range}."
     on.accept={on.accept(value)}
   >
     <label class="setting">
-      <span>{caption}</span>children()<span class="unit" aria-hidden="true">{unit}</span>
+      <span>{setting.caption}</span>
+      children()
+      <span class="unit" aria-hidden="true">{setting.unit}</span>
     </label>
   </Typing>
 }

@@ -2,22 +2,22 @@
 import json { Json }
 import ./stamps { day }
 
-// Beside each type is its range in words, for someone whose entry is refused.
 pub type Lag = F64 where -600.0 <= it <= 600.0
-pub const lag_range = "-600 to 600 seconds"
-
 pub type Doubt = F64 where 0.0 <= it <= 60.0
-pub const doubt_range = "0 to 60 seconds"
-
 pub type Spread = F64 where 0.01 <= it <= 60.0
-pub const spread_range = "0.01 to 60 seconds"
-
 pub type Drift = F64 where 0.1 <= it <= 1000.0
-pub const drift_range = "0.1 to 1000 seconds a day"
 
 // Any two pairs lie on a line, so it takes a third to test one.
 pub type PairCount = Int where 3 <= it <= 1000
-pub const pair_count_range = "3 to 1000 pairs"
+
+// How the page names each number. `range` is its type's, for someone whose entry is refused.
+pub table Setting  | caption: Str                         | unit: Str | range: Str {
+  lag              | "Tremors reach the station later by" | "s"       | "-600 to 600 seconds"
+  lag_doubt        | "That average is known to"           | "s"       | "0 to 60 seconds"
+  spread           | "One tremor may differ by"           | "s"       | "0.01 to 60 seconds"
+  most_drift_a_day | "Most drift in a day"                | "s"       | "0.1 to 1000 seconds a day"
+  fewest_pairs     | "Pairs to verify a stretch"          | ""        | "3 to 1000 pairs"
+}
 
 // Times are in seconds, as they're typed.
 pub data Settings is Json {

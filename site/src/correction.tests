@@ -1,8 +1,10 @@
 import random
 import ./helpers/parts { corrected, corrected_by, standings_of }
-import ./helpers/winters { evidence_in, hard_winter }
+import ./helpers/winters { evidence_in, hard_winter, project_of }
 import ./matching
 import ./pairing { Rulings }
+import ./project { Project }
+import ./study { Study }
 import ./volcano { Recipe, Swarm, Upset }
 
 expect corrected([1, 2], [1, 2], []) == []
@@ -25,6 +27,41 @@ test "equal stamps end up a millisecond apart, and are still verified" {
   expect found.map(it => it.time) == [0, 100_000, 150_000, 150_001, 150_002, 200_000]
   expect found[4].uncertainty == found[2].uncertainty + 2
   expect found.all(it => it.standing == :verified)
+}
+
+test "a winter whose clock is reset to 1970 eight times is corrected in its recorded order" {
+  winter = volcano.simulate_winter(Recipe {
+    seed: 1,
+    days: 90.0,
+    tremors_a_day: 4.5,
+    lag_seconds: 0.0,
+    // The first reset takes back all the years since 1970, and each later one its ten days.
+    upsets: List.filled_by(8, at => Upset {
+      on_day: 10.0 * F64(at + 1),
+      jump_seconds: -864_000.0 - if at == 0 { F64(volcano.autumn / 1000) } else { 0.0 },
+      seconds_a_day: 2.0,
+    }),
+  })
+
+  study = Study(project_of(winter))
+  expect study.stretches.size == 9 and study.corrections.size == winter.truths.size
+  for at, it in study.corrections {
+    expect study.evidence.station[at].line == at + 1
+    expect (it.time - winter.truths[at].arrival).abs() <= it.uncertainty
+  }
+}
+
+test "a clock that ends the winter being reset at every tremor keeps its recorded order" {
+  autumn = volcano.simulate_winter(Recipe { seed: 1, days: 50.0, tremors_a_day: 3.0 })
+
+  // With a failing battery, each stamp is only the seconds since the station last woke.
+  wakings = List.filled_by(130, at => "{at * 24_103 % 40_000}\n").join("")
+  study = Study(Project { ..project_of(autumn), station_text: autumn.station + wakings })
+  expect study.evidence.station.map(tremor => tremor.line)
+    == List.filled_by(autumn.truths.size + 130, at => at + 1)
+  for at in autumn.truths.size..study.corrections.size {
+    expect study.time_of(at) > volcano.autumn and study.corrections[at].standing != :verified
+  }
 }
 
 test "over many winters, the true time is nearly always within the uncertainty" {

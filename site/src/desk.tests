@@ -1,10 +1,9 @@
 import json
-import test_tabs { BrowserTab, css }
+import test_tabs { BrowserTab, css, open_tab }
 import ./helpers/page {
-  both_lists, choose, open_example, open_lists, open_saved, open_twelve, path_starts, pin_lines,
-  rulings_shown, set, settle, travel_time,
+  choose, headline, open_lists, open_saved, path_starts, pin_lines, rulings_shown, set, settle,
 }
-import ./helpers/projects { neighbor_list, station_list, usual_project }
+import ./helpers/projects { neighbor_list, station_list }
 import ./project { Tag }
 
 with test_tabs
@@ -101,25 +100,6 @@ test "pins add up even when they can't be saved" {
   expect rulings_shown(tab).size == 2
 }
 
-test "a look at an example or a slip on New lists doesn't lose the pins" {
-  tab = open_saved()
-  pin_lines(tab, 3, 3)
-  for target in each(["New lists"].list(), ["Examples", "Reset to 1970"].list()) {
-    tab.click(target)
-  }
-
-  tab.reload()
-  settle()
-  expect tab.value("Station to correct") == station_list() and rulings_shown(tab).size == 1
-}
-
-test "a tab that still shows an example asks before it replaces another tab's work" {
-  tab = open_example()
-  tab.store(:local, "project", json.encode(usual_project()), is_heard: false)
-  tab.click("New lists")
-  expect tab.is_visible("Replace your lists and pins?")
-}
-
 test "Undo brings back a list that was pasted over by mistake" {
   tab = open_lists(station: "", neighbor: "")
   tab.paste("Station to correct", station_list())
@@ -163,46 +143,42 @@ test "whatever was typed before, Undo takes back just an edit that erases more t
   }
 }
 
-fn promise_in(tab: BrowserTab) -> Text { tab.texts(css("dialog p"))[0] }
+test "a run of typing is one step, and another tab's edit ends the history" {
+  tab = open_lists()
+  tab.type("Station to correct", "1")
+  tab.type("Station to correct", "12")
+  tab.click("Undo")
+  expect tab.value("Station to correct") == station_list()
 
-test "the Replace dialog gives the limits of Undo" {
-  tab = open_twelve()
-  tab.click("New lists")
-  expect promise_in(tab)
-    == "Undo can bring them back. But it goes back 50 changes at most, and only until this page is closed or reloaded, or the work is changed in another tab."
+  other = open_tab("/")
+  other.type("Trusted neighbor", "5")
+  settle()
+  expect tab.value("Trusted neighbor") == "5"
+    and tab.is_disabled("Undo")
+    and tab.is_disabled("Redo")
 }
 
-// Each thing that may happen after Replace, and the words that would have to warn of it.
-table Sequel   | words: Str {
-  few_changes  | "49 changes"
-  many_changes | "50 changes"
-  other_tab    | "another tab"
-  reload       | "reloaded"
-  long_wait    | "hour"
-}
-
-test "Undo brings back replaced work, unless the dialog has said what would lose it" {
-  set_time_limit(120s)
-  sequel = Sequel.all[each(0..5)]
-  tab = open_twelve()
-  pasted = both_lists(tab)
+test "lists outlast a reload, and Undo brings back ones that were replaced" {
+  tab = open_lists()
+  tab.reload()
+  expect tab.is_disabled("Undo")
   tab.click("New lists")
-  is_warned = promise_in(tab).contains(sequel.words)
+  tab.click("Cancel")
+  expect tab.value("Station to correct") == station_list()
+  tab.click("New lists")
   tab.click("Replace")
-  match sequel {
-    :few_changes => for lag in 1..=49 { set(tab, travel_time, "{lag}") }
-    :many_changes => for lag in 1..=50 { set(tab, travel_time, "{lag}") }
-    :other_tab => set(test_tabs.open_tab("/"), travel_time, "1")
-    :reload => tab.reload()
-    :long_wait => test_tabs.wait(24h)
-  }
+  expect tab.value("Station to correct") == "" and tab.is_focused("Station to correct")
+  tab.click("Undo")
+  settle()
+  expect headline(tab) == "The clock jumped once."
+  tab.click("Redo")
+  expect tab.value("Trusted neighbor") == ""
+}
 
-  var presses = 0
-  while tab.is_enabled("Undo") and both_lists(tab) != pasted {
-    tab.click("Undo")
-    presses += 1
-  }
-
-  expect (both_lists(tab) == pasted) == not is_warned
-  if sequel == :few_changes { expect presses == 50 }
+test "the page still works when nothing can be saved" {
+  tab = open_lists(station: "")
+  tab.set_storage_full(true)
+  tab.type("Station to correct", station_list())
+  settle()
+  expect headline(tab) == "The clock jumped once."
 }

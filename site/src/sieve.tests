@@ -1,8 +1,11 @@
 import random
+import test_tabs
 import ./catalog
 import ./floors { Floor }
+import ./helpers/exports { export_rows }
 import ./helpers/lists { Heard, stamp_at }
-import ./helpers/projects { strong_and_weak, unequal_project }
+import ./helpers/page { figures, open_saved }
+import ./helpers/projects { strong_and_weak, strong_tremors, unequal_project }
 import ./helpers/winters { evidence_in, project_of }
 import ./line { Line }
 import ./project { Mark, Project, Side }
@@ -172,4 +175,25 @@ test "shared tremors that are past the limit bring on no warning" {
   study = Study(project)
   expect study.sieve(side).unmatched_count() > 1000 and study.pairing.pairs.size > 1000
   expect warnings.due(study) == []
+}
+
+test "the export corrects faint tremors, and says which they are" with test_tabs {
+  tab = open_saved(project: unequal_project(floor: :at(2.0)))
+  expect figures(tab)[..2] == ["12 of 12", "379 of 402"]
+  file = export_rows(tab)
+  expect file.map(row => row.cell("corrected_time"))
+    == strong_and_weak().map(it => stamps.iso(it.stamp - 30_000))
+  expect file.map(row => row.cell("faint") == "yes")
+    == strong_and_weak().map(it => it.strength == "0.5")
+  expect file.all(row => row.cell("warning") == "")
+  expect file[186].as_written()
+    == "187,2025-11-03T03:00:00.000Z,2025-11-03T02:59:30.000Z,0.489,30.000,0.5,verified,,,no,,yes"
+}
+
+test "the neighbor's faint tremors make none of the station's faint" with test_tabs {
+  swapped = unequal_project(station: strong_tremors(), neighbor: strong_and_weak())
+  tab = open_saved(project: Project { ..swapped, neighbor_floor: :at(2.0) })
+  expect figures(tab)[..2] == ["12 of 12", "12 of 12"]
+  expect export_rows(tab).map(row => row.cells(["clock_error_s", "status", "faint"]).join(" "))
+    == ["-30.000 verified no"; 12]
 }

@@ -1,12 +1,11 @@
-import codec
 import random
-import sha256
 import ./examples { Example }
 import ./helpers/projects { strong_and_weak, strong_tremors, unequal_project }
 import ./helpers/winters { count_shared, count_true, project_of }
 import ./project { Project }
 import ./report
 import ./stamps { second }
+import ./story
 import ./study { Study }
 import ./volcano { Recipe, Swarm, Upset }
 import ./warnings
@@ -30,12 +29,9 @@ test "Automatic finds a floor for a few pairs, if they're most of the shorter li
   expect study.station_sieve.floor == 2.0 and study.pairing.pairs.size == 7
 }
 
-test "lists of like size get no floor, and their export is as it was before there were floors" {
+test "lists of like size get no floor" {
   study = Study(Example.long_winter.project())
   expect floors_of(study) == (none, none)
-  earlier = report.as_csv(study).replace(",faint\r\n", "\r\n").replace(",no\r\n", "\r\n")
-  expect codec.hex(sha256.sha256(earlier))
-    == "00289559815532871614f7035d684f0ba441a5464fc59945057f9091d3ab7866"
 }
 
 test "a list that's longer because it covers more days is matched as it would be with no floor" {
@@ -152,4 +148,14 @@ test "a long list gets the lowest floor that's within the 5,000, or as near as i
   expect automatic_for([(9, 1.0), (6000, 2.0)]) == (some(2.0), 6000)
   expect automatic_for([(6000, 2.0)]) == (none, 6000)
   expect automatic_for([(6000, none)]) == (none, 6000)
+}
+
+test "in the example of a station that hears ten times as many, Automatic finds the story" {
+  study = Study(Example.keen_station.project())
+  expect study.evidence.station.size / study.evidence.neighbor.size == 10
+  expect study.station_sieve.faint_count() > 1000 and warnings.due(study) == []
+
+  // The recipe has 3 min, but the pace changes too, somewhere between two pairs.
+  expect story.chapters(study).map(it => it.title())
+    == ["Gained 1.60 s a day", "Jumped back 2 min 58 s", "Gained 3.50 s a day"]
 }

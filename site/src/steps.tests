@@ -1,5 +1,8 @@
+import test_tabs { BrowserTab, css }
 import time
 import ./helpers/lists { stamp_at }
+import ./helpers/page { open_saved, settle }
+import ./helpers/projects { twelve_project }
 import ./stamps { Stamp }
 
 expect [1249, 1250, 1251].map(it => Step.tenth.count_to(it)) == [12, 13, 13]
@@ -24,4 +27,35 @@ test "any whole number of steps reads back as it was" (stamp: Stamp, step: Step)
   rounded = step.count_to(stamp) * step.ms
   expect time.parse(step.iso(rounded))?.ms() == rounded
   expect step.iso(rounded) == "{step.plain(rounded).replace(" ", "T")}Z"
+}
+
+const step_choice = "Give times to"
+
+fn choose_step(tab: BrowserTab, label: Str) {
+  tab.type(step_choice, label)
+  settle()
+}
+
+fn first_corrected(tab: BrowserTab) -> Text { tab.texts(css(".ledger tbody td:nth-child(3)"))[0] }
+
+test "the step is saved, Undo takes it back, and new lists start at 0.001 s" with test_tabs {
+  tab = open_saved(project: twelve_project())
+  expect tab.texts(css("#step option")) == ["0.001 s", "0.01 s", "0.1 s", "1 s"]
+  choose_step(tab, "1 s")
+  tab.reload()
+  settle()
+  expect tab.value(step_choice) == "second" and first_corrected(tab) == "2025-11-03 00:10:07"
+
+  choose_step(tab, "0.1 s")
+  expect first_corrected(tab) == "2025-11-03 00:10:07.0"
+  if each(false, true) { tab.click("Undo") } else { tab.press_in(step_choice, "ctrl+z") }
+  settle()
+  expect tab.value(step_choice) == "second" and first_corrected(tab) == "2025-11-03 00:10:07"
+
+  for target in each(["New lists"].list(), ["Examples", "Reset to 1970"].list()) {
+    tab.click(target)
+  }
+
+  tab.click("Replace")
+  expect tab.value(step_choice) == "thousandth"
 }

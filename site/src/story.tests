@@ -2,7 +2,6 @@ import ./examples { Example }
 import ./helpers/lists { at_unix_seconds, later_by }
 import ./helpers/projects { project_with }
 import ./stamps { second }
-import ./warnings
 
 fn titles(study: Study) -> List<Text> { chapters(study).map(chapter => chapter.title()) }
 
@@ -45,12 +44,3 @@ test "pairs in different stretches don't add up to enough" {
 
 expect worst_error(steady_clock(-75)) == -75_000
 expect worst_error(steady_clock(5, count: 5)) is none
-
-test "in the example of a station that hears ten times as many, Automatic finds the story" {
-  study = Study(Example.keen_station.project())
-  expect study.evidence.station.size / study.evidence.neighbor.size == 10
-  expect study.station_sieve.faint_count() > 1000 and warnings.due(study) == []
-
-  // The recipe has 3 min, but the pace changes too, somewhere between two pairs.
-  expect titles(study) == ["Gained 1.60 s a day", "Jumped back 2 min 58 s", "Gained 3.50 s a day"]
-}

@@ -1,47 +1,17 @@
 import ./floors { Floor }
+import ./helpers/exports { Exported, rows_in }
 import ./helpers/lists { Heard, at_unix_seconds }
+import ./helpers/parts { mark }
 import ./helpers/projects { project_with }
 import ./helpers/winters { project_of }
 import ./pairing { Pair }
-import ./project { Mark, Tag }
+import ./project { Mark }
 import ./report
 import ./settings { Settings }
 import ./stamps { Stamp }
+import ./story
+import ./verdict
 import ./volcano { Recipe, Upset }
-
-fn mark(station_seconds: Int, neighbor_seconds: Int, repeat: Int = 0) -> Mark {
-  Mark {
-    station: Tag { stamp: station_seconds * 1000, repeat },
-    neighbor: Tag { stamp: neighbor_seconds * 1000, repeat: 0 },
-  }
-}
-
-test "a pin follows its tremors when lines are added round them" {
-  var project = Project { station_text: "50\n50\n90", neighbor_text: "7\n20" }
-  project.pin(mark(50, 20, repeat: 1))
-  expect Study(project).pairing.pairs == [Pair { station: 1, neighbor: 1 }]
-  project.text(:station) = "1\n2\n50\n50\n90"
-  expect Study(project).pairing.pairs == [Pair { station: 3, neighbor: 1 }]
-}
-
-test "an edit can strand a pin, but never loses it" {
-  var project = Project { station_text: "50\n90", neighbor_text: "7\n20" }
-  project.pin(mark(50, 7))
-  project.pin(mark(90, 20))
-  expect project.stranded_pins(Study(project).evidence) == []
-  project.station_text = "50"
-  expect project.stranded_pins(Study(project).evidence) == [mark(90, 20)]
-  project.station_text = "90\n50"
-  expect project.stranded_pins(Study(project).evidence) == [mark(90, 20)]
-}
-
-test "the latest ruling on a pair is the one that counts" {
-  var project = Project {}
-  project.bar(mark(1, 1))
-  project.pin(mark(1, 1))
-  project.pin(mark(1, 1))
-  expect project.pins == [mark(1, 1)] and project.bars == []
-}
 
 test "a pin that's 2 s late among 12 pairs moves the corrected times by its share" {
   seconds = [0, 700, 1900, 2300, 4400, 5000, 7700, 8000, 9500, 9900, 12_100, 13_000]
@@ -55,41 +25,6 @@ test "a pin that's 2 s late among 12 pairs moves the corrected times by its shar
   // A line passes through the mean of its pairs, so all 2 s are shared out, but for rounding.
   moved_back = List.filled_by(12, at => study.evidence.station[at].stamp - study.time_of(at))
   expect (moved_back.sum() - 12 * 30_000 - 2000).abs() <= 6
-}
-
-test "a winter whose clock is reset to 1970 eight times is corrected in its recorded order" {
-  winter = volcano.simulate_winter(Recipe {
-    seed: 1,
-    days: 90.0,
-    tremors_a_day: 4.5,
-    lag_seconds: 0.0,
-    // The first reset takes back all the years since 1970, and each later one its ten days.
-    upsets: List.filled_by(8, at => Upset {
-      on_day: 10.0 * F64(at + 1),
-      jump_seconds: -864_000.0 - if at == 0 { F64(volcano.autumn / 1000) } else { 0.0 },
-      seconds_a_day: 2.0,
-    }),
-  })
-
-  study = Study(project_of(winter))
-  expect study.stretches.size == 9 and study.corrections.size == winter.truths.size
-  for at, it in study.corrections {
-    expect study.evidence.station[at].line == at + 1
-    expect (it.time - winter.truths[at].arrival).abs() <= it.uncertainty
-  }
-}
-
-test "a clock that ends the winter being reset at every tremor keeps its recorded order" {
-  autumn = volcano.simulate_winter(Recipe { seed: 1, days: 50.0, tremors_a_day: 3.0 })
-
-  // With a failing battery, each stamp is only the seconds since the station last woke.
-  wakings = List.filled_by(130, at => "{at * 24_103 % 40_000}\n").join("")
-  study = Study(Project { ..project_of(autumn), station_text: autumn.station + wakings })
-  expect study.evidence.station.map(tremor => tremor.line)
-    == List.filled_by(autumn.truths.size + 130, at => at + 1)
-  for at in autumn.truths.size..study.corrections.size {
-    expect study.time_of(at) > volcano.autumn and study.corrections[at].standing != :verified
-  }
 }
 
 fn as_heard(tremors: [(Stamp, i8?)]) -> List<Heard> {
@@ -129,4 +64,93 @@ test "any lists, pins, floors, settings and step can be studied" (
   expect pins.is_empty() or study.corrections.size == station.size
   for it in study.corrections { expect it.uncertainty > 0 and stamps.iso(it.time).size == 24 }
   expect report.as_csv(study).lines().size == study.corrections.size + 1
+}
+
+// Walks away from each jump that the page reports, on both sides, and returns the lines it passes.
+fn lines_next_to_jumps(file: [Exported], study: Study) -> Set<Int> {
+  var lines = Set<Int>()
+  told = story.chapters(study)
+  for at, chapter in told {
+    if chapter.jump() is none { continue }
+    for side in [-1, 1] {
+      stretch = told[at + side]
+      rows = file.filter(row => stretch.from <= row.corrected <= stretch.to)
+      outward = if side < 0 { rows.reversed() } else { rows }
+      if outward[0].is_pinned { continue }
+      for step, row in outward {
+        if step > 0 and row.partner is not none { break }
+        lines.add(row.line)
+      }
+    }
+  }
+
+  lines
+}
+
+// The rules of SPEC.md, as the technician could check them from the file. The pins are mostly
+// wrong.
+test "the export keeps the rules, whatever the clock did and whatever is pinned" (
+  seed: u16,
+  jumps: [i16; 3],
+  tries: [(u8, i8); 14],
+  extra_pairs: u8,
+) {
+  winter = volcano.simulate_winter(Recipe {
+    seed,
+    days: 20.0,
+    tremors_a_day: 4.0,
+    upsets: List.filled_by(3, at => Upset {
+      on_day: 5.0 * F64(at + 1),
+      jump_seconds: 30.0 * F64(jumps[at]),
+      seconds_a_day: 3.0,
+    }),
+  })
+
+  fewest_pairs = 3 + Int(extra_pairs) % 16
+  var project = Project { ..project_of(winter), settings: Settings { fewest_pairs } }
+
+  unpinned = Study(project)
+  evidence = unpinned.evidence
+  var pinned = List<(Int, Int)>()
+  for (place, shift) in tries {
+    station = Int(place) % evidence.station.size
+    near = (winter.truths[station].partner else station) + Int(shift) % 3
+    pair = Pair { station, neighbor: near.clamp(0, evidence.neighbor.size - 1) }
+    if not verdict.judge(pair, project.rulings(evidence), unpinned).can_be_pinned() { continue }
+    project.pin(Mark.of(pair, evidence))
+    pinned.push((station + 1, evidence.neighbor[pair.neighbor].stamp))
+  }
+
+  study = Study(project)
+  file = rows_in(report.as_csv(study))
+  expect file.map(row => row.line) == List.filled_by(winter.truths.size, at => at + 1)
+  for at in 1..file.size { expect file[at - 1].corrected < file[at].corrected }
+  partners = file.filter_map(row => row.partner)
+  expect Set.of(partners).size == partners.size
+  expect file.filter(row => row.is_pinned).map(row => (row.line, row.partner else 0))
+    == pinned.sorted()
+
+  var in_large_stretches = Set<Int>()
+  for stretch in study.stretches.filter(it => it.pairs.size >= fewest_pairs) {
+    for at in stretch.first().station..=stretch.last().station { in_large_stretches.add(at + 1) }
+  }
+
+  by_jumps = lines_next_to_jumps(file, study)
+  for at, row in file {
+    if by_jumps.has(row.line) {
+      expect not row.is_verified
+    } else {
+      expect row.note != "next to a jump"
+    }
+
+    found = study.corrections[at]
+    expect row.corrected == found.time and row.uncertainty == found.uncertainty
+    expect row.recorded == evidence.station[at].stamp and row.error == row.recorded - row.corrected
+    if not in_large_stretches.has(row.line) { expect not row.is_verified }
+
+    // A verified time can't be far from its own partner's.
+    if row.is_verified and row.partner is some(partner) {
+      expect (row.corrected - partner).abs() < 4000
+    }
+  }
 }

@@ -3,6 +3,7 @@ import ../catalog
 import ../correction { Correction }
 import ../fit { Fit }
 import ../pairing { Pair, Pairing, Rulings }
+import ../project { Mark, Tag }
 import ../settings { Settings }
 import ../sieve { Sieve }
 import ../standings { Standing }
@@ -52,4 +53,12 @@ pub fn seconds_of(corrections: [Correction]) -> List<Int> { corrections.map(it =
 
 pub fn standings_of(corrections: [Correction]) -> List<Standing> {
   corrections.map(it => it.standing)
+}
+
+// Names a pair by the Unix seconds of its tremors.
+pub fn mark(station_seconds: Int, neighbor_seconds: Int, repeat: Int = 0) -> Mark {
+  Mark {
+    station: Tag { stamp: station_seconds * 1000, repeat },
+    neighbor: Tag { stamp: neighbor_seconds * 1000, repeat: 0 },
+  }
 }

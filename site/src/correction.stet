@@ -64,13 +64,13 @@ pub fn correct(fit: Fit) -> List<Correction> {
     is_anchored: fit.is_paired(at),
   }))
 
-  shown_twice = overlaps.find(fit)
+  all_overlaps = overlaps.find(fit)
   List.filled_by(times.size, at => {
     is_pushed_out = not by_lines[at].reaches(times[at])
-    is_twice = overlaps.leave_in_doubt(shown_twice, at, fit)
+    is_twice = overlaps.leave_in_doubt(all_overlaps, at, fit)
     moved = by_lines[at].moved_to(times[at])
     Correction.of(
-      if is_twice { overlaps.widen(moved, at, shown_twice, fit) } else { moved },
+      if is_twice { overlaps.widen(moved, at, all_overlaps, fit) } else { moved },
       standings.judge(at, is_pushed_out, is_twice, fit),
     )
   })
